@@ -1,0 +1,101 @@
+// Points, rectangles and lines on the floor plan. x grows to the right, and y grows downward.
+//
+// Everything is measured in whole ticks, so no answer depends on rounding. A plan's unit says how
+// long a tick is.
+
+// This is 100 m. It keeps the fourth power of a distance inside an Int.
+pub const max_length = 10_000
+
+pub type Length = Int where 1 <= it <= max_length
+pub type Distance = Int where 0 <= it <= max_length
+pub type Coordinate = Int where -max_length <= it <= max_length
+
+pub data Point { x: Coordinate, y: Coordinate }
+
+// These are in clockwise order.
+pub table Direction | dx: Int | dy: Int {
+  up                | 0       | -1
+  right             | 1       | 0
+  down              | 0       | 1
+  left              | -1      | 0
+}
+
+pub fn Direction.turned(self, clockwise_quarters: Int) -> Direction {
+  Direction.all[(Int(self) + clockwise_quarters).floor_mod(4)]
+}
+
+pub fn Direction.is_vertical(self) -> Bool { self is :up | :down }
+
+// A rectangle may have no width or no height, and is then a straight line.
+pub data Rect { left: Int, top: Int, right: Int, bottom: Int }
+
+pub fn Rect.width(self) -> Int { @right - @left }
+pub fn Rect.height(self) -> Int { @bottom - @top }
+
+// Whether the rectangle covers the square of floor whose top left corner is at x and y.
+pub spec fn Rect.covers(self, x: Int, y: Int) -> Bool {
+  @left <= x < @right and @top <= y < @bottom
+}
+
+// Rectangles that only touch don't overlap.
+pub fn Rect.overlaps(self, other: Rect) -> Bool {
+  @left < other.right and other.left < @right and @top < other.bottom and other.top < @bottom
+}
+
+// The strip of floor that lies against one side of the rectangle.
+pub fn Rect.beside(self, side: Direction, depth: Int) -> Rect {
+  match side {
+    :up => Rect { ..self, top: @top - depth, bottom: @top }
+    :right => Rect { ..self, left: @right, right: @right + depth }
+    :down => Rect { ..self, top: @bottom, bottom: @bottom + depth }
+    :left => Rect { ..self, left: @left - depth, right: @left }
+  }
+}
+
+pub data Segment { from: Point, to: Point }
+
+pub fn Segment.bounds(self) -> Rect {
+  Rect {
+    left: min(@from.x, @to.x),
+    top: min(@from.y, @to.y),
+    right: max(@from.x, @to.x),
+    bottom: max(@from.y, @to.y),
+  }
+}
+
+// This is none if the segment slants.
+pub fn Segment.direction(self) -> Direction? {
+  Direction.all.first_where(
+    way => way.dx == (@to.x - @from.x).sign() and way.dy == (@to.y - @from.y).sign()
+  )
+}
+
+// This is positive on the right hand of someone who walks along the segment, negative on the left
+// hand, and 0 on its line.
+pub fn Segment.side_of(self, x: Int, y: Int) -> Int {
+  (@to.x - @from.x) * (y - @from.y) - (@to.y - @from.y) * (x - @from.x)
+}
+
+fn Segment.is_to_one_side_of(self, line: Segment) -> Bool {
+  (first, second) = (line.side_of(@from.x, @from.y), line.side_of(@to.x, @to.y))
+  (first > 0 and second > 0) or (first < 0 and second < 0)
+}
+
+// Whether the two have any point in common, even an end.
+pub fn Segment.meets(self, other: Segment) -> Bool {
+  (a, b) = (@bounds(), other.bounds())
+  if a.right < b.left or b.right < a.left or a.bottom < b.top or b.bottom < a.top { return false }
+  not @is_to_one_side_of(other) and not other.is_to_one_side_of(self)
+}
+
+// Whether the segment passes through the inside of the rectangle, and not just along its edge.
+pub fn Segment.cuts(self, rect: Rect) -> Bool {
+  if not @bounds().overlaps(rect) { return false }
+  sides = [
+    @side_of(rect.left, rect.top),
+    @side_of(rect.right, rect.top),
+    @side_of(rect.right, rect.bottom),
+    @side_of(rect.left, rect.bottom),
+  ]
+  sides.any(side => side > 0) and sides.any(side => side < 0)
+}

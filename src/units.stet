@@ -1,0 +1,52 @@
+// Lengths as people type and read them.
+import ./geometry { Distance, Length, max_length }
+
+// A tick is a centimeter, or half an inch.
+pub table Unit | symbol: Str | ticks: Int | large_symbol: Str | large_ticks: Int | example: Str {
+  centimeters  | "cm"        | 1          | "m"               | 100              | "210 or 2.1m"
+  inches       | "in"        | 2          | "ft"              | 24               | `80.5 or 6'8"`
+}
+
+// Something that was typed can't be used. The message is a sentence for the person who typed it.
+pub data BadInput { message: Text }
+
+// Returns the number alone, as it would be typed.
+pub fn Unit.number(self, ticks: Size) -> Text {
+  if ticks % @ticks == 0 { "{ticks / @ticks}" } else { "{ticks / @ticks}.5" }
+}
+
+pub fn Unit.show(self, ticks: Size) -> Text { "{@number(ticks)} {@symbol}" }
+
+// Splits a length into its meters or feet, and its centimeters or inches.
+fn Unit.parts(self, text: Str) -> (Text, Text) {
+  plain = text.lower_ascii().replace("'", "ft").replace(`"`, "in")
+  (first, rest) = plain.trim().trim_suffix(@symbol).cut_text(@large_symbol)
+  small = rest else return ("0", first)
+  (first, if small.is_blank() { "0" } else { small })
+}
+
+fn thousandths(text: Str) -> i128? {
+  (whole, after_point) = text.trim().cut('.')
+  places = after_point else ""
+  if places.size > 3 { return none }
+  i128(try "{whole}{places}".parse_digits(10)) * Int(10).pow(3 - places.size)
+}
+
+// A length that falls between two ticks is refused, since rounding it could make a piece seem to
+// fit.
+pub fn Unit.read_distance(self, text: Str) -> Distance {
+  (large_text, small_text) = @parts(text)
+  (some(large), some(small)) = (thousandths(large_text), thousandths(small_text))
+    else fail BadInput { message: "Give a length such as {@example}." }
+
+  total = large * @large_ticks + small * @ticks
+  if total % 1000 != 0 {
+    fail BadInput { message: "Round it to the nearest {@show(1)}." }
+  }
+
+  Distance.of(total / 1000) else fail BadInput { message: "It can't be over {@show(max_length)}." }
+}
+
+pub fn Unit.read_length(self, text: Str) -> Length {
+  Length.of(@read_distance(text)) else fail BadInput { message: "It can't be 0." }
+}
