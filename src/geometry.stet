@@ -12,6 +12,11 @@ pub type Coordinate = Int where -max_length <= it <= max_length
 
 pub data Point { x: Coordinate, y: Coordinate }
 
+// A position in half ticks, so that the middle of any rectangle or gap is one.
+pub data Spot { x: Int, y: Int }
+
+pub fn Point.spot(self) -> Spot { Spot { x: 2 * @x, y: 2 * @y } }
+
 // These are in clockwise order.
 pub table Direction | dx: Int | dy: Int {
   up                | 0       | -1
@@ -31,6 +36,7 @@ pub data Rect { left: Int, top: Int, right: Int, bottom: Int }
 
 pub fn Rect.width(self) -> Int { @right - @left }
 pub fn Rect.height(self) -> Int { @bottom - @top }
+pub fn Rect.middle(self) -> Spot { Spot { x: @left + @right, y: @top + @bottom } }
 
 // Whether the rectangle covers the square of floor whose top left corner is at x and y.
 pub spec fn Rect.covers(self, x: Int, y: Int) -> Bool {
@@ -72,12 +78,12 @@ pub fn Segment.direction(self) -> Direction? {
 
 // This is positive on the right hand of someone who walks along the segment, negative on the left
 // hand, and 0 on its line.
-pub fn Segment.side_of(self, x: Int, y: Int) -> Int {
-  (@to.x - @from.x) * (y - @from.y) - (@to.y - @from.y) * (x - @from.x)
+pub fn Segment.side_of(self, spot: Spot) -> Int {
+  (@to.x - @from.x) * (spot.y - 2 * @from.y) - (@to.y - @from.y) * (spot.x - 2 * @from.x)
 }
 
 fn Segment.is_to_one_side_of(self, line: Segment) -> Bool {
-  (first, second) = (line.side_of(@from.x, @from.y), line.side_of(@to.x, @to.y))
+  (first, second) = (line.side_of(@from.spot()), line.side_of(@to.spot()))
   (first > 0 and second > 0) or (first < 0 and second < 0)
 }
 
@@ -92,10 +98,10 @@ pub fn Segment.meets(self, other: Segment) -> Bool {
 pub fn Segment.cuts(self, rect: Rect) -> Bool {
   if not @bounds().overlaps(rect) { return false }
   sides = [
-    @side_of(rect.left, rect.top),
-    @side_of(rect.right, rect.top),
-    @side_of(rect.right, rect.bottom),
-    @side_of(rect.left, rect.bottom),
+    @side_of(Spot { x: 2 * rect.left, y: 2 * rect.top }),
+    @side_of(Spot { x: 2 * rect.right, y: 2 * rect.top }),
+    @side_of(Spot { x: 2 * rect.right, y: 2 * rect.bottom }),
+    @side_of(Spot { x: 2 * rect.left, y: 2 * rect.bottom }),
   ]
   sides.any(side => side > 0) and sides.any(side => side < 0)
 }

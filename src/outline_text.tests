@@ -1,0 +1,52 @@
+fn metric(text: Str) -> Outline { read_outline(text, :centimeters) }
+
+fn refusal(text: Str) -> Text {
+  _ = metric(text) catch e { return e.message }
+  "accepted"
+}
+
+test "a rectangle can be typed in several ways" {
+  text =
+    each("400 x 300", "4m X 3m", "right 400, down 300, left 400, up 300", "R 4 m, d 300, l 400,")
+  expect metric(text) == Outline.rectangle(400, 300)
+}
+
+test "a walk may start at any corner, go either way around and have slanted walls" {
+  text = "up 250, left 50 up 50, left 350, down 300, right 400"
+  expect metric(text).corners[0] == Point { x: 400, y: 300 }
+  expect write_outline(metric(text), :centimeters) == text
+}
+
+test "feet and inches" {
+  expect read_outline(`right 12' 6", down 10', left 150`, :inches) == Outline.rectangle(300, 240)
+}
+
+test "walls that don't make a room are refused" {
+  expect refusal(each("", "400, 300", "right 1,, down 1")) == syntax_help
+  expect refusal("right 400") == "A room needs three walls or more."
+  expect refusal("right 400 down 300 left 400") == "Put a comma between walls."
+  expect refusal("right 400, down 300, left 398")
+    == "The walls don't meet yet. The start is left 2 up 300 from the end."
+  expect refusal("r 90m, r 90m, d 1, l 90m, l 90m") == "A room can't be over 10000 cm across."
+}
+
+test "walls can't cross, touch or double back" {
+  text =
+    each("r 9, d 9, l 4, u 12, l 5", "r 9, d 9, l 4 u 9, l 5 d 9", "r 9, l 4, d 5, l 5", "r 4, r 4")
+  expect refusal(text) == "The walls run into each other."
+}
+
+type Short = Int where 1 <= it <= 6
+
+test "a stepped outline reads back as it's written" (
+  unit: Unit,
+  steps: List<(Short, Short, Bool)>,
+) {
+  var text = "right 1, down 1"
+  for (across, down, is_slanted) in steps {
+    text.add(", right {across}{if is_slanted { "" } else { "," }} down {down}")
+  }
+
+  shape = read_outline("{text}, down 1, left {1 + steps.sum(step => step.0)}", unit)
+  expect read_outline(write_outline(shape, unit), unit) == shape
+}
