@@ -12,6 +12,10 @@ pub type Coordinate = Int where -max_length <= it <= max_length
 
 pub data Point { x: Coordinate, y: Coordinate }
 
+pub fn Point.moved(self, dx: Int, dy: Int) -> Point? {
+  Point { x: try Coordinate.of(@x + dx), y: try Coordinate.of(@y + dy) }
+}
+
 // A position in half ticks, so that the middle of any rectangle or gap is one.
 pub data Spot { x: Int, y: Int }
 
@@ -57,6 +61,11 @@ pub fn Rect.beside(self, side: Direction, depth: Int) -> Rect {
     :left => Rect { ..self, left: @left - depth, right: @left }
   }
 }
+
+// A straight edge that looks one way, such as the front of a dresser or a doorway seen from inside.
+pub data Face { edge: Rect, facing: Direction }
+
+pub fn Face.ahead(self, depth: Int) -> Rect { @edge.beside(@facing, depth) }
 
 pub data Segment { from: Point, to: Point }
 
