@@ -85,3 +85,8 @@ fn passes_right_of(wall: Segment, spot: Spot) -> Bool {
 pub fn Outline.holds(self, rect: Rect) -> Bool {
   @contains(rect.middle()) and not @walls().any(wall => wall.cuts(rect))
 }
+
+// The room is on the right hand of someone who walks clockwise along its walls.
+pub fn Outline.is_clockwise(self) -> Bool {
+  @walls().sum(wall => wall.from.x * wall.to.y - wall.to.x * wall.from.y) > 0
+}

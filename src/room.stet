@@ -1,0 +1,94 @@
+// A room's walls and its doors.
+import ./geometry { Direction, Distance, Face, Length, Rect }
+import ./names { Name }
+import ./outline { Outline }
+
+// How a door opens into the room. Left and right are as seen from inside, facing the door.
+pub table Swing | title: Str {
+  left          | "hinge left"
+  right         | "hinge right"
+  double        | "double"
+  away          | "slides or out"
+}
+
+// A closet is known by its door. `offset` is measured from the wall's left or top end on the plan.
+pub data Door { name: Name, wall: Size, offset: Distance, width: Length, swing: Swing }
+
+// The first door is the way in.
+pub type Room { pub readonly outline: Outline, pub readonly doors: List<Door> }
+  claim every door in @doors { misfit(@outline, door) is none }, "a door doesn't fit its wall"
+  claim not has_overlap(@doors), "two doors overlap"
+
+pub type DoorProblem = no_such_wall | slanted_wall | past_the_end | overlaps_another
+pub data BadDoor { name: Text, problem: DoorProblem }
+
+fn misfit(outline: Outline, door: Door) -> DoorProblem? {
+  wall = outline.walls().get(door.wall) else return :no_such_wall
+  if wall.direction() is none { return :slanted_wall }
+  length = wall.bounds().width() + wall.bounds().height()
+  if door.offset + door.width > length { :past_the_end } else { none }
+}
+
+fn Door.overlaps(self, other: Door) -> Bool {
+  @wall == other.wall and @offset < other.offset + other.width and other.offset < @offset + @width
+}
+
+spec fn has_overlap(doors: [Door]) -> Bool {
+  any j in 0..doors.size {
+    any i in 0..j { doors[i].overlaps(doors[j]) }
+  }
+}
+
+pub fn Room.of(take outline: Outline, take doors: List<Door>) -> Room {
+  for index, door in doors {
+    if misfit(outline, door) is some(problem) { fail BadDoor { name: door.name, problem } }
+    if doors[..index].any(other => other.overlaps(door)) {
+      fail BadDoor { name: door.name, problem: :overlaps_another }
+    }
+  }
+
+  Room { outline, doors }
+}
+
+// The opening in the wall, facing into the room.
+pub fn Room.doorway(self, index: Size) -> Face {
+  door = @doors[index]
+  wall = @outline.walls()[door.wall]
+  along = wall.direction() else panic("a door is never in a slanted wall")
+  var edge = wall.bounds()
+  if along.is_vertical() {
+    edge.top += door.offset
+    edge.bottom = edge.top + door.width
+  } else {
+    edge.left += door.offset
+    edge.right = edge.left + door.width
+  }
+
+  Face { edge, facing: along.turned(if @outline.is_clockwise() { 1 } else { -1 }) }
+}
+
+// The quarter circle that one leaf of a door passes over. The hinge is one corner of the square.
+pub data Sweep { square: Rect, hinge: Rect }
+
+pub fn Room.sweeps(self, index: Size) -> List<Sweep> {
+  (door, doorway) = (@doors[index], @doorway(index))
+  (left, right) = (doorway.facing.turned(1), doorway.facing.turned(-1))
+  hinged_ends: List<Direction> = match door.swing {
+    :left => [left]
+    :right => [right]
+    :double => [left, right]
+    :away => []
+  }
+
+  hinged_ends.map(end => {
+    radius = door.width.ceil_div(hinged_ends.size)
+    hinge = doorway.edge.beside(end, 0)
+    Sweep { square: hinge.beside(end.turned(2), radius).beside(doorway.facing, radius), hinge }
+  })
+}
+
+pub fn Sweep.hits(self, rect: Rect) -> Bool {
+  dx = max(0, max(rect.left - @hinge.left, @hinge.left - rect.right))
+  dy = max(0, max(rect.top - @hinge.top, @hinge.top - rect.bottom))
+  rect.overlaps(@square) and dx * dx + dy * dy < @square.width() * @square.width()
+}
