@@ -1,0 +1,87 @@
+// The rule for where a piece may stand. A layout is a list with a place for each piece, which is
+// none if the piece is left out of the room.
+import ./furniture { Piece, Placement }
+import ./outline { Outline }
+
+pub type Layout = List<Placement?>
+
+pub type Obstruction = wall | piece(Size)
+
+// Whether both pieces are solid, and stand on some of the same floor.
+pub fn collide(a: Piece, a_place: Placement?, b: Piece, b_place: Placement?) -> Bool {
+  (some(first), some(second)) = (a_place, b_place) else return false
+  not a.is_rug and not b.is_rug and a.footprint(first).overlaps(b.footprint(second))
+}
+
+pub fn is_inside(outline: Outline, piece: Piece, place: Placement?) -> Bool {
+  outline.holds(piece.footprint(place else return true))
+}
+
+// Every piece is inside the walls, and no two solid pieces overlap.
+pub spec fn is_sound(outline: Outline, pieces: [Piece], layout: [Placement?]) -> Bool {
+  layout.size == pieces.size
+    and every i in 0..pieces.size { is_inside(outline, pieces[i], layout[i]) }
+    and every i in 0..pieces.size {
+      every j in 0..pieces.size {
+        i == j or not collide(pieces[i], layout[i], pieces[j], layout[j])
+      }
+    }
+}
+
+// Says what keeps a piece from moving to this place, if anything does.
+pub fn obstruction(
+  outline: Outline,
+  pieces: [Piece],
+  layout: [Placement?],
+  index: Size,
+  place: Placement?,
+) -> Obstruction? {
+  require index < pieces.size, layout.size == pieces.size
+  claim (result is none)
+    == (is_inside(outline, pieces[index], place) and every other in 0..pieces.size {
+      other == index or not collide(pieces[index], place, pieces[other], layout[other])
+    })
+
+  if not is_inside(outline, pieces[index], place) { return :wall }
+  for other in 0..pieces.size {
+    if other != index and collide(pieces[index], place, pieces[other], layout[other]) {
+      return :piece(other)
+    }
+  }
+
+  none
+}
+
+// This says what soundness is for, without relying on `collide` or `overlaps`.
+pub proof fn no_floor_is_under_two_solid_pieces(
+  outline: Outline,
+  pieces: [Piece],
+  layout: [Placement?],
+  i: Size,
+  j: Size,
+  x: Int,
+  y: Int,
+) {
+  require is_sound(outline, pieces, layout), i < j < pieces.size
+  claim if layout[i] is some(first)
+      and layout[j] is some(second)
+      and not pieces[i].is_rug
+      and not pieces[j].is_rug {
+    not (pieces[i].footprint(first).covers(x, y) and pieces[j].footprint(second).covers(x, y))
+  }
+}
+
+// Nothing else counts as a collision, so rugs and working space are in nobody's way.
+pub proof fn a_collision_takes_shared_floor(
+  a: Piece,
+  first: Placement,
+  b: Piece,
+  second: Placement,
+) {
+  require collide(a, first, b, second)
+  claim not a.is_rug and not b.is_rug
+
+  spec x = max(first.corner.x, second.corner.x)
+  spec y = max(first.corner.y, second.corner.y)
+  claim a.footprint(first).covers(x, y) and b.footprint(second).covers(x, y)
+}

@@ -1,0 +1,65 @@
+// All that a user enters: a room, its furniture and the ways of arranging it. Only this module can
+// change a plan, and every change keeps every arrangement sound.
+import ./furniture { Piece, Placement }
+import ./geometry { Length }
+import ./layout { Layout, Obstruction, is_sound, obstruction }
+import ./names { Name }
+import ./room { Room }
+import ./units { Unit }
+
+pub data Arrangement { name: Name, layout: Layout }
+
+// `layout` is the one that's being worked on, and `walker` is the width of the person.
+pub type Plan {
+  pub readonly unit: Unit,
+  pub walker: Length,
+  pub readonly room: Room,
+  pub readonly pieces: List<Piece>,
+  pub readonly layout: Layout,
+  pub readonly saved: List<Arrangement>,
+}
+  claim is_sound(@room.outline, @pieces, @layout), "the furniture doesn't fit as it's placed"
+  claim every each in @saved { is_sound(@room.outline, @pieces, each.layout) },
+    "a saved arrangement doesn't fit"
+
+pub fn Plan.new(unit: Unit, take room: Room) -> Plan {
+  walker: Length = match unit {
+    :centimeters => 60
+    :inches => 24 * unit.ticks
+  }
+
+  Plan { unit, walker, room, pieces: [], layout: [], saved: [] }
+}
+
+pub fn Plan.obstruction(self, index: Size, place: Placement?) -> Obstruction? {
+  require index < @pieces.size
+
+  obstruction(@room.outline, @pieces, @layout, index, place)
+}
+
+// Moves a piece straight to a place, or out of the room.
+pub fn Plan.place(edit self, index: Size, place: Placement?) {
+  require index < @pieces.size
+  spec wanted = (old @layout).with_item_at(index, place)
+  claim succeeds == is_sound(@room.outline, @pieces, wanted)
+  claim @layout == if succeeds { wanted } else { old @layout }
+  claim @saved == old @saved and @pieces == old @pieces and @room == old @room
+
+  if @obstruction(index, place) is some(reason) { fail reason }
+  @layout[index] = place
+}
+
+// The piece starts outside the room.
+pub fn Plan.add_piece(edit self, take piece: Piece) {
+  @pieces.push(piece)
+  @layout.push(none)
+  for edit arrangement in @saved { arrangement.layout.push(none) }
+}
+
+pub fn Plan.remove_piece(edit self, index: Size) {
+  require index < @pieces.size
+
+  _ = @pieces.remove(index)
+  _ = @layout.remove(index)
+  for edit arrangement in @saved { _ = arrangement.layout.remove(index) }
+}
