@@ -52,6 +52,29 @@ pub fn obstruction(
   none
 }
 
+// Takes out each piece that no longer fits after the walls have changed.
+pub fn within_walls(outline: Outline, pieces: [Piece], layout: [Placement?]) -> Layout {
+  require layout.size == pieces.size
+  claim result.size == layout.size
+  claim every i in 0..layout.size {
+    result[i] == if is_inside(outline, pieces[i], layout[i]) { layout[i] } else { none }
+  }
+
+  List.filled_by(layout.size, i => if is_inside(outline, pieces[i], layout[i]) {
+    layout[i]
+  } else {
+    none
+  })
+}
+
+// Takes out one piece if it no longer fits after it was measured again.
+pub fn refitted(outline: Outline, pieces: [Piece], take layout: Layout, index: Size) -> Layout {
+  require index < pieces.size, layout.size == pieces.size
+
+  if obstruction(outline, pieces, layout, index, layout[index]) is not none { layout[index] = none }
+  layout
+}
+
 // This says what soundness is for, without relying on `collide` or `overlaps`.
 pub proof fn no_floor_is_under_two_solid_pieces(
   outline: Outline,

@@ -2,7 +2,7 @@
 // change a plan, and every change keeps every arrangement sound.
 import ./furniture { Piece, Placement }
 import ./geometry { Length }
-import ./layout { Layout, Obstruction, is_sound, obstruction }
+import ./layout { Layout, Obstruction, is_sound, obstruction, refitted, within_walls }
 import ./names { Name }
 import ./room { Room }
 import ./units { Unit }
@@ -62,4 +62,52 @@ pub fn Plan.remove_piece(edit self, index: Size) {
   _ = @pieces.remove(index)
   _ = @layout.remove(index)
   for edit arrangement in @saved { _ = arrangement.layout.remove(index) }
+}
+
+// The piece is taken out of each arrangement where it no longer fits.
+pub fn Plan.replace_piece(edit self, index: Size, take piece: Piece) {
+  require index < @pieces.size
+
+  @pieces[index] = piece
+  @layout = refitted(@room.outline, @pieces, @layout, index)
+  for edit each in @saved {
+    each.layout = refitted(@room.outline, @pieces, each.layout, index)
+  }
+}
+
+// Pieces that the new walls would cut are taken out, in every arrangement.
+pub fn Plan.replace_room(edit self, take room: Room) {
+  @room = room
+  @layout = within_walls(@room.outline, @pieces, @layout)
+  for edit each in @saved {
+    each.layout = within_walls(@room.outline, @pieces, each.layout)
+  }
+}
+
+pub fn Plan.find_saved(self, name: Str) -> Size? { @saved.find_where(each => each.name == name) }
+
+// This replaces any arrangement of the same name.
+pub fn Plan.save_arrangement(edit self, name: Name) {
+  claim @saved.has(Arrangement { name, layout: @layout }) and @layout == old @layout
+  claim every i, each in old @saved { each.name == name or @saved[i] == each }
+
+  arrangement = Arrangement { name, layout: @layout }
+  if @find_saved(name) is some(index) {
+    @saved[index] = arrangement
+  } else {
+    @saved.push(arrangement)
+  }
+}
+
+pub fn Plan.open_arrangement(edit self, index: Size) {
+  require index < @saved.size
+  claim @saved == old @saved and @layout == @saved[index].layout
+
+  @layout = @saved[index].layout
+}
+
+pub fn Plan.delete_arrangement(edit self, index: Size) {
+  require index < @saved.size
+
+  _ = @saved.remove(index)
 }

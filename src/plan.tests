@@ -37,3 +37,33 @@ test "removing a piece leaves the others where they are" {
   plan.remove_piece(0)
   expect plan.pieces == [box("Desk", 100, 50)] and plan.layout == [at(300, 0)]
 }
+
+test "a saved arrangement comes back as it was saved" {
+  var plan = sofa_and_desk()
+  plan.save_arrangement("First")
+  plan.place(1, at(100, 100))
+  plan.save_arrangement("Second")
+  plan.place(1, none)
+  plan.save_arrangement("Second")
+  plan.open_arrangement(0)
+  expect plan.layout == sofa_and_desk().layout
+  plan.delete_arrangement(0)
+  expect plan.saved == [Arrangement { name: "Second", layout: [at(0, 210), none] }]
+}
+
+test "a piece that has grown leaves only the arrangements that it doesn't fit" {
+  var plan = sofa_and_desk()
+  plan.save_arrangement("Apart")
+  plan.place(1, at(200, 210))
+  plan.save_arrangement("Together")
+  plan.replace_piece(0, box("Sofa", 201, 90))
+  expect plan.layout == [none, at(200, 210)] and plan.saved[1].layout == plan.layout
+  expect plan.saved[0].layout == sofa_and_desk().layout
+}
+
+test "a smaller room keeps the pieces that still fit" {
+  var plan = sofa_and_desk()
+  plan.save_arrangement("First")
+  plan.replace_room(empty_room("399 x 300").room)
+  expect plan.layout == [at(0, 210), none] and plan.saved[0].layout == plan.layout
+}
