@@ -21,6 +21,10 @@ pub data Spot { x: Int, y: Int }
 
 pub fn Point.spot(self) -> Spot { Spot { x: 2 * @x, y: 2 * @y } }
 
+pub fn Spot.squared_distance(self, other: Spot) -> Int {
+  (@x - other.x) * (@x - other.x) + (@y - other.y) * (@y - other.y)
+}
+
 // These are in clockwise order.
 pub table Direction | dx: Int | dy: Int {
   up                | 0       | -1

@@ -1,7 +1,7 @@
 // All that a user enters: a room, its furniture and the ways of arranging it. Only this module can
 // change a plan, and every change keeps every arrangement sound.
 import ./furniture { Piece, Placement }
-import ./geometry { Length }
+import ./geometry { Length, Rect }
 import ./layout { Layout, Obstruction, is_sound, obstruction, refitted, within_walls }
 import ./names { Name }
 import ./room { Room }
@@ -35,6 +35,22 @@ pub fn Plan.obstruction(self, index: Size, place: Placement?) -> Obstruction? {
   require index < @pieces.size
 
   obstruction(@room.outline, @pieces, @layout, index, place)
+}
+
+// The index and the footprint of each solid piece that's in the room.
+pub fn Plan.solids(self) -> List<(Size, Rect)> {
+  claim every i, piece in @pieces {
+    if @layout[i] is some(place) and not piece.is_rug { result.has((i, piece.footprint(place))) }
+  }
+
+  var solids = List<(Size, Rect)>()
+  for index, piece in @pieces {
+    if @layout[index] is some(place) and not piece.is_rug {
+      solids.push((index, piece.footprint(place)))
+    }
+  }
+
+  solids
 }
 
 // Moves a piece straight to a place, or out of the room.

@@ -1,0 +1,29 @@
+import ./samples { at, box, empty_room, furnished }
+
+test "a slide stops against a wall or a piece, however thin" {
+  var plan = furnished(empty_room(), [
+    (box("Stool", 3, 3), at(100, 100)),
+    (box("Screen", 1, 200), at(105, 0)),
+  ])
+  expect slide(edit plan, 0, :right, 10) fails :piece(1)
+  expect slide(edit plan, 0, :up, 500) fails :wall
+  slide(edit plan, 0, :down, 10)
+  expect plan.layout[0] == at(102, 10)
+}
+
+test "the nearest fit is against what was in the way" {
+  plan = furnished(empty_room(), [
+    (box("Desk", 100, 50), at(0, 0)),
+    (box("Bed", 140, 200), at(260, 100)),
+  ])
+  expect nearest_fit(plan, 0, at(20, 20)) == at(20, 20)
+  expect nearest_fit(plan, 0, at(170, 270)) == at(160, 250)
+}
+
+test "a new piece goes in the middle, turned if that's the only way" {
+  var plan = empty_room("200 x 300")
+  for width in [200, 300, 301] { plan.add_piece(box("Sofa", width, 90)) }
+  expect find_room(plan, 0) == at(0, 105)
+  expect find_room(plan, 1) == at(55, 0, :right)
+  expect find_room(plan, 2) is none
+}
