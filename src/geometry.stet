@@ -68,6 +68,7 @@ pub fn Rect.beside(self, side: Direction, depth: Int) -> Rect {
 
 // A straight edge that looks one way, such as the front of a dresser or a doorway seen from inside.
 pub data Face { edge: Rect, facing: Direction }
+  where if facing.is_vertical() { edge.top == edge.bottom } else { edge.left == edge.right }
 
 pub fn Face.ahead(self, depth: Int) -> Rect { @edge.beside(@facing, depth) }
 
