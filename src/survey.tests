@@ -1,0 +1,79 @@
+import ./furniture { Piece, Placement, WorkingSpace }
+import ./room { Door }
+import ./samples { at, box, empty_room, entrance, furnished }
+import ./wording { describe }
+
+const closet = Door { name: "Closet", wall: 2, offset: 0, width: 100, swing: :away }
+const dresser = Piece { name: "Dresser", width: 100, depth: 50, space: WorkingSpace { front: 70 } }
+const plant = Piece { name: "Plant", width: 20, depth: 20, access: :not_used }
+
+fn findings(items: [(Piece, Placement)]) -> List<Text> {
+  plan = furnished(empty_room(doors: [entrance, closet]), items)
+  Survey(plan).problems().map(problem => describe(plan, problem))
+}
+
+test "a piece blocks a door by standing in its swing or against its opening" {
+  expect findings([(plant, at(5, 79))]) == ["Plant blocks Door."]
+  expect findings([(plant, at(90, 280))]) == ["Plant blocks Closet."]
+  expect findings([(plant, each(at(5, 80), at(100, 280)))]).is_empty()
+}
+
+test "drawers are blocked by a piece or a wall" {
+  expect findings([(dresser, at(200, 0)), (plant, at(290, 119))])
+    == ["Dresser needs 70 cm at its front, but Plant is in the way."]
+  expect findings([(dresser, at(200, 181))])
+    == ["Dresser needs 70 cm at its front, but a wall is in the way."]
+  expect findings([(dresser, at(200, 0)), (plant, at(290, 120))]).is_empty()
+}
+
+test "two pieces may share working space" {
+  expect findings([(dresser, at(200, 0)), (dresser, at(200, 120, :up))]).is_empty()
+}
+
+test "a rug blocks nothing" {
+  rug = Piece { ..box("Rug", 400, 300), is_rug: true }
+  expect findings([(dresser, at(200, 0)), (rug, at(0, 0))]).is_empty()
+}
+
+test "a closet can be cut off" {
+  screen = Piece { ..box("Screen", 350, 5), access: :not_used }
+  expect findings([(screen, at(0, 150))])
+    == ["Closet is cut off: only 50 cm between Screen and wall 2."]
+}
+
+test "a bed for two needs both of its sides" {
+  bed = Piece { ..box("Bed", 140, 200), access: :both_sides }
+  expect findings([(bed, at(215, 0))])
+    == ["Bed's right side is cut off: only 45 cm between Bed and wall 2."]
+  expect findings([(Piece { ..bed, access: :either_side }, at(215, 0))]).is_empty()
+}
+
+test "only the usable side counts" {
+  desk = box("Desk", 100, 50)
+  expect findings([(desk, at(200, 0, :up))]) == ["Desk is cut off: no gap between Desk and wall 1."]
+  expect findings([(Piece { ..desk, access: :anywhere }, at(200, 0, :up))]).is_empty()
+}
+
+test "a doorway that's too narrow is pointed out, even in an empty room" {
+  var plan = empty_room()
+  plan.walker = 81
+  expect Survey(plan).problems().map(problem => describe(plan, problem))
+    == ["Door is cut off: the doorway is only 80 cm wide."]
+}
+
+test "each piece has a status" {
+  var plan = furnished(empty_room(), [
+    (dresser, at(200, 0)),
+    (dresser, at(200, 181)),
+    (dresser, at(300, 0, :up)),
+    (plant, at(0, 280)),
+  ])
+  plan.add_piece(dresser)
+  statuses = List.filled_by(5, index => Survey(plan).status(plan, :piece(index)))
+  expect statuses == [:reachable, :blocked, :cut_off, :placed, :left_out]
+}
+
+test "nothing is reachable in a room with no door" {
+  plan = furnished(empty_room(doors: []), [(dresser, at(200, 0))])
+  expect Survey(plan).status(plan, :piece(0)) == :placed
+}

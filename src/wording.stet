@@ -1,0 +1,64 @@
+// Findings in words, for the screen and for paper.
+import ./furniture { Side }
+import ./layout { Obstruction }
+import ./pinch { Pinch }
+import ./plan { Plan }
+import ./site { Owner }
+import ./survey { Goal, Item, Problem }
+
+pub fn item_name(plan: Plan, item: Item) -> Text {
+  match item {
+    :piece(index) => plan.pieces[index].name
+    :door(index) => plan.room.doors[index].name
+  }
+}
+
+pub fn obstruction_name(plan: Plan, obstruction: Obstruction) -> Text {
+  match obstruction {
+    :wall => "a wall"
+    :piece(index) => plan.pieces[index].name
+  }
+}
+
+fn owner_name(plan: Plan, owner: Owner) -> Text {
+  match owner {
+    :wall(index) => "wall {index + 1}"
+    :piece(index) => plan.pieces[index].name
+  }
+}
+
+table side_name(side: Side) -> Str {
+  :front => "front"
+  :left  => "left side"
+  :back  => "back"
+  :right => "right side"
+}
+
+pub fn describe(plan: Plan, problem: Problem) -> Text {
+  match problem {
+    :door_blocked(door, piece) => "{plan.pieces[piece].name} blocks {plan.room.doors[door].name}."
+    :space_blocked(index, side, culprit) => {
+      piece = plan.pieces[index]
+      needs = "{piece.name} needs {plan.unit.show(piece.space.at(side))} at its {side_name(side)}"
+      "{needs}, but {obstruction_name(plan, culprit)} is in the way."
+    }
+    :cut_off(goal, pinch) => "{goal_name(plan, goal)} is cut off: {describe_pinch(plan, pinch)}."
+  }
+}
+
+fn goal_name(plan: Plan, goal: Goal) -> Text {
+  name = item_name(plan, goal.item)
+  if goal.sides is [side] and side != :front { "{name}'s {side_name(side)}" } else { name }
+}
+
+fn describe_pinch(plan: Plan, pinch: Pinch) -> Text {
+  match pinch {
+    :between(first, second, gap) if first == second =>
+      "the doorway is only {plan.unit.show(gap.width())} wide"
+    :between(first, second, gap) => {
+      size = if gap.width() == 0 { "no gap" } else { "only {plan.unit.show(gap.width())}" }
+      "{size} between {owner_name(plan, first)} and {owner_name(plan, second)}"
+    }
+    :crowded(owner, _) => "{owner_name(plan, owner)} leaves no room to stand there"
+  }
+}
