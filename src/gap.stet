@@ -1,5 +1,5 @@
 // The narrowest place between two shapes.
-import ./geometry { Rect, Spot }
+import ./geometry { Rect, Spot, round_div }
 import ./shape { Shape }
 
 // A line across a gap, from the first shape to the second.
@@ -18,13 +18,9 @@ pub fn nearest_spot(shape: Shape, spot: Spot) -> Spot {
       (from, to) = (wall.from.spot(), wall.to.spot())
       (dx, dy, whole) = (to.x - from.x, to.y - from.y, from.squared_distance(to))
       along = ((spot.x - from.x) * dx + (spot.y - from.y) * dy).clamp(0, whole)
-      Spot { x: from.x + rounded(dx * along, whole), y: from.y + rounded(dy * along, whole) }
+      Spot { x: from.x + round_div(dx * along, whole), y: from.y + round_div(dy * along, whole) }
     }
   }
-}
-
-fn rounded(numerator: Int, denominator: Int) -> Int {
-  (2 * numerator + denominator).floor_div(2 * denominator)
 }
 
 fn corners(shape: Shape) -> List<Spot> {

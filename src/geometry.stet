@@ -66,6 +66,13 @@ pub fn Rect.beside(self, side: Direction, depth: Int) -> Rect {
   }
 }
 
+// The outermost strip of the rectangle itself, one unit thick.
+pub fn Rect.rim(self, side: Direction) -> Rect { @beside(side, 0).beside(side.turned(2), 1) }
+
+pub fn Rect.grown(self, dx: Int, dy: Int) -> Rect {
+  Rect { left: @left - dx, top: @top - dy, right: @right + dx, bottom: @bottom + dy }
+}
+
 // A straight edge that looks one way, such as the front of a dresser or a doorway seen from inside.
 pub data Face { edge: Rect, facing: Direction }
   where if facing.is_vertical() { edge.top == edge.bottom } else { edge.left == edge.right }
@@ -118,4 +125,9 @@ pub fn Segment.cuts(self, rect: Rect) -> Bool {
     @side_of(Spot { x: 2 * rect.left, y: 2 * rect.bottom }),
   ]
   sides.any(side => side > 0) and sides.any(side => side < 0)
+}
+
+// Divides, and rounds to the nearest whole number.
+pub fn round_div(numerator: Int, denominator: Int) -> Int {
+  (2 * numerator + denominator).floor_div(2 * denominator)
 }

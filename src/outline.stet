@@ -1,5 +1,5 @@
 // The walls of a room, which make one loop that never touches itself.
-import ./geometry { Length, Point, Rect, Segment, Spot }
+import ./geometry { Face, Length, Point, Rect, Segment, Spot }
 
 // Wall n runs from corner n to the next corner.
 pub type Outline { pub readonly corners: List<Point> }
@@ -86,7 +86,10 @@ pub fn Outline.holds(self, rect: Rect) -> Bool {
   @contains(rect.middle()) and not @walls().any(wall => wall.cuts(rect))
 }
 
-// The room is on the right hand of someone who walks clockwise along its walls.
-pub fn Outline.is_clockwise(self) -> Bool {
-  @walls().sum(wall => wall.from.x * wall.to.y - wall.to.x * wall.from.y) > 0
+// The side of a wall that faces into the room, unless the wall slants.
+pub fn Outline.face(self, wall: Segment) -> Face? {
+  // The room is on the right hand of someone who walks clockwise along its walls.
+  is_clockwise = @walls().sum(each => each.from.x * each.to.y - each.to.x * each.from.y) > 0
+  along = try wall.direction()
+  Face { edge: wall.bounds(), facing: along.turned(if is_clockwise { 1 } else { -1 }) }
 }

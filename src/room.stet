@@ -53,18 +53,17 @@ pub fn Room.of(take outline: Outline, take doors: List<Door>) -> Room {
 // The opening in the wall, facing into the room.
 pub fn Room.doorway(self, index: Size) -> Face {
   door = @doors[index]
-  wall = @outline.walls()[door.wall]
-  along = wall.direction() else panic("a door is never in a slanted wall")
-  var edge = wall.bounds()
-  if along.is_vertical() {
-    edge.top += door.offset
-    edge.bottom = edge.top + door.width
-  } else {
+  wall = @outline.face(@outline.walls()[door.wall]) else panic("a door is never in a slanted wall")
+  var edge = wall.edge
+  if wall.facing.is_vertical() {
     edge.left += door.offset
     edge.right = edge.left + door.width
+  } else {
+    edge.top += door.offset
+    edge.bottom = edge.top + door.width
   }
 
-  Face { edge, facing: along.turned(if @outline.is_clockwise() { 1 } else { -1 }) }
+  Face { ..wall, edge }
 }
 
 // The quarter circle that one leaf of a door passes over. The hinge is one corner of the square.
