@@ -1,4 +1,5 @@
 // The walls of a room, which make one loop that never touches itself.
+import json { Json }
 import ./geometry { Face, Length, Point, Rect, Segment, Spot }
 
 // Wall n runs from corner n to the next corner.
@@ -6,6 +7,8 @@ pub type Outline { pub readonly corners: List<Point> }
   claim @corners.size >= 3, "a room needs three walls or more"
   claim every corner in @corners { corner.x >= 0 and corner.y >= 0 }
   claim is_simple(@corners), "the walls run into each other"
+
+pub Outline is Json
 
 fn wall_from(corners: [Point], index: Size) -> Segment {
   require index < corners.size

@@ -1,5 +1,6 @@
 // All that a user enters: a room, its furniture and the ways of arranging it. Only this module can
 // change a plan, and every change keeps every arrangement sound.
+import json { Json }
 import ./furniture { Piece, Placement }
 import ./geometry { Length, Rect }
 import ./layout { Layout, Obstruction, is_sound, obstruction, refitted, within_walls }
@@ -126,4 +127,56 @@ pub fn Plan.delete_arrangement(edit self, index: Size) {
   require index < @saved.size
 
   _ = @saved.remove(index)
+}
+
+// A plan as its file holds it.
+pub data SavedPlan {
+  unit: Unit,
+  walker: Length,
+  room: Room,
+  pieces: List<Piece>,
+  layout: Layout,
+  saved: List<Arrangement>,
+}
+
+pub SavedPlan is Json
+pub Plan is Json { is_saved = true }
+
+// A file may have been edited by hand, so each piece is placed again under the usual rule.
+pub Plan is StandIn {
+  rejection = "the furniture doesn't fit as it's placed"
+
+  fn stand_in(self) -> SavedPlan {
+    SavedPlan {
+      unit: @unit,
+      walker: @walker,
+      room: @room,
+      pieces: @pieces,
+      layout: @layout,
+      saved: @saved,
+    }
+  }
+
+  fn from_stand_in(take file: SavedPlan) -> Plan? {
+    var plan = Plan(file.unit, file.room)
+    plan.walker = file.walker
+    for piece in file.pieces { plan.add_piece(piece) }
+    for each in file.saved {
+      if not plan.arrange(each.layout) { return none }
+      plan.saved.push(Arrangement { name: each.name, layout: plan.layout })
+    }
+
+    if plan.arrange(file.layout) { plan } else { none }
+  }
+}
+
+// Empties the room and places each piece. Returns false if one doesn't fit.
+fn Plan.arrange(edit self, places: [Placement?]) -> Bool {
+  if places.size != @pieces.size { return false }
+  @layout = List.filled(@pieces.size, none)
+  for index, place in places {
+    @place(index, place) catch _ { return false }
+  }
+
+  true
 }

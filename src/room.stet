@@ -1,4 +1,5 @@
 // A room's walls and its doors.
+import json { Json }
 import ./geometry { Direction, Distance, Face, Length, Rect }
 import ./names { Name }
 import ./outline { Outline }
@@ -17,7 +18,10 @@ pub data Door { name: Name, wall: Size, offset: Distance, width: Length, swing: 
 // The first door is the way in.
 pub type Room { pub readonly outline: Outline, pub readonly doors: List<Door> }
   claim every door in @doors { misfit(@outline, door) is none }, "a door doesn't fit its wall"
+  // allow(slow-guard): a room has only a few doors.
   claim not has_overlap(@doors), "two doors overlap"
+
+pub Room is Json
 
 pub type DoorProblem = no_such_wall | slanted_wall | past_the_end | overlaps_another
 pub data BadDoor { name: Text, problem: DoorProblem }

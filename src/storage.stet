@@ -1,0 +1,41 @@
+// Keeping the plan in its file.
+import io
+import json
+import ./plan { Plan }
+
+// `saved` is the plan that the file is known to hold. `ours` lists what the file may contain if
+// nobody else has touched it, which is more than one thing after a save that failed partway.
+pub type PlanFile { pub readonly saved: Plan?, ours: List<List<u8>> }
+
+pub data ChangedElsewhere {}
+
+pub ChangedElsewhere is Shown {
+  fn text(self) -> LogLine { "something else has changed the file" }
+}
+
+// A file that's missing is a plan that hasn't been started.
+pub fn PlanFile.open(path: Path) -> PlanFile {
+  bytes = io.read(path) catch io.Error { reason: :missing, .. } {
+    return PlanFile { saved: none, ours: [] }
+  }
+
+  PlanFile { saved: json.decode_saved<Plan>(bytes), ours: [bytes] }
+}
+
+pub fn encode(plan: Plan) -> Text { json.pretty(json.encode(plan)) + "\n" }
+
+pub fn PlanFile.save(edit self, path: Path, plan: Plan) {
+  if @saved == plan { return }
+  bytes = encode(plan).into_bytes()
+  @saved = none
+  @ours.push_unique(bytes)
+  io.update(path, wait: 1s, contents => {
+    if contents is some(found) and not @ours.any(known => known == found) {
+      fail ChangedElsewhere {}
+    }
+
+    bytes
+  })
+
+  (@saved, @ours) = (plan, [bytes])
+}

@@ -1,0 +1,61 @@
+import system { FakeDisk }
+import ./samples { bedroom }
+
+with Fs, Disk, FileInfo, FileControl = FakeDisk.new()
+
+fn wider() -> Plan {
+  var plan = bedroom()
+  plan.walker = 90
+  plan.save_arrangement("First")
+  plan
+}
+
+fn saved_bedroom() -> PlanFile {
+  var file = PlanFile.open("plan")
+  file.save("plan", bedroom())
+  file
+}
+
+test "a plan comes back as it was saved" {
+  var file = PlanFile.open("plan")
+  expect file.saved is none
+  file.save("plan", wider())
+  expect PlanFile.open("plan").saved == wider()
+}
+
+test "a file that breaks a rule is refused" {
+  (before, after) = each(
+    (`"x":245`, `"x":100`),  // The bed is on the chest.
+    (`"x":245`, `"x":291`),  // It's in a wall.
+    (`"wall":5`, `"wall":2`),
+    (`"wall":5`, `"wall":6`),
+    (`"x":440,"y":260`, `"x":0,"y":260`),
+    (`"width":150`, `"width":0`),
+    (`"name":"Bed"`, `"name":"\u001b[2J"`),
+    (`"layout":[`, `"layout":[null,`),
+    (`"saved":[]`, `"saved":[{"name":"Short","layout":[]}]`),
+  )
+  io.save("plan", json.encode(bedroom()).replace(before, after))
+  expect PlanFile.open("plan") fails json.Error { .. }
+}
+
+test "what someone else saved isn't overwritten" {
+  var first = PlanFile.open("plan")
+  _ = saved_bedroom()
+  expect first.save("plan", wider()) fails ChangedElsewhere {}
+  expect PlanFile.open("plan").saved == bedroom()
+}
+
+test "whatever goes wrong in a save, the file holds the old plan or the new, and saving can go on" {
+  var file = saved_bedroom()
+  simulate(() => {
+    file.save("plan", wider()) catch _ {}
+  })
+
+  found = PlanFile.open("plan").saved
+  expect found == bedroom() or found == wider()
+
+  next = each(bedroom(), wider())
+  file.save("plan", next)
+  expect PlanFile.open("plan").saved == next
+}
