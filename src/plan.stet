@@ -66,6 +66,12 @@ pub fn Plan.place(edit self, index: Size, place: Placement?) {
   @layout[index] = place
 }
 
+pub fn Plan.take_out(edit self, index: Size) {
+  require index < @pieces.size
+
+  @layout[index] = none
+}
+
 // The piece starts outside the room.
 pub fn Plan.add_piece(edit self, take piece: Piece) {
   @pieces.push(piece)

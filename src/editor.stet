@@ -1,0 +1,147 @@
+// A plan while it's being arranged: what's selected, what's lifted, and what can be undone.
+import ./drawing { Ghost }
+import ./furniture { Placement }
+import ./geometry { Direction }
+import ./moves
+import ./plan { Plan }
+import ./survey { Item, Survey }
+import ./wording { obstruction_name }
+
+// What's on show. While a piece is lifted, it's the plan as it would be if that were put down.
+pub data Scene { plan: Plan, survey: Survey, ghost: Ghost? }
+
+fn Scene.new(take plan: Plan, ghost: Ghost?) -> Frozen<Scene> {
+  Frozen.of(Scene { survey: Survey(plan), plan, ghost })
+}
+
+// A lifted piece keeps its old place in `plan` until it's put down.
+pub data Lift { piece: Size, place: Placement }
+
+pub type Editor {
+  pub readonly plan: Plan,
+  pub readonly scene: Frozen<Scene>,
+  pub readonly selected: Item? = none,
+  pub readonly lift: Lift? = none,
+  pub notice: Text = "",
+  past: List<Frozen<Plan>> = [],
+  // The piece that the last change slid. A run of slides is undone as one.
+  sliding: Size? = none,
+}
+
+pub fn Editor.new(plan: Plan) -> Editor {
+  Editor { plan, scene: Scene(plan, none), selected: items(plan).first() }
+}
+
+// All that can be selected, in the order that it's listed.
+pub fn items(plan: Plan) -> List<Item> {
+  List.filled_by(plan.pieces.size, i => Item.piece(i))
+    + List.filled_by(plan.room.doors.size, i => Item.door(i))
+}
+
+fn Editor.show(edit self, take plan: Plan) {
+  (@plan, @lift, @sliding) = (plan, none, none)
+  @scene = Scene(@plan, none)
+  if not (@selected is some(item) and items(@plan).has(item)) { @selected = items(@plan).first() }
+}
+
+// Makes a change that can be undone. A lifted piece goes back to where it was.
+pub fn Editor.change<E>(edit self, apply: fn(edit Plan) fails E) {
+  var changed = @plan
+  apply(edit changed)
+  if changed != @plan { @past.push(Frozen.of(@plan)) }
+  @show(changed)
+}
+
+pub fn Editor.undo(edit self) {
+  if @lift is not none { return @put_back() }
+  if @past.pop() is some(earlier) { @show(earlier) } else { @notice = "There's nothing to undo." }
+}
+
+pub fn Editor.select(edit self, item: Item) {
+  @put_back()
+  @selected = item
+}
+
+pub fn Editor.select_next(edit self, step: Int) {
+  all = items(@plan)
+  position = all.find(@selected else return) else panic("the selection is always an item")
+  @select(all[(position + step).floor_mod(all.size)])
+}
+
+// The selected piece and where it's shown, if it's lifted or in the room.
+pub fn Editor.in_hand(self) -> (Size, Placement)? {
+  some(:piece(index)) = @selected else return none
+  (index, try (@lift?.place else @plan.layout[index]))
+}
+
+pub fn Editor.slide(edit self, way: Direction, ticks: Size) {
+  (index, place) = @in_hand() else return
+  if @lift is not none {
+    corner = place.corner.moved(way.dx * ticks, way.dy * ticks) else return
+    wanted = Placement { ..place, corner }
+    is_in_sight = @plan.pieces[index].footprint(wanted).overlaps(@plan.room.outline.bounds())
+    if is_in_sight { @hold(index, wanted) }
+    return
+  }
+
+  var changed = @plan
+  moves.slide(edit changed, index, way, ticks) catch obstruction {
+    @notice = "{@plan.pieces[index].name} is against {obstruction_name(@plan, obstruction)}. Space lifts it."
+  }
+
+  if changed == @plan { return }
+  if @sliding != index { @past.push(Frozen.of(@plan)) }
+  @show(changed)
+  @sliding = index
+}
+
+// A piece that can't turn where it stands is nudged aside, or else lifted.
+pub fn Editor.turn(edit self, clockwise_quarters: Int) {
+  (index, place) = @in_hand() else return
+  piece = @plan.pieces[index]
+  wanted = piece.turned(place, clockwise_quarters) else return
+  if @lift is not none { return @hold(index, wanted) }
+
+  if moves.nearest_fit(@plan, index, wanted) is some(fit)
+      and piece.footprint(fit).overlaps(piece.footprint(place)) {
+    @put(index, fit)
+  } else {
+    @hold(index, wanted)
+    @notice = "There's no room to turn {piece.name} here, so it's lifted. Esc puts it back."
+  }
+}
+
+fn Editor.hold(edit self, piece: Size, place: Placement) {
+  @lift = Lift { piece, place }
+  var preview = @plan, ghost: Ghost? = none
+  preview.take_out(piece)
+  preview.place(piece, place) catch _ { ghost = Ghost { piece, place } }
+  @scene = Scene(preview, ghost)
+}
+
+fn Editor.put(edit self, index: Size, place: Placement) {
+  @change(plan => plan.place(index, place)) catch obstruction {
+    culprit = obstruction_name(@plan, obstruction)
+    @notice = "{@plan.pieces[index].name} can't go here: {culprit} is in the way."
+  }
+}
+
+// A lifted piece passes over everything. One that was left out is brought in.
+pub fn Editor.lift_or_put_down(edit self) {
+  if @lift is some(Lift { piece, place }) { return @put(piece, place) }
+  some(:piece(index)) = @selected else return
+  @hold(
+    index,
+    @plan.layout[index] else moves.find_room(@plan, index) else moves.centered(@plan, index, :down),
+  )
+}
+
+pub fn Editor.put_back(edit self) {
+  if @lift is not none { @show(@plan) }
+}
+
+pub fn Editor.leave_out(edit self) {
+  some(:piece(index)) = @selected else return
+  @change(plan => plan.take_out(index))
+  @notice = "{@plan.pieces[index].name} is left out. Space brings it back in."
+}
