@@ -1,7 +1,7 @@
 // A plan while it's being arranged: what's selected, what's lifted, and what can be undone.
 import ./drawing { Ghost }
 import ./furniture { Placement }
-import ./geometry { Direction }
+import ./geometry { Direction, Length }
 import ./moves
 import ./plan { Plan }
 import ./survey { Item, Survey }
@@ -144,4 +144,9 @@ pub fn Editor.leave_out(edit self) {
   some(:piece(index)) = @selected else return
   @change(plan => plan.take_out(index))
   @notice = "{@plan.pieces[index].name} is left out. Space brings it back in."
+}
+
+pub fn Editor.widen_walker(edit self, ticks: Int) {
+  width = Length.of(@plan.walker + ticks) else return
+  @change(plan => plan.walker = width)
 }

@@ -43,6 +43,8 @@ spec fn has_overlap(doors: [Door]) -> Bool {
   }
 }
 
+pub fn Room.without_doors(take outline: Outline) -> Room { Room { outline, doors: [] } }
+
 pub fn Room.of(take outline: Outline, take doors: List<Door>) -> Room {
   for index, door in doors {
     if misfit(outline, door) is some(problem) { fail BadDoor { name: door.name, problem } }

@@ -11,11 +11,17 @@ pub table Unit | symbol: Str | ticks: Int | large_symbol: Str | large_ticks: Int
 pub data BadInput { message: Text }
 
 // Returns the number alone, as it would be typed.
-pub fn Unit.number(self, ticks: Size) -> Text {
-  if ticks % @ticks == 0 { "{ticks / @ticks}" } else { "{ticks / @ticks}.5" }
-}
+pub fn Unit.number(self, ticks: Int) -> Text { "{F64(ticks) / F64(@ticks)}" }
 
 pub fn Unit.show(self, ticks: Size) -> Text { "{@number(ticks)} {@symbol}" }
+
+// How many ticks a piece slides at one press of a key: 10 cm, or 4 in.
+pub fn Unit.stride(self) -> Size {
+  match self {
+    :centimeters => 10
+    :inches => 8
+  }
+}
 
 // Splits a length into its meters or feet, and its centimeters or inches.
 fn Unit.parts(self, text: Str) -> (Text, Text) {

@@ -1,5 +1,5 @@
 // Findings in words, for the screen and for paper.
-import ./furniture { Side }
+import ./furniture { Piece, Placement, Side }
 import ./layout { Obstruction }
 import ./pinch { Pinch }
 import ./plan { Plan }
@@ -61,4 +61,14 @@ fn describe_pinch(plan: Plan, pinch: Pinch) -> Text {
     }
     :crowded(owner, _) => "{owner_name(plan, owner)} leaves no room to stand there"
   }
+}
+
+pub fn describe_size(plan: Plan, piece: Piece) -> Text {
+  "{plan.unit.number(piece.width)} × {plan.unit.show(piece.depth)}"
+}
+
+// A lifted piece may hang over the edge of the plan, and then its position is negative.
+pub fn describe_place(plan: Plan, place: Placement) -> Text {
+  (x, y) = (plan.unit.number(place.corner.x), plan.unit.number(place.corner.y))
+  "{x} from left, {y} from top, facing {place.facing.name}"
 }

@@ -1,0 +1,167 @@
+// The main screen: the floor plan, a list of what's on it, and what that blocks.
+import extra/term_ui as ui
+import extra/tui { Key, Style }
+import /src/app { App }
+import /src/drawing { draw_plan }
+import /src/editor { Editor, items }
+import /src/geometry { Direction }
+import /src/survey { Item, Problem }
+import /src/wording
+
+const sidebar_columns = 30
+
+pub fn show(edit app: App) {
+  ui.row(height: :fill, gap: 1, () => {
+    scene = app.editor.scene
+    ui.canvas(
+      (edit frame) => draw_plan(
+        edit frame,
+        scene.plan,
+        scene.survey,
+        app.editor.selected,
+        scene.ghost,
+      )
+    )
+    ui.column(width: :fixed(sidebar_columns), () => sidebar(app.editor))
+  })
+
+  status_line(app.editor)
+  ui.label(key_hints(app.editor), style: Style { dim: true })
+  moving_keys(edit app.editor)
+  other_keys(edit app)
+}
+
+fn sidebar(editor: Editor) {
+  ui.label("Person: {editor.plan.unit.show(editor.plan.walker)} wide", style: Style { bold: true })
+  ui.with_size((_, rows) => {
+    item_list(editor, max(1, rows / 2))
+    ui.separator()
+    problem_list(editor)
+  })
+}
+
+fn item_list(editor: Editor, max_rows: Size) {
+  (plan, all) = (editor.scene.plan, items(editor.plan))
+  position = all.find_where(item => editor.selected == item) else return
+  first = (position - max_rows / 2).clamp(0, max(0, all.size - max_rows))
+  for item in all[first..].first_items(max_rows) {
+    status = editor.scene.survey.status(plan, item)
+    ui.row(gap: 1, () => {
+      ui.label(
+        wording.item_name(plan, item),
+        style: Style { reverse: editor.selected == item },
+        width: :fill,
+      )
+      color: tui.Color = if status.is_bad {
+        :red
+      } else if status is :reachable {
+        :green
+      } else {
+        :usual
+      }
+
+      ui.label(status.title, style: Style { color }, width: :fixed(9))
+    })
+  }
+
+  if all.size > max_rows {
+    ui.label("and {all.size - max_rows} more", style: Style { dim: true })
+  }
+}
+
+fn concerns(problem: Problem, item: Item?) -> Bool {
+  item == problem.victim() or (item is some(:piece(index)) and problem.is_caused_by(index))
+}
+
+// The selected item's problems come first, in bold.
+fn problem_list(editor: Editor) {
+  scene = editor.scene
+  problems = scene.survey.problems().sorted_by(problem => not concerns(problem, editor.selected))
+  if scene.plan.room.doors.is_empty() {
+    ui.text("Press d to add a door, and see where you can walk.")
+  } else if problems.is_empty() {
+    ui.text("Nothing is blocked.", style: Style { color: :green })
+  }
+
+  ui.scroll(
+    "problems",
+    takes_focus: false,
+    () => for problem in problems {
+      ui.row(gap: 1, () => {
+        ui.label("!", style: Style { color: :red, bold: true }, width: :fixed(1))
+        style = Style { bold: concerns(problem, editor.selected) }
+        ui.text(wording.describe(scene.plan, problem), style: style, width: :fill)
+      })
+    },
+  )
+}
+
+fn status_line(editor: Editor) {
+  if not editor.notice.is_empty() {
+    return ui.text(editor.notice, style: Style { color: :yellow, bold: true })
+  }
+
+  plan = editor.plan
+  ui.label(match editor.selected {
+    some(:piece(index)) => {
+      place = if editor.in_hand() is some((_, held)) {
+        wording.describe_place(plan, held)
+      } else {
+        "left out"
+      }
+
+      "{plan.pieces[index].name}: {wording.describe_size(plan, plan.pieces[index])}, {place}"
+    }
+    some(:door(index)) => {
+      door = plan.room.doors[index]
+      "{door.name}: {plan.unit.show(door.width)} wide, {plan.unit.show(door.offset)} along wall {door.wall + 1}{if index == 0 { ", the way in" } else { "" }}"
+    }
+    none => ""
+  })
+}
+
+fn key_hints(editor: Editor) -> Str {
+  if editor.lift is none {
+    "arrows slide  r turn  Space lift  Tab next  ? help  q quit"
+  } else {
+    "Lifted:  arrows carry  r turn  Space put down  Esc put back"
+  }
+}
+
+table Steer | arrow: Key | letter: Char | capital: Char | way: Direction {
+  up        | :up        | 'k'          | 'K'           | :up
+  right     | :right     | 'l'          | 'L'           | :right
+  down      | :down      | 'j'          | 'J'           | :down
+  left      | :left      | 'h'          | 'H'           | :left
+}
+
+fn moving_keys(edit editor: Editor) {
+  stride = editor.plan.unit.stride()
+
+  // These are intercepted so that the list of problems doesn't take the arrows to scroll by.
+  ui.intercept_keys(event => {
+    :key(key, mods) = event else return false
+    steer = Steer.all.first_where(
+      each => [each.arrow, :char(each.letter), :char(each.capital)].has(key)
+    ) else return false
+    if mods is not :plain | :shift { return false }
+    editor.slide(steer.way, if mods is :shift or key == :char(steer.capital) { 1 } else { stride })
+    true
+  })
+
+  if ui.is_pressed(:char('r')) { editor.turn(1) }
+  if ui.is_pressed(:char('R')) { editor.turn(-1) }
+  if ui.is_pressed(:char(' ')) { editor.lift_or_put_down() }
+  if ui.is_pressed(:escape) { editor.put_back() }
+  if ui.is_pressed(:char('o')) { editor.leave_out() }
+  if ui.is_pressed(:tab) { editor.select_next(1) }
+  if ui.is_pressed(:tab, mods: :shift) { editor.select_next(-1) }
+  if ui.is_pressed(:char('+')) or ui.is_pressed(:char('=')) { editor.widen_walker(stride / 2) }
+  if ui.is_pressed(:char('-')) { editor.widen_walker(-stride / 2) }
+  if ui.is_pressed(:char('u')) { editor.undo() }
+}
+
+fn other_keys(edit app: App) {
+  if ui.is_pressed(:char('?')) { app.screen = :help }
+  if ui.is_pressed(:char('q')) { ui.quit() }
+}
