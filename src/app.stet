@@ -1,15 +1,54 @@
-// All the state of the interface.
+// All the state of the interface, and what happens when a form is accepted.
+import ./drafts { DoorDraft, RoomDraft, read_walker }
 import ./editor { Editor }
 import ./outline { Outline }
 import ./plan { Plan }
 import ./room { Room }
 
-pub type Screen = arranging | help
+pub type Form = room(RoomDraft) | door(DoorDraft) | walker(Text)
+pub type Screen = arranging | help | form(Form)
 
-pub data App { editor: Editor, screen: Screen = :arranging }
+// Until the user has entered a room, the editor holds a placeholder that's never shown or saved.
+pub data App { editor: Editor, has_room: Bool, screen: Screen }
 
 pub fn App.new(saved: Plan?) -> App {
-  App {
-    editor: Editor(saved else Plan(:centimeters, Room.without_doors(Outline.rectangle(400, 300)))),
+  if saved is some(plan) {
+    return App { editor: Editor(plan), has_room: true, screen: :arranging }
   }
+
+  placeholder = Plan(:centimeters, Room.without_doors(Outline.rectangle(1, 1)))
+  App { editor: Editor(placeholder), has_room: false, screen: :form(:room(RoomDraft {})) }
+}
+
+pub fn App.open(edit self, take form: Form) {
+  @editor.put_back()
+  @screen = :form(form)
+}
+
+pub fn App.edit_selected(edit self) {
+  if @editor.selected is some(:door(index)) { @open(:door(DoorDraft.of(@editor.plan, index))) }
+}
+
+// If this fails, nothing has changed and the form is still open.
+pub fn App.accept(edit self, form: Form) {
+  match form {
+    :room(draft) => {
+      room = draft.read(@editor.plan.room.doors)
+      if not @has_room { return @start(Plan(draft.unit, room)) }
+      @editor.remeasure(plan => plan.replace_room(room))
+    }
+    :door(draft) => {
+      (room, position) = (draft.read(@editor.plan), draft.position(@editor.plan))
+      @editor.change(plan => plan.replace_room(room))
+      @editor.select(:door(position))
+    }
+    :walker(typed) => @editor.change(plan => plan.walker = read_walker(typed, plan.unit))
+  }
+
+  @screen = :arranging
+}
+
+fn App.start(edit self, plan: Plan) {
+  self = App(plan)
+  @open(:door(DoorDraft.next(plan)))
 }

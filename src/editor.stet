@@ -150,3 +150,22 @@ pub fn Editor.widen_walker(edit self, ticks: Int) {
   width = Length.of(@plan.walker + ticks) else return
   @change(plan => plan.walker = width)
 }
+
+// Changes a measurement, and tells the user of each piece that had to be left out for it.
+pub fn Editor.remeasure(edit self, apply: fn(edit Plan)) {
+  before = @plan
+  @change(apply)
+  var losses = List<Text>()
+  for index, piece in @plan.pieces {
+    if @plan.layout[index] != before.layout[index] { losses.push(piece.name) }
+    for position, each in @plan.saved {
+      if each.layout[index] != before.saved[position].layout[index] {
+        losses.push("{piece.name} in \"{each.name}\"")
+      }
+    }
+  }
+
+  if not losses.is_empty() {
+    @notice = "Left out for lack of room: {losses.join(", ")}. u undoes it."
+  }
+}

@@ -25,7 +25,9 @@ const time_to_stop = 5s
 
 type State { app: App, file: PlanFile, save_failure: Text? = none }
 
-fn State.save(edit self, path: Path) { @file.save(path, @app.editor.plan) }
+fn State.save(edit self, path: Path) {
+  if @app.has_room { @file.save(path, @app.editor.plan) }
+}
 
 // Work goes on after a save fails, under a warning that stays until one succeeds.
 fn autosave(edit state: State, path: Path) {

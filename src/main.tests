@@ -81,3 +81,12 @@ test "it says so if there's no terminal" with scenarios {
     expect outcome.exit_code == 1 and outcome.stderr.contains("can't use the terminal")
   })
 }
+
+test "no file is made until a room is entered" with scenarios {
+  with_bedroom(() => {
+    process = start_command("new.json", has_terminal: true)
+    expect shows(process, "The room")
+    process.type_text("\x1b")
+    expect process.wait_for_exit(5s) == 0 and read_file("new.json") is none
+  })
+}

@@ -2,6 +2,7 @@
 import extra/term_ui as ui
 import ./app { App }
 import ./screens/arranging
+import ./screens/forms
 import ./screens/help
 
 // This runs again after every key or timer, so the state may change only inside a handler.
@@ -14,6 +15,7 @@ pub fn show(edit app: App) {
 
   match app.screen {
     :arranging => arranging.show(edit app)
+    :form(form) => forms.show(edit app, form)
     :help => help.show(edit app)
   }
 }

@@ -28,6 +28,8 @@ fn main() {
   :started(child) = exec.start("{program} room.json", options) else panic("it didn't start")
   terminal = Exec.stream(child, :input) else panic("it has no terminal")
   var screen = tui.Pane.new(80, 24, 0)
+  wait_for(terminal, edit screen, "The room")
+  terminal.add("400 x 300\r\t1\t20\t80\r".bytes)
   wait_for(terminal, edit screen, "60 cm")
   terminal.add("+".bytes)
   wait_for(terminal, edit screen, "65 cm")

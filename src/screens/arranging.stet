@@ -2,6 +2,7 @@
 import extra/term_ui as ui
 import extra/tui { Key, Style }
 import /src/app { App }
+import /src/drafts { DoorDraft, RoomDraft }
 import /src/drawing { draw_plan }
 import /src/editor { Editor, items }
 import /src/geometry { Direction }
@@ -162,6 +163,10 @@ fn moving_keys(edit editor: Editor) {
 }
 
 fn other_keys(edit app: App) {
+  if ui.is_pressed(:char('d')) { app.open(:door(DoorDraft.next(app.editor.plan))) }
+  if ui.is_pressed(:char('w')) { app.open(:room(RoomDraft.of(app.editor.plan))) }
+  if ui.is_pressed(:char('W')) { app.open(:walker("")) }
+  if ui.is_pressed(:char('e')) { app.edit_selected() }
   if ui.is_pressed(:char('?')) { app.screen = :help }
   if ui.is_pressed(:char('q')) { ui.quit() }
 }

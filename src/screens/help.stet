@@ -5,12 +5,15 @@ import /src/app { App }
 import /src/drawing
 
 const keys: List<(Text, Text)> = [
+  ("w", "change the walls"),
+  ("d", "add a door or a closet"),
+  ("e", "edit what's selected"),
   ("Tab, Shift-Tab", "select the next or the previous piece or door"),
   ("arrows, h j k l", "slide 10 cm or 4 in; with Shift, 1 cm or half an inch"),
   ("r, R", "turn clockwise, or the other way"),
   ("Space", "lift a piece over the others, or put it down; Esc puts it back"),
   ("o", "leave a piece out of this arrangement"),
-  ("+, -", "make the person wider or narrower"),
+  ("+, -, W", "make the person wider or narrower, or type their width"),
   ("PgUp, PgDn", "scroll the list of problems"),
   ("u", "undo"),
   ("q", "quit; the file is saved as you go"),

@@ -1,0 +1,118 @@
+// The forms, each under a drawing of the plan as it would be if the form were accepted.
+import extra/term_ui as ui
+import extra/tui { Style }
+import /src/app { App, Form }
+import /src/drafts { DoorDraft, Field, RoomDraft }
+import /src/drawing { draw_plan }
+import /src/plan { Plan }
+import /src/room { Room, Swing }
+import /src/survey { Survey }
+import /src/units { Unit }
+
+pub fn show(edit app: App, take form: Form) {
+  preview(app, form)
+  var is_accepted = false
+  ui.panel(title(app, form), () => {
+    // This takes Enter wherever the focus is.
+    ui.intercept_keys(event => {
+      is_accepted = event is :key(:enter, _)
+      is_accepted
+    })
+
+    fields(app, edit form)
+  })
+
+  app.screen = :form(form)
+  advice(app)
+  if is_accepted {
+    app.accept(form) catch e {
+      app.editor.notice = e.message
+      ui.focus(e.field.name)
+    }
+  }
+
+  if ui.is_pressed(:escape) {
+    if app.has_room { app.screen = :arranging } else { ui.quit() }
+  }
+}
+
+fn title(app: App, form: Form) -> Text {
+  unit = app.editor.plan.unit.name
+  match form {
+    :room(draft) => "The room, in {draft.unit.name}"
+    :door(_) => "A door or a closet, in {unit}"
+    :walker(_) => "The person, in {unit}"
+  }
+}
+
+fn preview(app: App, form: Form) {
+  (plan, scene) = (app.editor.plan, app.editor.scene)
+  match form {
+    :room(draft) => bare_room(draft.read([]) catch _ { return ui.spacer() })
+    :door(draft) => bare_room(draft.read(plan) catch _ { plan.room })
+    :walker(_) => ui.canvas((edit frame) => draw_plan(edit frame, scene.plan, scene.survey))
+  }
+}
+
+fn bare_room(room: Room) {
+  unsurveyed = Survey { reach: none, walks: [], blockages: [] }
+  ui.canvas((edit frame) => draw_plan(edit frame, Plan(:centimeters, room), unsurveyed))
+}
+
+fn advice(app: App) {
+  ui.column(height: :fixed(2), () => if not app.editor.notice.is_empty() {
+    ui.text(app.editor.notice, style: Style { color: :red, bold: true })
+  } else if Field.all.first_where(field => ui.has_focus(field.name)) is some(field) {
+    ui.text(field.hint)
+  })
+
+  ui.label("Tab next field  Enter accept  Esc cancel", style: Style { dim: true })
+}
+
+fn fields(app: App, edit form: Form) {
+  match edit form {
+    :room(draft) => room_fields(edit draft, asks_unit: not app.has_room)
+    :door(draft) => door_fields(edit draft, app.editor.plan)
+    :walker(typed) => input(:walker, edit typed)
+  }
+}
+
+fn room_fields(edit draft: RoomDraft, asks_unit: Bool) {
+  input(:walls, edit draft.walls)
+  if asks_unit {
+    draft.unit = Unit.all[choice(:unit, Unit.all.map(unit => unit.name), Int(draft.unit))]
+  }
+}
+
+fn door_fields(edit draft: DoorDraft, plan: Plan) {
+  input(:called, edit draft.name)
+  input(:wall, edit draft.wall)
+  input(:offset, edit draft.offset)
+  input(:opening, edit draft.width)
+  draft.swing = Swing.all[choice(:swing, Swing.all.map(swing => swing.title), Int(draft.swing))]
+  if (draft.index else plan.room.doors.size) > 0 {
+    toggle(:way_in, "no", "yes", edit draft.becomes_way_in)
+  }
+}
+
+fn labeled(field: Field, control: fn()) {
+  ui.row(gap: 1, () => {
+    style = if ui.has_focus(field.name) { ui.theme().focus } else { Style {} }
+    ui.label(field.title, style: style, width: :fixed(14))
+    control()
+  })
+}
+
+fn input(field: Field, edit typed: Text) {
+  labeled(field, () => { _ = ui.text_input(field.name, edit typed) })
+}
+
+fn choice(field: Field, titles: [Str], current: Size) -> Size {
+  var chosen = current
+  labeled(field, () => ui.tabs(field.name, titles, edit chosen))
+  chosen
+}
+
+fn toggle(field: Field, off: Str, on: Str, edit is_on: Bool) {
+  is_on = choice(field, [off, on], if is_on { 1 } else { 0 }) == 1
+}
