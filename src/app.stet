@@ -1,11 +1,11 @@
 // All the state of the interface, and what happens when a form is accepted.
-import ./drafts { DoorDraft, RoomDraft, read_walker }
+import ./drafts { DoorDraft, PieceDraft, RoomDraft, read_walker }
 import ./editor { Editor }
 import ./outline { Outline }
 import ./plan { Plan }
 import ./room { Room }
 
-pub type Form = room(RoomDraft) | door(DoorDraft) | walker(Text)
+pub type Form = room(RoomDraft) | door(DoorDraft) | piece(PieceDraft) | walker(Text)
 pub type Screen = arranging | help | form(Form)
 
 // Until the user has entered a room, the editor holds a placeholder that's never shown or saved.
@@ -26,7 +26,10 @@ pub fn App.open(edit self, take form: Form) {
 }
 
 pub fn App.edit_selected(edit self) {
-  if @editor.selected is some(:door(index)) { @open(:door(DoorDraft.of(@editor.plan, index))) }
+  match @editor.selected else return {
+    :door(index) => @open(:door(DoorDraft.of(@editor.plan, index)))
+    :piece(index) => @open(:piece(PieceDraft.of(@editor.plan, index)))
+  }
 }
 
 // If this fails, nothing has changed and the form is still open.
@@ -41,6 +44,13 @@ pub fn App.accept(edit self, form: Form) {
       (room, position) = (draft.read(@editor.plan), draft.position(@editor.plan))
       @editor.change(plan => plan.replace_room(room))
       @editor.select(:door(position))
+    }
+    :piece(draft) => {
+      piece = draft.read(@editor.plan.unit)
+      match draft.index {
+        some(index) => @editor.remeasure(plan => plan.replace_piece(index, piece))
+        none => @editor.add(piece)
+      }
     }
     :walker(typed) => @editor.change(plan => plan.walker = read_walker(typed, plan.unit))
   }

@@ -1,21 +1,35 @@
 // What's been typed into a form, and how it becomes part of a plan.
-import ./geometry { Length }
+import ./furniture { Access, Piece, WorkingSpace }
+import ./geometry { Distance, Length }
 import ./names { read_name }
 import ./outline_text { read_outline, write_outline }
 import ./plan { Plan }
 import ./room { Door, DoorProblem, Room, Swing }
 import ./units { BadInput, Unit }
 
-pub table Field | title: Str    | hint: Str {
-  unit          | "Unit"        | "Left and Right choose. It can't be changed later."
-  walls         | "Walls"       | `Give width x length, or go around the room: "right 400, down 250, left 50 down 50, left 350". A wall with two directions slants.`
-  called        | "Name"        | ""
-  wall          | "Wall"        | "The wall's number on the plan."
-  offset        | "From corner" | "From the wall's left or top end on the plan to the opening."
-  opening       | "Width"       | "The clear width of the opening."
-  swing         | "Opens"       | "As seen from inside the room. The first three swing into it."
-  way_in        | "Way in"      | "Every walk starts from the way in."
-  walker        | "Width"       | "About 60 cm (24 in) to walk, or 90 cm (36 in) for a wheelchair."
+const walls_hint = """
+  Give width x length, as in "400 x 300", or go around the room, as in
+  "right 400, down 250, left 50 down 50, left 350", whose third wall slants.
+  """
+
+pub table Field | title: Str       | hint: Str {
+  unit          | "Unit"           | "Left and Right choose. It can't be changed later."
+  walls         | "Walls"          | walls_hint
+  called        | "Name"           | ""
+  wall          | "Wall"           | "The wall's number on the plan."
+  offset        | "From corner"    | "From the wall's left or top end on the plan to the opening."
+  opening       | "Width"          | "The clear width of the opening."
+  swing         | "Opens"          | "As seen from inside the room. The first three swing into it."
+  way_in        | "Way in"         | "Every walk starts from the way in."
+  walker        | "Width"          | "About 60 cm (24 in) to walk, or 90 cm (36 in) for a wheelchair."
+  width         | "Width"          | "Along its front. For a bed, that's the foot."
+  depth         | "Depth"          | "From its front to its back."
+  kind          | "Kind"           | "Left and Right choose. A rug can lie under anything."
+  access        | "Used from"      | "The side that a person has to be able to walk to."
+  front_space   | "Space in front" | "How far its drawers, doors or chairs come out, if at all."
+  left_space    | "Space at left"  | "On your left, as you face its front."
+  right_space   | "Space at right" | "On your right, as you face its front."
+  back_space    | "Space behind"   | "Such as for the chairs on a table's far side."
 }
 
 pub data BadField { field: Field, message: Text }
@@ -101,4 +115,59 @@ pub fn DoorDraft.read(self, plan: Plan) -> Room {
 
 pub fn read_walker(typed: Str, unit: Unit) -> Length {
   Field.walker.read(() => unit.read_length(typed))
+}
+
+// `index` is none for a new piece.
+pub data PieceDraft {
+  index: Size? = none,
+  name: Text = "",
+  width: Text = "",
+  depth: Text = "",
+  is_rug: Bool = false,
+  access: Access = :front,
+  front: Text = "",
+  left: Text = "",
+  right: Text = "",
+  back: Text = "",
+}
+
+pub fn PieceDraft.of(plan: Plan, index: Size) -> PieceDraft {
+  Piece { name, width, depth, is_rug, space, access } = plan.pieces[index]
+  unit = plan.unit
+  PieceDraft {
+    index,
+    name,
+    width: unit.number(width),
+    depth: unit.number(depth),
+    is_rug,
+    access,
+    front: write_space(space.front, unit),
+    left: write_space(space.left, unit),
+    right: write_space(space.right, unit),
+    back: write_space(space.back, unit),
+  }
+}
+
+fn write_space(space: Distance, unit: Unit) -> Text {
+  if space == 0 { "" } else { unit.number(space) }
+}
+
+fn read_space(typed: Str, unit: Unit) -> Distance {
+  if typed.is_blank() { 0 } else { unit.read_distance(typed) }
+}
+
+pub fn PieceDraft.read(self, unit: Unit) -> Piece {
+  name = Field.called.read(() => read_name(@name))
+  width = Field.width.read(() => unit.read_length(@width))
+  depth = Field.depth.read(() => unit.read_length(@depth))
+  if @is_rug { return Piece { name, width, depth, is_rug: true } }
+
+  space = WorkingSpace {
+    front: Field.front_space.read(() => read_space(@front, unit)),
+    left: Field.left_space.read(() => read_space(@left, unit)),
+    right: Field.right_space.read(() => read_space(@right, unit)),
+    back: Field.back_space.read(() => read_space(@back, unit)),
+  }
+
+  Piece { name, width, depth, space, access: @access }
 }

@@ -1,11 +1,11 @@
 // A plan while it's being arranged: what's selected, what's lifted, and what can be undone.
 import ./drawing { Ghost }
-import ./furniture { Placement }
+import ./furniture { Piece, Placement }
 import ./geometry { Direction, Length }
 import ./moves
 import ./plan { Plan }
 import ./survey { Item, Survey }
-import ./wording { obstruction_name }
+import ./wording { item_name, obstruction_name }
 
 // What's on show. While a piece is lifted, it's the plan as it would be if that were put down.
 pub data Scene { plan: Plan, survey: Survey, ghost: Ghost? }
@@ -167,5 +167,31 @@ pub fn Editor.remeasure(edit self, apply: fn(edit Plan)) {
 
   if not losses.is_empty() {
     @notice = "Left out for lack of room: {losses.join(", ")}. u undoes it."
+  }
+}
+
+pub fn Editor.add(edit self, piece: Piece) {
+  index = @plan.pieces.size
+  @change(plan => {
+    plan.add_piece(piece)
+    plan.place(index, moves.find_room(plan, index)) catch _ { panic("the place was found to fit") }
+  })
+
+  @selected = :piece(index)
+  if @plan.layout[index] is none {
+    @notice = "No room was found for {piece.name}, so it's left out. Space lifts it in."
+  }
+}
+
+pub fn Editor.delete_selected(edit self) {
+  item = @selected else return
+  @notice = "{item_name(@plan, item)} is deleted from every arrangement. u undoes it."
+  @change(plan => match item {
+    :piece(index) => plan.remove_piece(index)
+    :door(index) => plan.replace_room(plan.room.without_door(index))
+  })
+
+  if item == :door(0) and @plan.room.doors.first() is some(next) {
+    @notice.add(" {next.name} is now the way in.")
   }
 }

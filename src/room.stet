@@ -56,6 +56,11 @@ pub fn Room.of(take outline: Outline, take doors: List<Door>) -> Room {
   Room { outline, doors }
 }
 
+pub fn Room.without_door(take self, index: Size) -> Room {
+  _ = @doors.remove(index)
+  self
+}
+
 // The opening in the wall, facing into the room.
 pub fn Room.doorway(self, index: Size) -> Face {
   door = @doors[index]

@@ -2,7 +2,7 @@
 import extra/term_ui as ui
 import extra/tui { Key, Style }
 import /src/app { App }
-import /src/drafts { DoorDraft, RoomDraft }
+import /src/drafts { DoorDraft, PieceDraft, RoomDraft }
 import /src/drawing { draw_plan }
 import /src/editor { Editor, items }
 import /src/geometry { Direction }
@@ -80,6 +80,8 @@ fn problem_list(editor: Editor) {
   problems = scene.survey.problems().sorted_by(problem => not concerns(problem, editor.selected))
   if scene.plan.room.doors.is_empty() {
     ui.text("Press d to add a door, and see where you can walk.")
+  } else if problems.is_empty() and scene.plan.pieces.is_empty() {
+    ui.text("Press a to add furniture, or d for a closet or another door.")
   } else if problems.is_empty() {
     ui.text("Nothing is blocked.", style: Style { color: :green })
   }
@@ -123,7 +125,7 @@ fn status_line(editor: Editor) {
 
 fn key_hints(editor: Editor) -> Str {
   if editor.lift is none {
-    "arrows slide  r turn  Space lift  Tab next  ? help  q quit"
+    "arrows slide  r turn  Space lift  Tab next  a add  ? help  q quit"
   } else {
     "Lifted:  arrows carry  r turn  Space put down  Esc put back"
   }
@@ -163,10 +165,12 @@ fn moving_keys(edit editor: Editor) {
 }
 
 fn other_keys(edit app: App) {
+  if ui.is_pressed(:char('a')) { app.open(:piece(PieceDraft {})) }
   if ui.is_pressed(:char('d')) { app.open(:door(DoorDraft.next(app.editor.plan))) }
   if ui.is_pressed(:char('w')) { app.open(:room(RoomDraft.of(app.editor.plan))) }
   if ui.is_pressed(:char('W')) { app.open(:walker("")) }
   if ui.is_pressed(:char('e')) { app.edit_selected() }
+  if ui.is_pressed(:char('x')) { app.editor.delete_selected() }
   if ui.is_pressed(:char('?')) { app.screen = :help }
   if ui.is_pressed(:char('q')) { ui.quit() }
 }

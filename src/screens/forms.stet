@@ -2,8 +2,9 @@
 import extra/term_ui as ui
 import extra/tui { Style }
 import /src/app { App, Form }
-import /src/drafts { DoorDraft, Field, RoomDraft }
+import /src/drafts { DoorDraft, Field, PieceDraft, RoomDraft }
 import /src/drawing { draw_plan }
+import /src/furniture { Access }
 import /src/plan { Plan }
 import /src/room { Room, Swing }
 import /src/survey { Survey }
@@ -41,6 +42,7 @@ fn title(app: App, form: Form) -> Text {
   match form {
     :room(draft) => "The room, in {draft.unit.name}"
     :door(_) => "A door or a closet, in {unit}"
+    :piece(_) => "A piece of furniture, in {unit}"
     :walker(_) => "The person, in {unit}"
   }
 }
@@ -50,7 +52,8 @@ fn preview(app: App, form: Form) {
   match form {
     :room(draft) => bare_room(draft.read([]) catch _ { return ui.spacer() })
     :door(draft) => bare_room(draft.read(plan) catch _ { plan.room })
-    :walker(_) => ui.canvas((edit frame) => draw_plan(edit frame, scene.plan, scene.survey))
+    :piece(_) | :walker(_) =>
+      ui.canvas((edit frame) => draw_plan(edit frame, scene.plan, scene.survey))
   }
 }
 
@@ -73,6 +76,7 @@ fn fields(app: App, edit form: Form) {
   match edit form {
     :room(draft) => room_fields(edit draft, asks_unit: not app.has_room)
     :door(draft) => door_fields(edit draft, app.editor.plan)
+    :piece(draft) => piece_fields(edit draft)
     :walker(typed) => input(:walker, edit typed)
   }
 }
@@ -93,6 +97,20 @@ fn door_fields(edit draft: DoorDraft, plan: Plan) {
   if (draft.index else plan.room.doors.size) > 0 {
     toggle(:way_in, "no", "yes", edit draft.becomes_way_in)
   }
+}
+
+fn piece_fields(edit draft: PieceDraft) {
+  input(:called, edit draft.name)
+  input(:width, edit draft.width)
+  input(:depth, edit draft.depth)
+  toggle(:kind, "solid", "rug", edit draft.is_rug)
+  if draft.is_rug { return }
+
+  draft.access = Access.all[choice(:access, Access.all.map(each => each.title), Int(draft.access))]
+  input(:front_space, edit draft.front)
+  input(:left_space, edit draft.left)
+  input(:right_space, edit draft.right)
+  input(:back_space, edit draft.back)
 }
 
 fn labeled(field: Field, control: fn()) {

@@ -1,4 +1,5 @@
 import /src/driver { Driver, escape, right }
+import /src/furniture { Piece, WorkingSpace }
 import /src/outline { Outline }
 import /src/room { Door }
 import /src/samples { at, bedroom, box, empty_room, furnished }
@@ -32,8 +33,9 @@ test "another door can become the way in" {
 
 test "a form that's canceled, or accepted as it was, changes nothing" {
   var user = Driver(bedroom())
-  expect user.press(each("w\r", "\x1b[Ze\r", "w{clear}5 x 5{escape}", "W7{escape}"))
-    .contains("Person")
+  expect user.press(
+    each("w\r", "e\r", "\te\r", "\t\te\r", "\x1b[Ze\r", "w{clear}5 x 5{escape}", "W7{escape}")
+  ).contains("Person")
   expect user.plan() == bedroom()
 }
 
@@ -52,4 +54,28 @@ test "the person's width can be typed" {
   var user = Driver(bedroom())
   expect user.press("W0\r").contains("It can't be 0.")
   expect user.press("{clear}67\r").contains("Person: 67 cm wide")
+}
+
+test "a new piece is put in the room, and selected" {
+  var user = Driver(empty_room())
+  expect user.press("aTable\t1.2m\t80\t\t{right.repeat(3)}\t60\t10\t20\t70\r")
+    .contains("Table: 120 × 80 cm, 140 from left")
+  space = WorkingSpace { front: 60, left: 10, right: 20, back: 70 }
+  expect user.plan().pieces == [Piece { ..box("Table", 120, 80), space, access: :anywhere }]
+  user.press("aRug\t400\t300\t{right}\r")
+  expect user.plan().layout == [at(140, 110), at(0, 0)]
+}
+
+test "a sofa that won't fit is left out" {
+  var user = Driver(empty_room())
+  expect user.press("aSofa\t401\t90\r").contains("No room was found for Sofa")
+  expect user.press("  ").contains("Sofa can't go here: a wall is in the way.")
+}
+
+test "deleting can be undone" {
+  var user = Driver(bedroom())
+  expect user.press("xxxxx").contains("Closet is now")
+  expect user.press("xxer o\tj").contains("Press d to add a door")
+  user.press("uuuuuu")
+  expect user.plan() == bedroom()
 }

@@ -7,7 +7,8 @@ import /src/drawing
 const keys: List<(Text, Text)> = [
   ("w", "change the walls"),
   ("d", "add a door or a closet"),
-  ("e", "edit what's selected"),
+  ("a", "add a piece of furniture or a rug"),
+  ("e, x", "edit or delete what's selected"),
   ("Tab, Shift-Tab", "select the next or the previous piece or door"),
   ("arrows, h j k l", "slide 10 cm or 4 in; with Shift, 1 cm or half an inch"),
   ("r, R", "turn clockwise, or the other way"),
