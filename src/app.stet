@@ -1,12 +1,22 @@
 // All the state of the interface, and what happens when a form is accepted.
-import ./drafts { DoorDraft, PieceDraft, RoomDraft, read_walker }
+import ./comparison { Entry }
+import ./drafts { DoorDraft, PieceDraft, RoomDraft, read_title, read_walker }
 import ./editor { Editor }
 import ./outline { Outline }
 import ./plan { Plan }
 import ./room { Room }
 
-pub type Form = room(RoomDraft) | door(DoorDraft) | piece(PieceDraft) | walker(Text)
-pub type Screen = arranging | help | form(Form)
+pub type Form =
+  | room(RoomDraft)
+  | door(DoorDraft)
+  | piece(PieceDraft)
+  | walker(Text)
+  | arrangement(Text)
+
+// `pinned` is the entry that's drawn on the left, and `selected` the one on the right.
+pub data Comparison { entries: Frozen<List<Entry>>, pinned: Size, selected: Size }
+
+pub type Screen = arranging | help | form(Form) | comparing(Comparison)
 
 // Until the user has entered a room, the editor holds a placeholder that's never shown or saved.
 pub data App { editor: Editor, has_room: Bool, screen: Screen }
@@ -32,6 +42,12 @@ pub fn App.edit_selected(edit self) {
   }
 }
 
+pub fn App.compare(edit self) {
+  @editor.put_back()
+  entries = Frozen.of(comparison.entries(@editor.plan))
+  @screen = :comparing(Comparison { entries, pinned: 0, selected: @editor.plan.saved.size })
+}
+
 // If this fails, nothing has changed and the form is still open.
 pub fn App.accept(edit self, form: Form) {
   match form {
@@ -52,6 +68,7 @@ pub fn App.accept(edit self, form: Form) {
         none => @editor.add(piece)
       }
     }
+    :arrangement(typed) => @editor.save_arrangement(read_title(typed))
     :walker(typed) => @editor.change(plan => plan.walker = read_walker(typed, plan.unit))
   }
 

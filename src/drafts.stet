@@ -1,7 +1,7 @@
 // What's been typed into a form, and how it becomes part of a plan.
 import ./furniture { Access, Piece, WorkingSpace }
 import ./geometry { Distance, Length }
-import ./names { read_name }
+import ./names { Name, read_name }
 import ./outline_text { read_outline, write_outline }
 import ./plan { Plan }
 import ./room { Door, DoorProblem, Room, Swing }
@@ -37,6 +37,8 @@ pub data BadField { field: Field, message: Text }
 fn Field.read<T>(self, parse: fn() -> T fails BadInput) -> T {
   parse() catch e { fail BadField { field: self, message: e.message } }
 }
+
+pub fn read_title(typed: Str) -> Name { Field.called.read(() => read_name(typed)) }
 
 table door_complaint(problem: DoorProblem) -> (Field, Str) {
   :no_such_wall     => (:wall, "would have no wall")
@@ -95,7 +97,7 @@ pub fn DoorDraft.position(self, plan: Plan) -> Size {
 
 // Returns the room with this door in it.
 pub fn DoorDraft.read(self, plan: Plan) -> Room {
-  name = Field.called.read(() => read_name(@name))
+  name = read_title(@name)
   wall_count = plan.room.outline.corners.size
   number = @wall.trim().to_int() else 0
   if not 1 <= number <= wall_count {
@@ -157,7 +159,7 @@ fn read_space(typed: Str, unit: Unit) -> Distance {
 }
 
 pub fn PieceDraft.read(self, unit: Unit) -> Piece {
-  name = Field.called.read(() => read_name(@name))
+  name = read_title(@name)
   width = Field.width.read(() => unit.read_length(@width))
   depth = Field.depth.read(() => unit.read_length(@depth))
   if @is_rug { return Piece { name, width, depth, is_rug: true } }

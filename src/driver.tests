@@ -5,6 +5,7 @@ import ./plan { Plan }
 import ./view
 
 pub const escape = "\x1b"
+pub const up = "\x1b[A"
 pub const down = "\x1b[B"
 pub const right = "\x1b[C"
 pub const left = "\x1b[D"

@@ -3,6 +3,7 @@ import ./drawing { Ghost }
 import ./furniture { Piece, Placement }
 import ./geometry { Direction, Length }
 import ./moves
+import ./names { Name }
 import ./plan { Plan }
 import ./survey { Item, Survey }
 import ./wording { item_name, obstruction_name }
@@ -194,4 +195,25 @@ pub fn Editor.delete_selected(edit self) {
   if item == :door(0) and @plan.room.doors.first() is some(next) {
     @notice.add(" {next.name} is now the way in.")
   }
+}
+
+pub fn Editor.save_arrangement(edit self, name: Name) {
+  @notice = if @plan.find_saved(name) is none {
+    "Saved as \"{name}\". Press c to compare."
+  } else {
+    "Saved over the old \"{name}\". u undoes it."
+  }
+
+  @change(plan => plan.save_arrangement(name))
+}
+
+pub fn Editor.open_arrangement(edit self, index: Size) {
+  @notice = "This is a copy of \"{@plan.saved[index].name}\"."
+  if @plan.layout != @plan.saved[index].layout { @notice.add(" u brings back what you had.") }
+  @change(plan => plan.open_arrangement(index))
+}
+
+pub fn Editor.delete_arrangement(edit self, index: Size) {
+  @notice = "\"{@plan.saved[index].name}\" is deleted. u undoes it."
+  @change(plan => plan.delete_arrangement(index))
 }

@@ -2,6 +2,7 @@
 import extra/term_ui as ui
 import ./app { App }
 import ./screens/arranging
+import ./screens/comparing
 import ./screens/forms
 import ./screens/help
 
@@ -16,6 +17,7 @@ pub fn show(edit app: App) {
   match app.screen {
     :arranging => arranging.show(edit app)
     :form(form) => forms.show(edit app, form)
+    :comparing(state) => comparing.show(edit app, state)
     :help => help.show(edit app)
   }
 }

@@ -125,9 +125,9 @@ fn status_line(editor: Editor) {
 
 fn key_hints(editor: Editor) -> Str {
   if editor.lift is none {
-    "arrows slide  r turn  Space lift  Tab next  a add  ? help  q quit"
+    "←↑↓→ slide  r turn  Tab next  a add  e edit  s save  c compare  ? help  q quit"
   } else {
-    "Lifted:  arrows carry  r turn  Space put down  Esc put back"
+    "Lifted:  ←↑↓→ carry  r turn  Space put down  Esc put back"
   }
 }
 
@@ -171,6 +171,8 @@ fn other_keys(edit app: App) {
   if ui.is_pressed(:char('W')) { app.open(:walker("")) }
   if ui.is_pressed(:char('e')) { app.edit_selected() }
   if ui.is_pressed(:char('x')) { app.editor.delete_selected() }
+  if ui.is_pressed(:char('s')) { app.open(:arrangement("")) }
+  if ui.is_pressed(:char('c')) { app.compare() }
   if ui.is_pressed(:char('?')) { app.screen = :help }
   if ui.is_pressed(:char('q')) { ui.quit() }
 }

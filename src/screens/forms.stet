@@ -43,6 +43,7 @@ fn title(app: App, form: Form) -> Text {
     :room(draft) => "The room, in {draft.unit.name}"
     :door(_) => "A door or a closet, in {unit}"
     :piece(_) => "A piece of furniture, in {unit}"
+    :arrangement(_) => "Save this arrangement"
     :walker(_) => "The person, in {unit}"
   }
 }
@@ -52,7 +53,7 @@ fn preview(app: App, form: Form) {
   match form {
     :room(draft) => bare_room(draft.read([]) catch _ { return ui.spacer() })
     :door(draft) => bare_room(draft.read(plan) catch _ { plan.room })
-    :piece(_) | :walker(_) =>
+    :piece(_) | :arrangement(_) | :walker(_) =>
       ui.canvas((edit frame) => draw_plan(edit frame, scene.plan, scene.survey))
   }
 }
@@ -77,6 +78,7 @@ fn fields(app: App, edit form: Form) {
     :room(draft) => room_fields(edit draft, asks_unit: not app.has_room)
     :door(draft) => door_fields(edit draft, app.editor.plan)
     :piece(draft) => piece_fields(edit draft)
+    :arrangement(typed) => input(:called, edit typed)
     :walker(typed) => input(:walker, edit typed)
   }
 }

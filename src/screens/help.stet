@@ -16,6 +16,8 @@ const keys: List<(Text, Text)> = [
   ("o", "leave a piece out of this arrangement"),
   ("+, -, W", "make the person wider or narrower, or type their width"),
   ("PgUp, PgDn", "scroll the list of problems"),
+  ("s", "save this arrangement under a name"),
+  ("c", "compare, open or delete saved arrangements"),
   ("u", "undo"),
   ("q", "quit; the file is saved as you go"),
 ]

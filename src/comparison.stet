@@ -1,0 +1,69 @@
+// The arrangements of a plan, each with its survey, to be set side by side.
+import ./geometry { Spot }
+import ./plan { Plan }
+import ./survey { Item, Survey }
+
+// `plan` has this arrangement as its layout.
+pub data Entry { name: Text, plan: Plan, survey: Survey, walkable_percent: Int? }
+
+fn Entry.new(name: Str, plan: Plan) -> Entry {
+  survey = Survey(plan)
+  Entry { name, plan, walkable_percent: walkable_percent(plan, survey), survey }
+}
+
+// The layout that's being worked on comes first, and then each saved one.
+pub fn entries(plan: Plan) -> List<Entry> {
+  var found: List<Entry> = [Entry("(now)", plan)], opened = copy plan
+  for index, arrangement in plan.saved {
+    opened.open_arrangement(index)
+    found.push(Entry(arrangement.name, opened))
+  }
+
+  found
+}
+
+const samples_across = 100
+
+// Estimates how much of the floor is shaded, from evenly spread samples.
+fn walkable_percent(plan: Plan, survey: Survey) -> Int? {
+  reach = try survey.reach
+  bounds = plan.room.outline.bounds()
+  var floor = 0, walkable = 0
+  for row in 0..samples_across {
+    for column in 0..samples_across {
+      spot = Spot {
+        x: 2 * bounds.left + (2 * column + 1) * bounds.width() / samples_across,
+        y: 2 * bounds.top + (2 * row + 1) * bounds.height() / samples_across,
+      }
+
+      if not plan.room.outline.contains(spot) { continue }
+      floor += 1
+      if reach.covers(spot) { walkable += 1 }
+    }
+  }
+
+  (100 * walkable).checked_div(floor)
+}
+
+pub const headings: [Str; 6] = [
+  "Arrangement", "Walkable", "Cut off", "Doors blocked", "Pieces blocked", "Left out",
+]
+
+// One text for each of the headings.
+pub fn Entry.figures(self) -> List<Text> {
+  cut_off = Set.of(@survey.walks.filter_map(((goal, outcome)) => if outcome is :cut_off(_) {
+    goal.item
+  } else {
+    none
+  }))
+
+  blocked: Set<Item> = Set.of(@survey.blockages.map(problem => problem.victim()))
+  [
+    @name,
+    if @walkable_percent is some(percent) { "{percent}%" } else { "-" },
+    if @survey.reach is none { "-" } else { "{cut_off.size}" },
+    "{blocked.count(item => item is :door(_))}",
+    "{blocked.count(item => item is :piece(_))}",
+    "{@plan.layout.count(place => place is none)}",
+  ]
+}

@@ -1,0 +1,38 @@
+import /src/driver { Driver, escape, up }
+import /src/samples { at, bedroom }
+
+fn with_two_saved() -> Driver {
+  var user = Driver(bedroom())
+  user.press("sTight\rhhsRoomy\rj")
+  user
+}
+
+test "any two arrangements can be shown side by side" {
+  var user = with_two_saved()
+  screen = user.press("c")
+  expect screen.lines()[0].words().list() == ["(now)", "Roomy"] and not screen.contains("◄45►")
+  pinned = user.press(" {up}")
+  expect pinned.lines()[0].words().list() == ["Roomy", "Tight"] and pinned.contains("◄45►")
+}
+
+test "moving a piece doesn't change the arrangement that was opened" {
+  var user = with_two_saved()
+  user.press("c{up}\rl")
+  expect user.plan().layout[0] == at(255, 0) and user.plan().saved[0].layout == bedroom().layout
+  user.press("uu")
+  expect user.plan().layout[0] == at(225, 10)
+}
+
+test "saving over an arrangement or deleting one can be undone" {
+  var user = with_two_saved()
+  expect user.press(each("sTight\r", "cx")).contains("u undoes it")
+  expect user.plan() != with_two_saved().plan()
+  user.press("u")
+  expect user.plan() == with_two_saved().plan()
+}
+
+test "the working layout can't be deleted" {
+  var user = Driver(bedroom())
+  expect user.press("cx").contains("Nothing is saved yet")
+  expect user.press(escape).contains("Person") and user.plan() == bedroom()
+}
