@@ -1,4 +1,4 @@
-// sofa FILE
+// sofa FILE [--print]
 //
 // Arranges furniture on a floor plan in the terminal. The plan is saved in FILE as it changes.
 import cli
@@ -8,12 +8,14 @@ import terminal
 import extra/term_ui as ui
 import extra/tui { Style }
 import ./app { App }
+import ./printout
 import ./storage { PlanFile }
 import ./view
 
 // Arranges furniture in a room, and shows what each position would block.
 data Options {
   file: cli.File,  // the plan, which is started if it isn't there
+  print: Bool,     // write every arrangement to standard output, and exit
 }
 
 Options is cli.Cli { file as "FILE" }
@@ -41,12 +43,25 @@ fn autosave(edit state: State, path: Path) {
   }
 }
 
-fn run_on_screen(edit state: State, path: Path) -> ui.Ending {
+// The printout goes in the working folder, and is named after the plan.
+fn print_on_request(edit app: App, source: cli.File) {
+  if app.screen is :arranging | :comparing(_) and ui.is_pressed(:char('p')) {
+    name = "{source.text().cut_last('/').1 else source.text()}.txt"
+    app.editor.put_back()
+    app.editor.notice = "Wrote {name}, ready to print."
+    storage.save_printout("./{name}", app.editor.plan) catch e {
+      app.editor.notice = "Can't write the printout: {e}"
+    }
+  }
+}
+
+fn run_on_screen(edit state: State, source: cli.File) -> ui.Ending {
   options = ui.Options { uses_mouse: false, uses_alt: false }
   (ending, received) = terminal.full_screen(time_to_stop, screen => with ScreenIo = screen.io() {
     ui.run(edit state, options, (edit draft, edit provider) => with ui.View = edit provider {
       view.show(edit draft.app)
-      autosave(edit draft, path)
+      print_on_request(edit draft.app, source)
+      autosave(edit draft, source.path())
     })
   })
 
@@ -55,16 +70,16 @@ fn run_on_screen(edit state: State, path: Path) -> ui.Ending {
   ending
 }
 
-fn arrange(take file: PlanFile, path: Path) -> u8 {
+fn arrange(take file: PlanFile, source: cli.File) -> u8 {
   var state = State { app: App(file.saved), file }
-  code: u8 = match run_on_screen(edit state, path) {
+  code: u8 = match run_on_screen(edit state, source) {
     :quit => 0
     :interrupted => 130  // as a shell reports Ctrl-C
   } catch e {
     io.report(1, "sofa: can't use the terminal: {e}")
   }
 
-  state.save(path) catch e {
+  state.save(source.path()) catch e {
     Console.print(storage.encode(state.app.editor.plan))
     return io.report(1, "sofa: can't save the plan, so it's printed above: {e}")
   }
@@ -76,5 +91,9 @@ fn main() -> u8 {
   options = cli.read<Options>("sofa") catch e { return cli.report(e) }
   path = options.file.path()
   file = PlanFile.open(path) catch e { return io.report(1, "sofa: can't read the plan: {e}") }
-  arrange(file, path)
+  if not options.print { return arrange(file, options.file) }
+
+  plan = file.saved else return io.report(1, "sofa: {io.error(path, :missing)}")
+  io.write_stdout(printout.pages(plan)) catch e { return io.report(1, "sofa: can't print: {e}") }
+  0
 }

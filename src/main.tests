@@ -90,3 +90,24 @@ test "no file is made until a room is entered" with scenarios {
     expect process.wait_for_exit(5s) == 0 and read_file("new.json") is none
   })
 }
+
+test "p and --print give the same printout" with scenarios {
+  keys = each("pp", "cp")
+  with_bedroom(() => {
+    process = open_bedroom()
+    process.type_text(keys)
+    expect shows(process, "room.json.txt")
+    expect read_file("room.json.txt") == printout.pages(bedroom())
+    expect run_command("room.json --print").stdout == printout.pages(bedroom())
+    expect run_command("missing.json --print").exit_code == 1
+  })
+}
+
+test "a printout doesn't replace some other file" with scenarios {
+  with_bedroom(() => {
+    write_file("room.json.txt", "milk")
+    process = open_bedroom()
+    process.type_text("p")
+    expect shows(process, "Can't write the printout") and read_file("room.json.txt") == "milk"
+  })
+}

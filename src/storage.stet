@@ -1,7 +1,8 @@
-// Keeping the plan in its file.
+// The files that the program writes: the plan, and its printout.
 import io
 import json
 import ./plan { Plan }
+import ./printout
 
 // `saved` is the plan that the file is known to hold. `ours` lists what the file may contain if
 // nobody else has touched it, which is more than one thing after a save that failed partway.
@@ -38,4 +39,16 @@ pub fn PlanFile.save(edit self, path: Path, plan: Plan) {
   })
 
   (@saved, @ours) = (plan, [bytes])
+}
+
+// This replaces an earlier printout, but no other file.
+pub fn save_printout(path: Path, plan: Plan) {
+  bytes = printout.pages(plan).into_bytes()
+  io.update(path, wait: 1s, contents => {
+    if contents is some(found) and not found.starts_with(printout.heading) {
+      fail io.error(path, :exists)
+    }
+
+    bytes
+  })
 }

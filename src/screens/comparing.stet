@@ -21,7 +21,7 @@ pub fn show(edit app: App, take state: Comparison) {
     ui.text(app.editor.notice, style: Style { color: :yellow, bold: true })
   }
 
-  ui.label("↑↓ choose  Space show on left  Enter open  x delete  Esc back", style: Style {
+  ui.label("↑↓ choose  Space show on left  Enter open  x delete  p print  Esc back", style: Style {
     dim: true,
   })
 

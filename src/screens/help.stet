@@ -18,6 +18,7 @@ const keys: List<(Text, Text)> = [
   ("PgUp, PgDn", "scroll the list of problems"),
   ("s", "save this arrangement under a name"),
   ("c", "compare, open or delete saved arrangements"),
+  ("p", "write all the arrangements to a text file, to print"),
   ("u", "undo"),
   ("q", "quit; the file is saved as you go"),
 ]
