@@ -20,7 +20,10 @@ pub fn show(edit app: App, take form: Form) {
       is_accepted
     })
 
-    fields(app, edit form)
+    var rows = Rows {}
+    rows.fields(app, edit form)
+    if ui.is_pressed(:down) { rows.move_focus(1) }
+    if ui.is_pressed(:up) { rows.move_focus(-1) }
   })
 
   app.screen = :form(form)
@@ -70,52 +73,61 @@ fn advice(app: App) {
     ui.text(field.hint)
   })
 
-  ui.label("Tab next field  Enter accept  Esc cancel", style: Style { dim: true })
+  ui.label("↑↓ or Tab next field  Enter accept  Esc cancel", style: Style { dim: true })
 }
 
-fn fields(app: App, edit form: Form) {
+// Draws a form's fields, and remembers their order for the arrow keys.
+type Rows { shown: List<Field> = [] }
+
+fn Rows.move_focus(self, step: Int) {
+  position = @shown.find_where(field => ui.has_focus(field.name)) else return
+  ui.focus(@shown[(position + step).floor_mod(@shown.size)].name)
+}
+
+fn Rows.fields(edit self, app: App, edit form: Form) {
   match edit form {
-    :room(draft) => room_fields(edit draft, asks_unit: not app.has_room)
-    :door(draft) => door_fields(edit draft, app.editor.plan)
-    :piece(draft) => piece_fields(edit draft)
-    :arrangement(typed) => input(:called, edit typed)
-    :walker(typed) => input(:walker, edit typed)
+    :room(draft) => @room_fields(edit draft, asks_unit: not app.has_room)
+    :door(draft) => @door_fields(edit draft, app.editor.plan)
+    :piece(draft) => @piece_fields(edit draft)
+    :arrangement(typed) => @input(:called, edit typed)
+    :walker(typed) => @input(:walker, edit typed)
   }
 }
 
-fn room_fields(edit draft: RoomDraft, asks_unit: Bool) {
-  input(:walls, edit draft.walls)
+fn Rows.room_fields(edit self, edit draft: RoomDraft, asks_unit: Bool) {
+  @input(:walls, edit draft.walls)
   if asks_unit {
-    draft.unit = Unit.all[choice(:unit, Unit.all.map(unit => unit.name), Int(draft.unit))]
+    draft.unit = Unit.all[@choice(:unit, Unit.all.map(unit => unit.name), Int(draft.unit))]
   }
 }
 
-fn door_fields(edit draft: DoorDraft, plan: Plan) {
-  input(:called, edit draft.name)
-  input(:wall, edit draft.wall)
-  input(:offset, edit draft.offset)
-  input(:opening, edit draft.width)
-  draft.swing = Swing.all[choice(:swing, Swing.all.map(swing => swing.title), Int(draft.swing))]
+fn Rows.door_fields(edit self, edit draft: DoorDraft, plan: Plan) {
+  @input(:called, edit draft.name)
+  @input(:wall, edit draft.wall)
+  @input(:offset, edit draft.offset)
+  @input(:opening, edit draft.width)
+  draft.swing = Swing.all[@choice(:swing, Swing.all.map(swing => swing.title), Int(draft.swing))]
   if (draft.index else plan.room.doors.size) > 0 {
-    toggle(:way_in, "no", "yes", edit draft.becomes_way_in)
+    @toggle(:way_in, "no", "yes", edit draft.becomes_way_in)
   }
 }
 
-fn piece_fields(edit draft: PieceDraft) {
-  input(:called, edit draft.name)
-  input(:width, edit draft.width)
-  input(:depth, edit draft.depth)
-  toggle(:kind, "solid", "rug", edit draft.is_rug)
+fn Rows.piece_fields(edit self, edit draft: PieceDraft) {
+  @input(:called, edit draft.name)
+  @input(:width, edit draft.width)
+  @input(:depth, edit draft.depth)
+  @toggle(:kind, "solid", "rug", edit draft.is_rug)
   if draft.is_rug { return }
 
-  draft.access = Access.all[choice(:access, Access.all.map(each => each.title), Int(draft.access))]
-  input(:front_space, edit draft.front)
-  input(:left_space, edit draft.left)
-  input(:right_space, edit draft.right)
-  input(:back_space, edit draft.back)
+  draft.access = Access.all[@choice(:access, Access.all.map(each => each.title), Int(draft.access))]
+  @input(:front_space, edit draft.front)
+  @input(:left_space, edit draft.left)
+  @input(:right_space, edit draft.right)
+  @input(:back_space, edit draft.back)
 }
 
-fn labeled(field: Field, control: fn()) {
+fn Rows.labeled(edit self, field: Field, control: fn()) {
+  @shown.push(field)
   ui.row(gap: 1, () => {
     style = if ui.has_focus(field.name) { ui.theme().focus } else { Style {} }
     ui.label(field.title, style: style, width: :fixed(14))
@@ -123,16 +135,18 @@ fn labeled(field: Field, control: fn()) {
   })
 }
 
-fn input(field: Field, edit typed: Text) {
-  labeled(field, () => { _ = ui.text_input(field.name, edit typed) })
+fn Rows.input(edit self, field: Field, edit typed: Text) {
+  @labeled(field, () => {
+    _ = ui.text_input(field.name, edit typed, max_rows: if field is :walls { 3 } else { 1 })
+  })
 }
 
-fn choice(field: Field, titles: [Str], current: Size) -> Size {
+fn Rows.choice(edit self, field: Field, titles: [Str], current: Size) -> Size {
   var chosen = current
-  labeled(field, () => ui.tabs(field.name, titles, edit chosen))
+  @labeled(field, () => ui.tabs(field.name, titles, edit chosen))
   chosen
 }
 
-fn toggle(field: Field, off: Str, on: Str, edit is_on: Bool) {
-  is_on = choice(field, [off, on], if is_on { 1 } else { 0 }) == 1
+fn Rows.toggle(edit self, field: Field, off: Str, on: Str, edit is_on: Bool) {
+  is_on = @choice(field, [off, on], if is_on { 1 } else { 0 }) == 1
 }

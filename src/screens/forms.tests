@@ -1,4 +1,4 @@
-import /src/driver { Driver, escape, right }
+import /src/driver { Driver, down, escape, right, up }
 import /src/furniture { Piece, WorkingSpace }
 import /src/outline { Outline }
 import /src/room { Door }
@@ -78,4 +78,11 @@ test "deleting can be undone" {
   expect user.press("xxer o\tj").contains("Press d to add a door")
   user.press("uuuuuu")
   expect user.plan() == bedroom()
+}
+
+test "Up and Down move between the fields" {
+  var user = Driver(empty_room())
+  user.press("aDesk{down}120{down}60{down.repeat(3)}70{up.repeat(6)}5\r")
+  expect user.plan().pieces
+    == [Piece { ..box("Desk", 120, 60), space: WorkingSpace { front: 70, back: 5 } }]
 }

@@ -12,7 +12,7 @@ const keys: List<(Text, Text)> = [
   ("Tab, Shift-Tab", "select the next or the previous piece or door"),
   ("arrows, h j k l", "slide 10 cm or 4 in; with Shift, 1 cm or half an inch"),
   ("r, R", "turn clockwise, or the other way"),
-  ("Space", "lift a piece over the others, or put it down; Esc puts it back"),
+  ("Space", "lift a piece over the others, or put it down"),
   ("o", "leave a piece out of this arrangement"),
   ("+, -, W", "make the person wider or narrower, or type their width"),
   ("PgUp, PgDn", "scroll the list of problems"),
