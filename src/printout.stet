@@ -46,7 +46,7 @@ fn furniture_list(entry: Entry) -> Text {
 }
 
 fn findings(entry: Entry) -> Text {
-  var sentences = entry.survey.problems().map(problem => wording.describe(entry.plan, problem))
+  var sentences = wording.findings(entry.plan, entry.survey).map(finding => finding.text)
   if entry.survey.reach is none {
     sentences.push("The room has no door, so no walkways were checked.")
   }

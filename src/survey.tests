@@ -1,15 +1,19 @@
 import ./furniture { Piece, Placement, WorkingSpace }
 import ./room { Door }
 import ./samples { at, box, empty_room, entrance, furnished }
-import ./wording { describe }
+import ./wording
 
 const closet = Door { name: "Closet", wall: 2, offset: 0, width: 100, swing: :away }
 const dresser = Piece { name: "Dresser", width: 100, depth: 50, space: WorkingSpace { front: 70 } }
 const plant = Piece { name: "Plant", width: 20, depth: 20, access: :not_used }
 
+fn sentences(plan: Plan) -> List<Text> {
+  wording.findings(plan, Survey(plan)).map(finding => finding.text)
+}
+
 fn findings(items: [(Piece, Placement)]) -> List<Text> {
   plan = furnished(empty_room(doors: [entrance, closet]), items)
-  Survey(plan).problems().map(problem => describe(plan, problem))
+  sentences(plan)
 }
 
 test "a piece blocks a door by standing in its swing or against its opening" {
@@ -41,6 +45,12 @@ test "a closet can be cut off" {
     == ["Closet is cut off: only 50 cm between Screen and wall 2."]
 }
 
+test "what one pinch cuts off is told in one sentence" {
+  screen = Piece { ..box("Screen", 350, 5), access: :front }
+  expect findings([(screen, at(0, 100)), (box("Desk", 100, 50), at(200, 250, :up))])
+    == ["Screen, Desk and Closet are cut off: only 50 cm between Screen and wall 2."]
+}
+
 test "a bed for two needs both of its sides" {
   bed = Piece { ..box("Bed", 140, 200), access: :both_sides }
   expect findings([(bed, at(215, 0))])
@@ -57,8 +67,7 @@ test "only the usable side counts" {
 test "a doorway that's too narrow is pointed out, even in an empty room" {
   var plan = empty_room()
   plan.walker = 81
-  expect Survey(plan).problems().map(problem => describe(plan, problem))
-    == ["Door is cut off: the doorway is only 80 cm wide."]
+  expect sentences(plan) == ["Door is cut off: the doorway is only 80 cm wide."]
 }
 
 test "each piece has a status" {

@@ -4,7 +4,7 @@ import ./layout { Obstruction }
 import ./pinch { Pinch }
 import ./plan { Plan }
 import ./site { Owner }
-import ./survey { Goal, Item, Problem }
+import ./survey { Goal, Item, Problem, Survey }
 
 pub fn item_name(plan: Plan, item: Item) -> Text {
   match item {
@@ -34,16 +34,43 @@ table side_name(side: Side) -> Str {
   :right => "right side"
 }
 
-pub fn describe(plan: Plan, problem: Problem) -> Text {
-  match problem {
+// One sentence, and the problems that it tells of.
+pub data Finding { text: Text, problems: List<Problem> }
+
+// Everything that one pinch cuts off shares a sentence.
+pub fn findings(plan: Plan, survey: Survey) -> List<Finding> {
+  groups = survey.problems().group_by(problem => if problem is :cut_off(_, pinch) {
+    describe_pinch(plan, pinch)
+  } else {
+    describe(plan, [problem])
+  })
+
+  groups.map((_, problems) => Finding { text: describe(plan, problems), problems })
+}
+
+fn describe(plan: Plan, group: [Problem]) -> Text {
+  match group[0] {
     :door_blocked(door, piece) => "{plan.pieces[piece].name} blocks {plan.room.doors[door].name}."
     :space_blocked(index, side, culprit) => {
       piece = plan.pieces[index]
       needs = "{piece.name} needs {plan.unit.show(piece.space.at(side))} at its {side_name(side)}"
       "{needs}, but {obstruction_name(plan, culprit)} is in the way."
     }
-    :cut_off(goal, pinch) => "{goal_name(plan, goal)} is cut off: {describe_pinch(plan, pinch)}."
+    :cut_off(_, pinch) => {
+      names = group.filter_map(each => if each is :cut_off(goal, _) {
+        goal_name(plan, goal)
+      } else {
+        none
+      })
+
+      "{subject(names)} cut off: {describe_pinch(plan, pinch)}."
+    }
   }
+}
+
+fn subject(names: [Text]) -> Text {
+  last = names.size - 1
+  if last == 0 { "{names[0]} is" } else { "{names[..last].join(", ")} and {names[last]} are" }
 }
 
 fn goal_name(plan: Plan, goal: Goal) -> Text {

@@ -6,8 +6,8 @@ import /src/drafts { DoorDraft, PieceDraft, RoomDraft }
 import /src/drawing { draw_plan }
 import /src/editor { Editor, items }
 import /src/geometry { Direction }
-import /src/survey { Item, Problem }
-import /src/wording
+import /src/survey { Item }
+import /src/wording { Finding }
 
 const sidebar_columns = 30
 
@@ -61,7 +61,12 @@ fn item_list(editor: Editor, max_rows: Size) {
         :usual
       }
 
-      ui.label(status.title, style: Style { color }, width: :fixed(9))
+      is_aloft = editor.scene.ghost is not none and editor.selected == item
+      ui.label(
+        if is_aloft { "no room" } else { status.title },
+        style: Style { color },
+        width: :fixed(9),
+      )
     })
   }
 
@@ -70,30 +75,34 @@ fn item_list(editor: Editor, max_rows: Size) {
   }
 }
 
-fn concerns(problem: Problem, item: Item?) -> Bool {
-  item == problem.victim() or (item is some(:piece(index)) and problem.is_caused_by(index))
+fn concerns(finding: Finding, item: Item?) -> Bool {
+  finding.problems.any(
+    problem => item == problem.victim()
+      or (item is some(:piece(index)) and problem.is_caused_by(index))
+  )
 }
 
 // The selected item's problems come first, in bold.
 fn problem_list(editor: Editor) {
   scene = editor.scene
-  problems = scene.survey.problems().sorted_by(problem => not concerns(problem, editor.selected))
+  findings = wording.findings(scene.plan, scene.survey)
+    .sorted_by(finding => not concerns(finding, editor.selected))
   if scene.plan.room.doors.is_empty() {
     ui.text("Press d to add a door, and see where you can walk.")
-  } else if problems.is_empty() and scene.plan.pieces.is_empty() {
+  } else if findings.is_empty() and scene.plan.pieces.is_empty() {
     ui.text("Press a to add furniture, or d for a closet or another door.")
-  } else if problems.is_empty() {
+  } else if findings.is_empty() {
     ui.text("Nothing is blocked.", style: Style { color: :green })
   }
 
   ui.scroll(
     "problems",
     takes_focus: false,
-    () => for problem in problems {
+    () => for finding in findings {
       ui.row(gap: 1, () => {
         ui.label("!", style: Style { color: :red, bold: true }, width: :fixed(1))
-        style = Style { bold: concerns(problem, editor.selected) }
-        ui.text(wording.describe(scene.plan, problem), style: style, width: :fill)
+        style = Style { bold: concerns(finding, editor.selected) }
+        ui.text(finding.text, style: style, width: :fill)
       })
     },
   )
