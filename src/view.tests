@@ -1,5 +1,8 @@
+import json
 import ./driver { Driver, down, escape, left }
+import ./plan { Plan }
 import ./samples { at, bedroom }
+import ./storage
 
 test "sliding the bed opens the way to its side" {
   var user = Driver(bedroom())
@@ -47,4 +50,48 @@ test "a screen of any size can be drawn" {
   var user = Driver(bedroom(), each(0, 1, 20, 33, 250), each(0, 1, 4, 80))
   user.press("j?q")
   expect user.plan().layout[0] == at(245, 10)
+}
+
+table Action  | keys: Str {
+  next        | "\t"
+  left        | "hhhhh"
+  right       | "lllll"
+  up          | "kkkkk"
+  down        | "jjjjJ"
+  turn        | "r"
+  lift        | " "
+  leave_out   | "o"
+  delete      | "x"
+  undo        | "u"
+  widen       | "+"
+  add_piece   | "aSofa\t180\t85\t\t\t40\r"
+  add_door    | "dHatch\t1\t0\t70\r\x1b"
+  resize      | "e\t\x15130\r\x1b"
+  shrink_room | "w\x15r 400, d 260, l 40 d 40, l 120, d 60, l 240\r"
+  save        | "sKept\r"
+  reopen      | "c\r"
+  forget      | "cx\x1b"
+}
+
+test "after any keys, no solid pieces overlap, the plan reads back, and all can be undone" (
+  actions: [Action; 12],
+) {
+  var user = Driver(bedroom())
+  for action in actions {
+    user.press(action.keys)
+    solids = user.app.editor.scene.plan.solids()
+    for (i, a) in solids {
+      for (j, b) in solids {
+        expect i == j
+          or a.right <= b.left
+          or b.right <= a.left
+          or a.bottom <= b.top
+          or b.bottom <= a.top
+      }
+    }
+  }
+
+  expect json.decode_saved<Plan>(storage.encode(user.plan())) == user.plan()
+  user.press("u".repeat(actions.size + 1))
+  expect user.plan() == bedroom()
 }
