@@ -13,12 +13,12 @@ pub type Pinch =
   | crowded(Owner, Spot)
 
 // Floods a site once for each width that's asked about.
-pub type PinchFinder { site: Site, floods: Map<Length, Reach> }
+pub type PinchFinder { site: Site, floods: Map<Length, Frozen<Reach>> }
 
 pub fn PinchFinder.new(take site: Site) -> PinchFinder { PinchFinder { site, floods: Map() } }
 
-fn PinchFinder.reach(edit self, width: Length) -> edit Reach {
-  @floods.get_or_insert_by(width, () => Reach(@site, width))
+fn PinchFinder.reach(edit self, width: Length) -> Frozen<Reach> {
+  @floods.get_or_insert_by(width, () => Frozen.of(Reach(@site, width)))
 }
 
 // The width of the widest person who can reach one of the faces, or 0 if nobody can.
@@ -39,19 +39,25 @@ pub fn PinchFinder.find(edit self, owner: Owner, faces: [Face], too_wide: Length
   require faces.size > 0
 
   widest = @widest(faces, too_wide)
+  if widest > 0 { return @follow(owner, faces, @reach(widest), widest + 1) }
 
-  // If the way is sealed, the person is imagined to slip through the cracks between pieces.
-  squeezer = if widest > 0 { copy @reach(widest) } else { Reach(with_cracks(@site), 1) }
-  paths = faces.filter_map(
-    face => path_to(
-      squeezer,
-      if widest == 0 and owner is :piece(_) { set_back(face) } else { face },
-    )
-  )
+  // The way is sealed, so the person is imagined to slip through the cracks between pieces.
+  shaved = faces.map(face => if owner is :piece(_) { set_back(face) } else { face })
+  @follow(owner, shaved, Reach(with_cracks(@site), 1), 1)
+}
+
+// Looks along the person's path for the place that stops someone who is `too_wide`.
+fn PinchFinder.follow(
+  edit self,
+  owner: Owner,
+  faces: [Face],
+  person: Reach,
+  too_wide: Length,
+) -> Pinch {
+  paths = faces.filter_map(face => path_to(person, face))
   path = paths.min_by(each => each.size) else return crowding(@site, owner, faces[0].edge.middle())
-
-  stretch = until_open_floor(path, @reach(widest + 1))
-  tightest(@site, squeezer, stretch, at_most: widest + 1) else crowding(@site, owner, path[0])
+  stretch = until_open_floor(path, @reach(too_wide))
+  tightest(@site, person, stretch, at_most: too_wide) else crowding(@site, owner, path[0])
 }
 
 // A gap can be this many half ticks wider than the widest person who gets through it, since people
