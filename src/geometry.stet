@@ -127,6 +127,50 @@ pub fn Segment.cuts(self, rect: Rect) -> Bool {
   sides.any(side => side > 0) and sides.any(side => side < 0)
 }
 
+// `cuts` misses no point of the segment. The one here is k/n of the way along it.
+pub proof fn any_point_inside_is_a_cut(line: Segment, rect: Rect, k: Int, n: Int) {
+  require line.from != line.to, 0 <= k <= n, n > 0
+  require n * rect.left < (n - k) * line.from.x + k * line.to.x < n * rect.right
+  require n * rect.top < (n - k) * line.from.y + k * line.to.y < n * rect.bottom
+  claim line.cuts(rect)
+
+  (dx, dy) = (line.to.x - line.from.x, line.to.y - line.from.y)
+  (left, right) = (rect.left - line.from.x, rect.right - line.from.x)
+  (top, bottom) = (rect.top - line.from.y, rect.bottom - line.from.y)
+  extents_overlap(dx, left, right, k, n)
+  extents_overlap(dy, top, bottom, k, n)
+  has_corner_on_right(dx, dy, left, top, right, bottom, k, n)
+  has_corner_on_right(-dx, -dy, left, top, right, bottom, -k, n)
+}
+
+proof fn extents_overlap(delta: Int, low: Int, high: Int, k: Int, n: Int) {
+  require 0 <= k <= n, n * low < k * delta < n * high
+  claim low < max(0, delta) and min(0, delta) < high
+
+  prove n * min(0, delta) <= k * delta <= n * max(0, delta)
+}
+
+proof fn has_corner_on_right(
+  dx: Int,
+  dy: Int,
+  left: Int,
+  top: Int,
+  right: Int,
+  bottom: Int,
+  k: Int,
+  n: Int,
+) {
+  require n > 0, dx != 0 or dy != 0
+  require n * left < k * dx < n * right, n * top < k * dy < n * bottom
+
+  spec x = if dy > 0 { left } else { right }
+  spec y = if dx > 0 { bottom } else { top }
+  claim dx * y - dy * x > 0
+
+  prove dx * (n * y - k * dy) >= dx.abs() and dy * (k * dx - n * x) >= dy.abs()
+  prove n * (dx * y - dy * x) > 0
+}
+
 // Divides, and rounds to the nearest whole number.
 pub fn round_div(numerator: Int, denominator: Int) -> Int {
   (2 * numerator + denominator).floor_div(2 * denominator)

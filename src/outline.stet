@@ -86,6 +86,10 @@ fn passes_right_of(wall: Segment, spot: Spot) -> Bool {
 
 // Whether all of the rectangle is in the room. It may touch the walls.
 pub fn Outline.holds(self, rect: Rect) -> Bool {
+  claim if result {
+    every wall in @walls() { not wall.cuts(rect) }
+  }
+
   @contains(rect.middle()) and not @walls().any(wall => wall.cuts(rect))
 }
 

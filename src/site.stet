@@ -16,6 +16,18 @@ fn wall_shape(wall: Segment) -> Shape {
   }
 }
 
+spec fn has_jambs(site: Site, index: Size, wall: Rect) -> Bool {
+  gap = site.doorway.edge
+  site.obstacles.has(Obstacle {
+    owner: :wall(index),
+    shape: :block(Rect { ..wall, right: gap.left, bottom: gap.top }),
+  })
+    and site.obstacles.has(Obstacle {
+      owner: :wall(index),
+      shape: :block(Rect { ..wall, left: gap.right, top: gap.bottom }),
+    })
+}
+
 pub fn Site.new(plan: Plan) -> Site {
   require plan.room.doors.size > 0
   claim result.doorway == plan.room.doorway(0)
@@ -28,6 +40,11 @@ pub fn Site.new(plan: Plan) -> Site {
   claim every i, wall in plan.room.outline.walls() {
     i == plan.room.doors[0].wall
       or result.obstacles.has(Obstacle { owner: :wall(i), shape: wall_shape(wall) })
+  }
+
+  // The door's own wall is in the way on both sides of the opening.
+  claim every i, wall in plan.room.outline.walls() {
+    i != plan.room.doors[0].wall or has_jambs(result, i, wall.bounds())
   }
 
   doorway = plan.room.doorway(0)

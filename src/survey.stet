@@ -31,6 +31,8 @@ pub fn Survey.new(plan: Plan) -> Survey {
     }
   }
 
+  claim plan.room.doors.is_empty() or result.walks.map(walk => walk.0) == goals(plan)
+
   blockages = blocked_doors(plan) + blocked_spaces(plan)
   if plan.room.doors.is_empty() { return Survey { reach: none, walks: [], blockages } }
 
