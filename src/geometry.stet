@@ -146,8 +146,6 @@ pub proof fn any_point_inside_is_a_cut(line: Segment, rect: Rect, k: Int, n: Int
 proof fn extents_overlap(delta: Int, low: Int, high: Int, k: Int, n: Int) {
   require 0 <= k <= n, n * low < k * delta < n * high
   claim low < max(0, delta) and min(0, delta) < high
-
-  prove n * min(0, delta) <= k * delta <= n * max(0, delta)
 }
 
 proof fn has_corner_on_right(
@@ -166,9 +164,6 @@ proof fn has_corner_on_right(
   spec x = if dy > 0 { left } else { right }
   spec y = if dx > 0 { bottom } else { top }
   claim dx * y - dy * x > 0
-
-  prove dx * (n * y - k * dy) >= dx.abs() and dy * (k * dx - n * x) >= dy.abs()
-  prove n * (dx * y - dy * x) > 0
 }
 
 // Divides, and rounds to the nearest whole number.

@@ -48,11 +48,6 @@ fn flood(site: Site, width: Length) -> List<Run> {
   var runs = List<Run>(), unvisited = List<List<Span>>()
   for row in 0..2 * site.bounds.height() + 1 {
     invariant unvisited.size == row
-    invariant every r, spans in unvisited {
-      every span in spans { is_all_free(site, width, top + r, span) }
-    }
-
-    invariant every i in 0..runs.size { is_reached(site, width, runs, i) }
 
     var spans = site.free_spans(top + row, width)
     enter(edit runs, edit spans, Run { y: top + row, span: site.threshold(top + row), from: none })
@@ -64,8 +59,6 @@ fn flood(site: Site, width: Length) -> List<Run> {
     invariant every r, spans in unvisited {
       every span in spans { is_all_free(site, width, top + r, span) }
     }
-
-    invariant every i in 0..runs.size { is_reached(site, width, runs, i) }
 
     Run { y, span, .. } = runs[next]
     row = y - top
@@ -134,7 +127,6 @@ pub fn Reach.way_out(self, start: Spot) -> List<Spot>? {
     invariant is_walk(@site, @width, path)
 
     run = @runs[index]
-    prove is_reached(@site, @width, @runs, index)
     exit = run.span.shared_with(
       if run.from is some(from) { @runs[from].span } else { @site.threshold(run.y) }
     )

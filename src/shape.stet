@@ -150,7 +150,6 @@ fn keeps_away(x: Int, y: Int, dx: Int, dy: Int, radius: Length) -> Bool {
   claim if result { is_far_from_all(x, y, dx, dy, radius) }
 
   proof far_from_line(x, y, dx, dy, radius)
-  proof far_behind_start(x, y, dx, dy, radius)
   proof far_past_end(x, y, dx, dy, radius)
   (along, across, squared_length) = (x * dx + y * dy, x * dy - y * dx, dx * dx + dy * dy)
   if along <= 0 { return x * x + y * y >= radius * radius }

@@ -15,9 +15,6 @@ proof fn outside_band(x: Int, middle: Int, reach: Int, scale: Int) {
   require scale > 0
   require x < (middle - reach).floor_div(scale) or x > (middle + reach).floor_div(scale)
   claim (x * scale - middle).abs() >= reach
-
-  scaling_keeps_order(x, (middle - reach).floor_div(scale), scale)
-  scaling_keeps_order((middle + reach).floor_div(scale) + 1, x, scale)
 }
 
 proof fn far_from_line(x: Int, y: Int, dx: Int, dy: Int, radius: Int) {
@@ -37,9 +34,7 @@ proof fn far_from_line(x: Int, y: Int, dx: Int, dy: Int, radius: Int) {
       // This is Lagrange's identity.
       prove (u * u + v * v) * length
         == n * n * (across * across) + (u * dx + v * dy) * (u * dx + v * dy)
-      scaling_keeps_order(radius * radius * length, across * across, n * n)
       squares_keep_order(0, u * dx + v * dy)
-      prove (u * u + v * v) * length >= (n * n * radius * radius) * length
       scaling_keeps_order(n * n * radius * radius, u * u + v * v, length)
     }
   }
@@ -48,18 +43,6 @@ proof fn far_from_line(x: Int, y: Int, dx: Int, dy: Int, radius: Int) {
 proof fn far_behind_start(x: Int, y: Int, dx: Int, dy: Int, radius: Int) {
   spec applies = x * dx + y * dy <= 0 and x * x + y * y >= radius * radius
   claim if applies { is_far_from_all(x, y, dx, dy, radius) }
-
-  if applies {
-    prove every k: Int {
-      every n: Int {
-        if 0 <= k <= n { is_far(x, y, dx, dy, radius, k, n) }
-      }
-    } by {
-      prove n * k * (x * dx + y * dy) <= 0
-      prove n * n * (x * x + y * y) >= n * n * (radius * radius)
-      prove k * k * (dx * dx + dy * dy) >= 0
-    }
-  }
 }
 
 proof fn far_past_end(x: Int, y: Int, dx: Int, dy: Int, radius: Int) {
@@ -84,8 +67,6 @@ proof fn no_nearer_than_ends(x: Int, dx: Int, gap: Int, k: Int, n: Int) {
   require 0 <= k <= n, gap == max(0, max(min(0, dx) - x, x - max(0, dx)))
   claim (n * x - k * dx) * (n * x - k * dx) >= n * n * (gap * gap)
 
-  prove n * min(0, dx) <= k * dx <= n * max(0, dx)
-
   squares_keep_order(n * gap, n * x - k * dx)
 }
 
@@ -105,6 +86,5 @@ proof fn clear_of_bounds(wall: Segment, x: Int, y: Int, radius: Int) {
   } by {
     no_nearer_than_ends(u, dx, gap_x, k, n)
     no_nearer_than_ends(v, dy, gap_y, k, n)
-    prove n * n * (gap_x * gap_x + gap_y * gap_y) >= n * n * (radius * radius)
   }
 }
