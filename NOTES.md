@@ -14,3 +14,32 @@
 5. If a piece blocks a door or a drawer, or something is cut off, I'm told what's in the way.
 6. A saved arrangement stays as I saved it while I move the furniture around.
 7. My plan comes back as I left it, and a file that isn't my plan is never overwritten.
+
+## Other rules
+- Lengths are whole centimeters or half inches. Anything finer is refused rather than rounded. The
+  unit is chosen with the room, and can't be changed.
+- No length or room may be over 100 m (5,000 in), which keeps the arithmetic exact. In a room that
+  large, with 100 pieces, a key takes about half a second.
+- A room's last wall may be left off if it's straight.
+- A position is that of a piece's top left corner, from the room's leftmost and topmost points.
+- The person is a circle, 60 cm or 24 in wide to begin with. A straight gap of exactly that width is
+  enough, but a diagonal one may need up to 1 cm (half an inch) to spare.
+- A side is reached when the person can touch it with their center opposite some part of it, or
+  with all of it within their width. A closet or another door is reached in the same way.
+- Walks start from one door, the way in. It's the first that was added, unless another is chosen.
+- An open door or drawer doesn't narrow a walkway, and a door's swing may share working space.
+- A piece may be put where it blocks a door or a working space. That's reported, and not refused.
+- A door that slides or opens outward is blocked only by a piece right against its opening.
+- If there are several ways to something that's cut off, the pinch is the narrowest gap on the best.
+- A slide stops at the first thing that it meets. A turn nudges the piece aside if it has to, or
+  else lifts it. A lifted piece goes back to where it was unless it's put down.
+- All arrangements share one room, one list of furniture and one person. A new piece is left out of
+  those already saved, and a deleted one goes from them all. After a piece or the room is measured
+  again, a piece is left out wherever it no longer fits, and the user is told. These are the only
+  exceptions to rule 6.
+- New walls are refused while a door wouldn't fit them. A door stays with its wall's number.
+- Saving under a name that's taken replaces that arrangement. Undo covers this and every other
+  change, back to the start of the session.
+- If the file can't be saved, or something else has changed it, a warning stays on the screen. The
+  plan is then written to standard output at exit.
+- `p` writes FILE.txt in the working folder. It replaces an earlier printout, but no other file.
