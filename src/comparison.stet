@@ -13,6 +13,11 @@ fn Entry.new(name: Str, plan: Plan) -> Entry {
 
 // The layout that's being worked on comes first, and then each saved one.
 pub fn entries(plan: Plan) -> List<Entry> {
+  claim result.size == plan.saved.size + 1 and result[0].plan.layout == plan.layout
+  claim every i, each in plan.saved {
+    result[i + 1].name == each.name and result[i + 1].plan.layout == each.layout
+  }
+
   var found: List<Entry> = [Entry("(now)", plan)], opened = copy plan
   for index, arrangement in plan.saved {
     opened.open_arrangement(index)

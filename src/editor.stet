@@ -76,6 +76,8 @@ pub fn Editor.in_hand(self) -> (Size, Placement)? {
 }
 
 pub fn Editor.slide(edit self, way: Direction, ticks: Size) {
+  claim @plan.saved == old @plan.saved
+
   (index, place) = @in_hand() else return
   if @lift is not none {
     corner = place.corner.moved(way.dx * ticks, way.dy * ticks) else return
@@ -98,6 +100,8 @@ pub fn Editor.slide(edit self, way: Direction, ticks: Size) {
 
 // A piece that can't turn where it stands is nudged aside, or else lifted.
 pub fn Editor.turn(edit self, clockwise_quarters: Int) {
+  claim @plan.saved == old @plan.saved
+
   (index, place) = @in_hand() else return
   piece = @plan.pieces[index]
   wanted = piece.turned(place, clockwise_quarters) else return
@@ -129,6 +133,8 @@ fn Editor.put(edit self, index: Size, place: Placement) {
 
 // A lifted piece passes over everything. One that was left out is brought in.
 pub fn Editor.lift_or_put_down(edit self) {
+  claim @plan.saved == old @plan.saved
+
   if @lift is some(Lift { piece, place }) { return @put(piece, place) }
   some(:piece(index)) = @selected else return
   @hold(
@@ -138,16 +144,22 @@ pub fn Editor.lift_or_put_down(edit self) {
 }
 
 pub fn Editor.put_back(edit self) {
+  claim @plan.saved == old @plan.saved
+
   if @lift is not none { @show(@plan) }
 }
 
 pub fn Editor.leave_out(edit self) {
+  claim @plan.saved == old @plan.saved
+
   some(:piece(index)) = @selected else return
   @change(plan => plan.take_out(index))
   @notice = "{@plan.pieces[index].name} is left out. Space brings it back in."
 }
 
 pub fn Editor.widen_walker(edit self, ticks: Int) {
+  claim @plan.saved == old @plan.saved
+
   width = Length.of(@plan.walker + ticks) else return
   @change(plan => plan.walker = width)
 }
@@ -208,6 +220,8 @@ pub fn Editor.save_arrangement(edit self, name: Name) {
 }
 
 pub fn Editor.open_arrangement(edit self, index: Size) {
+  claim @plan.saved == old @plan.saved
+
   @notice = "This is a copy of \"{@plan.saved[index].name}\"."
   if @plan.layout != @plan.saved[index].layout { @notice.add(" u brings back what you had.") }
   @change(plan => plan.open_arrangement(index))

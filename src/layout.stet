@@ -52,19 +52,39 @@ pub fn obstruction(
   none
 }
 
+// Whether `after` is `before`, less just the pieces that aren't inside the walls.
+pub spec fn is_trimmed(
+  outline: Outline,
+  pieces: [Piece],
+  before: [Placement?],
+  after: [Placement?],
+) -> Bool {
+  after.size == before.size and every i in 0..before.size {
+    after[i] == if is_inside(outline, pieces[i], before[i]) { before[i] } else { none }
+  }
+}
+
 // Takes out each piece that no longer fits after the walls have changed.
 pub fn within_walls(outline: Outline, pieces: [Piece], layout: [Placement?]) -> Layout {
   require layout.size == pieces.size
-  claim result.size == layout.size
-  claim every i in 0..layout.size {
-    result[i] == if is_inside(outline, pieces[i], layout[i]) { layout[i] } else { none }
-  }
+  claim is_trimmed(outline, pieces, layout, result)
 
   List.filled_by(layout.size, i => if is_inside(outline, pieces[i], layout[i]) {
     layout[i]
   } else {
     none
   })
+}
+
+// Whether `after` is `before` if that's still sound, and otherwise `before` less this one piece.
+pub spec fn is_refitted(
+  outline: Outline,
+  pieces: [Piece],
+  index: Size,
+  before: [Placement?],
+  after: [Placement?],
+) -> Bool {
+  after == if is_sound(outline, pieces, before) { before } else { before.with_item_at(index, none) }
 }
 
 // Takes out one piece if it no longer fits after it was measured again.

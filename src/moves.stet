@@ -6,6 +6,8 @@ import ./plan { Plan }
 
 // Slides a piece a tick at a time, so that it stops against what's in its way and never jumps it.
 pub fn slide(edit plan: Plan, index: Size, way: Direction, ticks: Size) fails Obstruction {
+  claim plan.saved == old plan.saved
+
   for _ in 0..ticks {
     place = plan.layout[index] else return
     corner = place.corner.moved(way.dx, way.dy) else fail Obstruction.wall

@@ -3,7 +3,9 @@
 import json { Json }
 import ./furniture { Piece, Placement }
 import ./geometry { Length, Rect }
-import ./layout { Layout, Obstruction, is_sound, obstruction, refitted, within_walls }
+import ./layout {
+  Layout, Obstruction, is_refitted, is_sound, is_trimmed, obstruction, refitted, within_walls,
+}
 import ./names { Name }
 import ./room { Room }
 import ./units { Unit }
@@ -30,6 +32,10 @@ pub fn Plan.new(unit: Unit, take room: Room) -> Plan {
   }
 
   Plan { unit, walker, room, pieces: [], layout: [], saved: [] }
+}
+
+pub spec fn has_same_names(first: [Arrangement], second: [Arrangement]) -> Bool {
+  first.size == second.size and every i in 0..first.size { first[i].name == second[i].name }
 }
 
 pub fn Plan.obstruction(self, index: Size, place: Placement?) -> Obstruction? {
@@ -68,12 +74,18 @@ pub fn Plan.place(edit self, index: Size, place: Placement?) {
 
 pub fn Plan.take_out(edit self, index: Size) {
   require index < @pieces.size
+  claim @layout == (old @layout).with_item_at(index, none)
+  claim @saved == old @saved and @pieces == old @pieces and @room == old @room
 
   @layout[index] = none
 }
 
 // The piece starts outside the room.
 pub fn Plan.add_piece(edit self, take piece: Piece) {
+  claim @pieces == old @pieces + [old piece] and @layout == old @layout + [none]
+  claim @room == old @room and has_same_names(@saved, old @saved)
+  claim every i, each in old @saved { @saved[i].layout == each.layout + [none] }
+
   @pieces.push(piece)
   @layout.push(none)
   for edit arrangement in @saved { arrangement.layout.push(none) }
@@ -81,6 +93,9 @@ pub fn Plan.add_piece(edit self, take piece: Piece) {
 
 pub fn Plan.remove_piece(edit self, index: Size) {
   require index < @pieces.size
+  claim @pieces == (old @pieces).without(index) and @layout == (old @layout).without(index)
+  claim @room == old @room and has_same_names(@saved, old @saved)
+  claim every i, each in old @saved { @saved[i].layout == each.layout.without(index) }
 
   _ = @pieces.remove(index)
   _ = @layout.remove(index)
@@ -90,6 +105,12 @@ pub fn Plan.remove_piece(edit self, index: Size) {
 // The piece is taken out of each arrangement where it no longer fits.
 pub fn Plan.replace_piece(edit self, index: Size, take piece: Piece) {
   require index < @pieces.size
+  claim @pieces == (old @pieces).with_item_at(index, old piece)
+  claim @room == old @room and has_same_names(@saved, old @saved)
+  claim is_refitted(@room.outline, @pieces, index, old @layout, @layout)
+  claim every i, each in old @saved {
+    is_refitted(@room.outline, @pieces, index, each.layout, @saved[i].layout)
+  }
 
   @pieces[index] = piece
   @layout = refitted(@room.outline, @pieces, @layout, index)
@@ -100,6 +121,15 @@ pub fn Plan.replace_piece(edit self, index: Size, take piece: Piece) {
 
 // Pieces that the new walls would cut are taken out, in every arrangement.
 pub fn Plan.replace_room(edit self, take room: Room) {
+  claim @room == old room and @pieces == old @pieces and has_same_names(@saved, old @saved)
+  claim is_trimmed(@room.outline, @pieces, old @layout, @layout)
+  claim every i, each in old @saved {
+    is_trimmed(@room.outline, @pieces, each.layout, @saved[i].layout)
+  }
+
+  // A change to the doors alone moves nothing.
+  claim if @room.outline == old @room.outline { @layout == old @layout and @saved == old @saved }
+
   @room = room
   @layout = within_walls(@room.outline, @pieces, @layout)
   for edit each in @saved {
@@ -113,6 +143,8 @@ pub fn Plan.find_saved(self, name: Str) -> Size? { @saved.find_where(each => eac
 pub fn Plan.save_arrangement(edit self, name: Name) {
   claim @saved.has(Arrangement { name, layout: @layout }) and @layout == old @layout
   claim every i, each in old @saved { each.name == name or @saved[i] == each }
+  claim @saved.size
+    == (old @saved).size + if (old @saved).any(each => each.name == name) { 0 } else { 1 }
 
   arrangement = Arrangement { name, layout: @layout }
   if @find_saved(name) is some(index) {
@@ -131,6 +163,8 @@ pub fn Plan.open_arrangement(edit self, index: Size) {
 
 pub fn Plan.delete_arrangement(edit self, index: Size) {
   require index < @saved.size
+  claim @saved == (old @saved).without(index)
+  claim @layout == old @layout and @pieces == old @pieces and @room == old @room
 
   _ = @saved.remove(index)
 }
