@@ -1,5 +1,5 @@
 // Walking up to the side of a piece, or to a door.
-import ./geometry { Face, Length, Spot }
+import ./geometry { Face, Length, Rect, Spot }
 import ./reach { Reach, is_way_out }
 import ./shape { Span, ceil_sqrt, squared_distance }
 import ./site { Site }
@@ -9,7 +9,17 @@ import ./site { Site }
 pub spec fn stands_at(face: Face, width: Int, spot: Spot) -> Bool {
   Face { edge, facing } = face
   is_in_front = (spot.x - 2 * edge.left) * facing.dx + (spot.y - 2 * edge.top) * facing.dy > 0
-  is_in_front and squared_distance(edge, spot.x, spot.y) < (width + 1) * (width + 1)
+  is_in_front
+    and squared_distance(edge, spot.x, spot.y) < (width + 1) * (width + 1)
+    and is_squarely_at(face, width, if facing.dx == 0 { spot.x } else { spot.y })
+}
+
+// Whether the person's center is opposite some part of the face, or all of it is within their
+// width. The center is measured along the face.
+pub spec fn is_squarely_at(face: Face, width: Int, center: Int) -> Bool {
+  Rect { left, top, right, bottom } = face.edge
+  (low, high) = if face.facing.dx == 0 { (2 * left, 2 * right) } else { (2 * top, 2 * bottom) }
+  low <= center <= high or (center - width <= low and high <= center + width)
 }
 
 // Whether the path runs between the face and the doorway, with the full width at every step.
@@ -50,6 +60,7 @@ fn standing_range(face: Face, width: Length) -> Span {
 
 // Where the person stops if they walk straight at the face. It's none if they'd miss it.
 fn standing_spot(face: Face, width: Length, along: Int) -> Spot? {
+  proved require is_squarely_at(face, width, along)
   claim if result is some(spot) { stands_at(face, width, spot) }
 
   (low, high) = ends(face)

@@ -61,12 +61,24 @@ pub fn Piece.extent(self, facing: Direction) -> (Length, Length) {
 }
 
 pub fn Piece.footprint(self, place: Placement) -> Rect {
+  claim result.left == place.corner.x and result.top == place.corner.y
+  claim (result.right - result.left, result.bottom - result.top)
+    == if place.facing.dx == 0 { (@width, @depth) } else { (@depth, @width) }
+
   (width, height) = @extent(place.facing)
   Point { x, y } = place.corner
   Rect { left: x, top: y, right: x + width, bottom: y + height }
 }
 
 pub fn Piece.face(self, place: Placement, side: Side) -> Face {
+  claim result.is_side_of(@footprint(place))
+  claim (result.facing.dx, result.facing.dy) == match side {
+    :front => (place.facing.dx, place.facing.dy)
+    :left => (-place.facing.dy, place.facing.dx)
+    :back => (-place.facing.dx, -place.facing.dy)
+    :right => (place.facing.dy, -place.facing.dx)
+  }
+
   facing = place.facing.turned(Int(side))
   Face { edge: @footprint(place).beside(facing, 0), facing }
 }

@@ -77,7 +77,30 @@ pub fn Rect.grown(self, dx: Int, dy: Int) -> Rect {
 pub data Face { edge: Rect, facing: Direction }
   where if facing.is_vertical() { edge.top == edge.bottom } else { edge.left == edge.right }
 
-pub fn Face.ahead(self, depth: Int) -> Rect { @edge.beside(@facing, depth) }
+pub fn Face.ahead(self, depth: Int) -> Rect {
+  claim depth < 0 or @looks_onto(result, depth)
+
+  @edge.beside(@facing, depth)
+}
+
+// Whether the face is one whole side of the rectangle, and looks away from it.
+pub spec fn Face.is_side_of(self, rect: Rect) -> Bool {
+  Rect { left, top, right, bottom } = rect
+  match @facing {
+    :up => @edge == Rect { left, top, right, bottom: top }
+    :right => @edge == Rect { left: right, top, right, bottom }
+    :down => @edge == Rect { left, top: bottom, right, bottom }
+    :left => @edge == Rect { left, top, right: left, bottom }
+  }
+}
+
+// Whether the rectangle is the floor in front of the whole face, to this depth.
+pub spec fn Face.looks_onto(self, rect: Rect, depth: Int) -> Bool {
+  rect.left == @edge.left + min(0, @facing.dx * depth)
+    and rect.right == @edge.right + max(0, @facing.dx * depth)
+    and rect.top == @edge.top + min(0, @facing.dy * depth)
+    and rect.bottom == @edge.bottom + max(0, @facing.dy * depth)
+}
 
 pub data Segment { from: Point, to: Point }
 

@@ -61,8 +61,24 @@ pub fn Room.without_door(take self, index: Size) -> Room {
   self
 }
 
+// Whether the face lies along the wall, at the door's offset and with its width.
+pub spec fn is_opening(face: Face, wall: Rect, door: Door) -> Bool {
+  Rect { left, top, right, bottom } = face.edge
+  if face.facing.dx == 0 {
+    top == wall.top == wall.bottom == bottom
+      and left == wall.left + door.offset
+      and right == left + door.width <= wall.right
+  } else {
+    left == wall.left == wall.right == right
+      and top == wall.top + door.offset
+      and bottom == top + door.width <= wall.bottom
+  }
+}
+
 // The opening in the wall, facing into the room.
 pub fn Room.doorway(self, index: Size) -> Face {
+  claim is_opening(result, @outline.walls()[@doors[index].wall].bounds(), @doors[index])
+
   door = @doors[index]
   wall = @outline.face(@outline.walls()[door.wall]) else panic("a door is never in a slanted wall")
   var edge = wall.edge

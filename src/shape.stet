@@ -40,7 +40,7 @@ spec fn is_far_from_all(x: Int, y: Int, dx: Int, dy: Int, radius: Int) -> Bool {
   }
 }
 
-spec fn is_clear_of_wall(wall: Segment, x: Int, y: Int, width: Int) -> Bool {
+pub spec fn is_clear_of_wall(wall: Segment, x: Int, y: Int, width: Int) -> Bool {
   is_far_from_all(
     x - 2 * wall.from.x,
     y - 2 * wall.from.y,

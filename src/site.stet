@@ -2,13 +2,23 @@
 // of.
 import ./geometry { Face, Length, Rect, Segment, Spot }
 import ./plan { Plan }
-import ./shape { Shape, Span }
+import ./shape { Shape, Span, clear_of_bounds, is_clear_of_wall, squared_distance }
 
 pub type Owner = wall(Size) | piece(Size)
 pub data Obstacle { owner: Owner, shape: Shape }
 pub data Site { bounds: Rect, doorway: Face, obstacles: List<Obstacle> }
 
 fn wall_shape(wall: Segment) -> Shape {
+  claim every x: Int {
+    every y: Int {
+      every width: Length {
+        if result.is_clear(x, y, width) { is_clear_of_wall(wall, x, y, width) }
+      }
+    }
+  } by {
+    if squared_distance(wall.bounds(), x, y) >= width * width { clear_of_bounds(wall, x, y, width) }
+  }
+
   if wall.from.x == wall.to.x or wall.from.y == wall.to.y {
     :block(wall.bounds())
   } else {

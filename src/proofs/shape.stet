@@ -70,7 +70,7 @@ proof fn no_nearer_than_ends(x: Int, dx: Int, gap: Int, k: Int, n: Int) {
   squares_keep_order(n * gap, n * x - k * dx)
 }
 
-proof fn clear_of_bounds(wall: Segment, x: Int, y: Int, radius: Int) {
+pub proof fn clear_of_bounds(wall: Segment, x: Int, y: Int, radius: Int) {
   require squared_distance(wall.bounds(), x, y) >= radius * radius
   claim is_clear_of_wall(wall, x, y, radius)
 
