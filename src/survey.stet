@@ -1,6 +1,8 @@
 // What an arrangement blocks: doors, working space, and the ways to pieces and closets.
+part proofs/survey
+
 import ./approach { leads_to, path_to }
-import ./furniture { Side }
+import ./furniture { Piece, Placement, Side }
 import ./geometry { Face, Spot }
 import ./layout { Obstruction }
 import ./pinch { Pinch, PinchFinder }
@@ -23,7 +25,54 @@ pub type Problem =
 // A room with no door has no `reach`, and no walks are tried in it.
 pub data Survey { reach: Reach?, walks: List<(Goal, Outcome)>, blockages: List<Problem> }
 
+// Whether there's a walk to the item, and none of its walks is cut off.
+pub spec fn Survey.reaches(self, item: Item) -> Bool {
+  any (goal, _) in @walks { goal.item == item }
+    and every (goal, outcome) in @walks { goal.item != item or outcome is :reached(_) }
+}
+
+// Whether the survey holds a path of this width from the way in to the face.
+pub spec fn Survey.has_path_to(self, site: Site, width: Int, face: Face) -> Bool {
+  any (_, outcome) in @walks {
+    outcome is :reached(path) and leads_to(site, width, face, path)
+  }
+}
+
+// This doesn't use `side_groups`, so that a slip in that can't hide a side from both.
+pub spec fn Survey.has_paths_to_use(
+  self,
+  site: Site,
+  width: Int,
+  piece: Piece,
+  place: Placement,
+) -> Bool {
+  front = @has_path_to(site, width, piece.face(place, :front))
+  left = @has_path_to(site, width, piece.face(place, :left))
+  back = @has_path_to(site, width, piece.face(place, :back))
+  right = @has_path_to(site, width, piece.face(place, :right))
+  match piece.access {
+    :front => front
+    :either_side => left or right
+    :both_sides => left and right
+    :anywhere => front or left or back or right
+    :not_used => false
+  }
+}
+
 pub fn Survey.new(plan: Plan) -> Survey {
+  claim every i, piece in plan.pieces {
+    if result.reaches(:piece(i)) {
+      plan.layout[i] is some(place)
+        and result.has_paths_to_use(Site(plan), plan.walker, piece, place)
+    }
+  }
+
+  claim every i in 0..plan.room.doors.size {
+    if result.reaches(:door(i)) {
+      result.has_path_to(Site(plan), plan.walker, plan.room.doorway(i))
+    }
+  }
+
   claim every (goal, outcome) in result.walks {
     if outcome is :reached(path) {
       plan.room.doors.size > 0
@@ -36,9 +85,11 @@ pub fn Survey.new(plan: Plan) -> Survey {
   blockages = blocked_doors(plan) + blocked_spaces(plan)
   if plan.room.doors.is_empty() { return Survey { reach: none, walks: [], blockages } }
 
-  reach = Reach(Site(plan), plan.walker)
+  (reach, wanted) = (Reach(Site(plan), plan.walker), goals(plan))
   var finder = PinchFinder(reach.site), walks = List<(Goal, Outcome)>()
-  for goal in goals(plan) {
+  for done, goal in wanted {
+    invariant walks.size == done and every i in 0..done { walks[i].0 == wanted[i] }
+
     if path_to_any(reach, goal.faces) is some(path) {
       walks.push((goal, :reached(path)))
     } else {
@@ -46,7 +97,28 @@ pub fn Survey.new(plan: Plan) -> Survey {
     }
   }
 
-  Survey { reach, walks, blockages }
+  survey = Survey { reach, walks, blockages }
+  prove every i, piece in plan.pieces {
+    if survey.reaches(:piece(i)) {
+      plan.layout[i] is some(place)
+        and survey.has_paths_to_use(Site(plan), plan.walker, piece, place)
+    }
+  } by {
+    prove is_used(plan, :piece(i))
+    if plan.layout[i] is some(place) {
+      reached_piece_has_paths(survey, wanted, Site(plan), plan.walker, i, piece, place)
+    }
+  }
+
+  prove every i in 0..plan.room.doors.size {
+    if survey.reaches(:door(i)) {
+      survey.has_path_to(Site(plan), plan.walker, plan.room.doorway(i))
+    }
+  } by {
+    reached_goal_has_path(survey, wanted, Site(plan), plan.walker, :door(i), [plan.room.doorway(i)])
+  }
+
+  survey
 }
 
 fn path_to_any(reach: Reach, faces: [Face]) -> List<Spot>? {
@@ -76,7 +148,42 @@ fn owner(plan: Plan, item: Item) -> Owner {
   }
 }
 
+// Whether one of the goals is to get to the item by any of just these faces.
+spec fn has_goal(found: [Goal], item: Item, faces: [Face]) -> Bool {
+  any goal in found { goal.item == item and goal.faces == faces }
+}
+
+spec fn has_goals_for(found: [Goal], index: Size, piece: Piece, place: Placement) -> Bool {
+  (front, back) = (piece.face(place, :front), piece.face(place, :back))
+  (left, right) = (piece.face(place, :left), piece.face(place, :right))
+  item: Item = :piece(index)
+  match piece.access {
+    :front => has_goal(found, item, [front])
+    :either_side => has_goal(found, item, [left, right])
+    :both_sides => has_goal(found, item, [left]) and has_goal(found, item, [right])
+    :anywhere => has_goal(found, item, [front, left, back, right])
+    :not_used => true
+  }
+}
+
+spec fn is_used(plan: Plan, item: Item) -> Bool {
+  match item {
+    :piece(i) => i < plan.pieces.size
+      and plan.layout[i] is not none
+      and not plan.pieces[i].is_rug
+      and plan.pieces[i].access != :not_used
+    :door(i) => i < plan.room.doors.size
+  }
+}
+
 fn goals(plan: Plan) -> List<Goal> {
+  claim every i, piece in plan.pieces {
+    if plan.layout[i] is some(place) and not piece.is_rug { has_goals_for(result, i, piece, place) }
+  }
+
+  claim every i in 0..plan.room.doors.size { has_goal(result, :door(i), [plan.room.doorway(i)]) }
+  claim every goal in result { is_used(plan, goal.item) }
+
   var found = List<Goal>()
   for index, piece in plan.pieces {
     place = plan.layout[index] else continue
@@ -157,10 +264,7 @@ pub table Status | title: Str  | is_bad: Bool {
 }
 
 pub fn Survey.status(self, plan: Plan, item: Item) -> Status {
-  claim if result is :reachable {
-    any (goal, _) in @walks { goal.item == item }
-      and every (goal, outcome) in @walks { goal.item != item or outcome is :reached(_) }
-  }
+  claim if result is :reachable { @reaches(item) }
 
   if item is :piece(index) and plan.layout[index] is none { return :left_out }
   if @walks.any(((goal, outcome)) => goal.item == item and outcome is :cut_off(_)) {
