@@ -2,6 +2,7 @@
 //
 // Everything is measured in whole ticks, so no answer depends on rounding. A plan's unit says how
 // long a tick is.
+part proofs/geometry
 
 // This is 100 m. It keeps the fourth power of a distance inside an Int.
 pub const max_length = 10_000
@@ -49,6 +50,17 @@ pub fn Rect.middle(self) -> Spot { Spot { x: @left + @right, y: @top + @bottom }
 // Whether the rectangle covers the square of floor whose top left corner is at x and y.
 pub spec fn Rect.covers(self, x: Int, y: Int) -> Bool {
   @left <= x < @right and @top <= y < @bottom
+}
+
+// Any point of the floor, however fine: it's x/scale and y/scale ticks from the origin.
+pub spec data ExactPoint { x: Int, y: Int, scale: Int }
+
+pub spec fn Rect.has_area(self) -> Bool { @left < @right and @top < @bottom }
+
+// Whether the point is in the rectangle, and not on its edge.
+pub spec fn Rect.surrounds(self, point: ExactPoint) -> Bool {
+  ExactPoint { x, y, scale } = point
+  scale > 0 and scale * @left < x < scale * @right and scale * @top < y < scale * @bottom
 }
 
 // Rectangles that only touch don't overlap.
@@ -138,8 +150,37 @@ pub fn Segment.meets(self, other: Segment) -> Bool {
   not @is_to_one_side_of(other) and not other.is_to_one_side_of(self)
 }
 
+// The fraction k/n.
+pub spec data Share { k: Int, n: Int }
+
+pub spec fn Segment.point_at(self, share: Share) -> ExactPoint {
+  Share { k, n } = share
+  ExactPoint { x: (n - k) * @from.x + k * @to.x, y: (n - k) * @from.y + k * @to.y, scale: n }
+}
+
+// Whether any point of the segment is inside the rectangle.
+pub spec fn Segment.enters(self, rect: Rect) -> Bool {
+  opaque
+  any share: Share { 0 <= share.k <= share.n and rect.surrounds(@point_at(share)) }
+}
+
+// Whether their bounds overlap, and the rectangle has a corner on each side of the segment's line.
+pub spec fn Segment.straddles(self, rect: Rect) -> Bool {
+  (dx, dy) = (@to.x - @from.x, @to.y - @from.y)
+  (left, right) = (rect.left - @from.x, rect.right - @from.x)
+  (top, bottom) = (rect.top - @from.y, rect.bottom - @from.y)
+  @bounds().overlaps(rect)
+    and max(dx * top, dx * bottom) > min(dy * left, dy * right)
+    and min(dx * top, dx * bottom) < max(dy * left, dy * right)
+}
+
 // Whether the segment passes through the inside of the rectangle, and not just along its edge.
 pub fn Segment.cuts(self, rect: Rect) -> Bool {
+  claim result == @straddles(rect)
+  claim if @from != @to and rect.has_area() { result == @enters(rect) } by {
+    entering_is_straddling(self, rect)
+  }
+
   if not @bounds().overlaps(rect) { return false }
   sides = [
     @side_of(Spot { x: 2 * rect.left, y: 2 * rect.top }),
@@ -148,45 +189,6 @@ pub fn Segment.cuts(self, rect: Rect) -> Bool {
     @side_of(Spot { x: 2 * rect.left, y: 2 * rect.bottom }),
   ]
   sides.any(side => side > 0) and sides.any(side => side < 0)
-}
-
-// `cuts` misses no point of the segment. The one here is k/n of the way along it.
-pub proof fn any_point_inside_is_a_cut(line: Segment, rect: Rect, k: Int, n: Int) {
-  require line.from != line.to, 0 <= k <= n, n > 0
-  require n * rect.left < (n - k) * line.from.x + k * line.to.x < n * rect.right
-  require n * rect.top < (n - k) * line.from.y + k * line.to.y < n * rect.bottom
-  claim line.cuts(rect)
-
-  (dx, dy) = (line.to.x - line.from.x, line.to.y - line.from.y)
-  (left, right) = (rect.left - line.from.x, rect.right - line.from.x)
-  (top, bottom) = (rect.top - line.from.y, rect.bottom - line.from.y)
-  extents_overlap(dx, left, right, k, n)
-  extents_overlap(dy, top, bottom, k, n)
-  has_corner_on_right(dx, dy, left, top, right, bottom, k, n)
-  has_corner_on_right(-dx, -dy, left, top, right, bottom, -k, n)
-}
-
-proof fn extents_overlap(delta: Int, low: Int, high: Int, k: Int, n: Int) {
-  require 0 <= k <= n, n * low < k * delta < n * high
-  claim low < max(0, delta) and min(0, delta) < high
-}
-
-proof fn has_corner_on_right(
-  dx: Int,
-  dy: Int,
-  left: Int,
-  top: Int,
-  right: Int,
-  bottom: Int,
-  k: Int,
-  n: Int,
-) {
-  require n > 0, dx != 0 or dy != 0
-  require n * left < k * dx < n * right, n * top < k * dy < n * bottom
-
-  spec x = if dy > 0 { left } else { right }
-  spec y = if dx > 0 { bottom } else { top }
-  claim dx * y - dy * x > 0
 }
 
 // Divides, and rounds to the nearest whole number.
