@@ -1,6 +1,8 @@
 // The walls of a room, which make one loop that never touches itself.
+part proofs/outline
+
 import json { Json }
-import ./geometry { Face, Length, Point, Rect, Segment, Spot }
+import ./geometry { ExactPoint, Face, Length, Point, Rect, Segment, Spot, entering_is_straddling }
 
 // Wall n runs from corner n to the next corner.
 pub type Outline { pub readonly corners: List<Point> }
@@ -26,6 +28,10 @@ fn doubles_back(first: Segment, second: Segment) -> Bool {
 }
 
 fn is_simple(corners: [Point]) -> Bool {
+  claim if result and corners.size >= 3 {
+    every i in 0..corners.size { wall_from(corners, i).from != wall_from(corners, i).to }
+  }
+
   for j in 0..corners.size {
     for i in 0..j {
       (earlier, later) = (wall_from(corners, i), wall_from(corners, j))
@@ -58,7 +64,17 @@ pub fn Outline.rectangle(width: Length, height: Length) -> Outline {
   ]) else panic("a rectangle's walls don't cross")
 }
 
+// Whether each wall starts where the one before it ends, and the first where the last does.
+spec fn is_loop(walls: [Segment]) -> Bool {
+  walls.size > 0
+    and walls[0].from == walls[walls.size - 1].to
+    and every i in 1..walls.size { walls[i].from == walls[i - 1].to }
+}
+
 pub fn Outline.walls(self) -> List<Segment> {
+  claim is_loop(result) and result.size == @corners.size
+  claim every i, wall in result { wall.from == @corners[i] and wall.from != wall.to }
+
   List.filled_by(@corners.size, index => wall_from(@corners, index))
 }
 
@@ -74,22 +90,47 @@ pub fn Outline.bounds(self) -> Rect {
   bounds
 }
 
+spec fn is_below(corner: Point, point: ExactPoint) -> Bool { point.scale * corner.y > point.y }
+
+// Whether a line that runs to the right from the point crosses the wall.
+spec fn is_right_of(wall: Segment, point: ExactPoint) -> Bool {
+  (dx, dy) = (wall.to.x - wall.from.x, wall.to.y - wall.from.y)
+  (x, y) = (point.x - point.scale * wall.from.x, point.y - point.scale * wall.from.y)
+  is_below(wall.from, point) != is_below(wall.to, point) and (dx * y > dy * x) == (dy > 0)
+}
+
+// A point is in the room if it takes an odd number of crossings to get out.
+pub spec fn encloses(walls: [Segment], point: ExactPoint) -> Bool {
+  walls.count(wall => is_right_of(wall, point)) % 2 == 1
+}
+
+// Whether every point inside the rectangle is in the room, and none is on a wall.
+pub spec fn has_floor_for(walls: [Segment], rect: Rect) -> Bool {
+  opaque
+  every wall in walls { not wall.enters(rect) } and every point: ExactPoint {
+    if rect.surrounds(point) { encloses(walls, point) }
+  }
+}
+
 // Counts the walls to the right of the spot. A spot that's on a wall may go either way.
 pub fn Outline.contains(self, spot: Spot) -> Bool {
+  claim result == encloses(@walls(), ExactPoint { x: spot.x, y: spot.y, scale: 2 })
+
   @walls().count(wall => passes_right_of(wall, spot)) % 2 == 1
 }
 
 fn passes_right_of(wall: Segment, spot: Spot) -> Bool {
+  claim result == is_right_of(wall, ExactPoint { x: spot.x, y: spot.y, scale: 2 })
+
   if (2 * wall.from.y > spot.y) == (2 * wall.to.y > spot.y) { return false }
   (wall.side_of(spot) > 0) == (wall.to.y > wall.from.y)
 }
 
 // Whether all of the rectangle is in the room. It may touch the walls.
 pub fn Outline.holds(self, rect: Rect) -> Bool {
-  claim if result {
-    every wall in @walls() { not wall.cuts(rect) }
-  }
+  claim if rect.has_area() { result == has_floor_for(@walls(), rect) }
 
+  proof middle_decides(@walls(), rect)
   @contains(rect.middle()) and not @walls().any(wall => wall.cuts(rect))
 }
 

@@ -1,7 +1,7 @@
 // Why a segment enters a rectangle just if it straddles it.
 part of geometry
 
-proof fn entering_is_straddling(line: Segment, rect: Rect) {
+pub proof fn entering_is_straddling(line: Segment, rect: Rect) {
   require line.from != line.to, rect.has_area()
   claim line.enters(rect) == line.straddles(rect)
 
