@@ -2,6 +2,7 @@
 import ./drawing { Ghost }
 import ./furniture { Piece, Placement }
 import ./geometry { Direction, Length }
+import ./layout { fits }
 import ./moves
 import ./names { Name }
 import ./plan { Plan }
@@ -134,6 +135,11 @@ fn Editor.put(edit self, index: Size, place: Placement) {
 // A lifted piece passes over everything. One that was left out is brought in.
 pub fn Editor.lift_or_put_down(edit self) {
   claim @plan.saved == old @plan.saved
+  claim if old @lift is some(Lift { piece, place })
+      and piece < @plan.pieces.size
+      and fits(@plan.room.outline, @plan.pieces, old @plan.layout, piece, place) {
+    @plan.layout[piece] == place
+  }
 
   if @lift is some(Lift { piece, place }) { return @put(piece, place) }
   some(:piece(index)) = @selected else return

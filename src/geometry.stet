@@ -63,8 +63,21 @@ pub spec fn Rect.surrounds(self, point: ExactPoint) -> Bool {
   scale > 0 and scale * @left < x < scale * @right and scale * @top < y < scale * @bottom
 }
 
+pub spec fn Rect.shares_floor(self, other: Rect) -> Bool {
+  opaque
+  any x: Int {
+    any y: Int { @covers(x, y) and other.covers(x, y) }
+  }
+}
+
 // Rectangles that only touch don't overlap.
 pub fn Rect.overlaps(self, other: Rect) -> Bool {
+  claim if @has_area() and other.has_area() { result == @shares_floor(other) } by {
+    spec x = max(@left, other.left)
+    spec y = max(@top, other.top)
+    prove if result { @covers(x, y) and other.covers(x, y) }
+  }
+
   @left < other.right and other.left < @right and @top < other.bottom and other.top < @bottom
 }
 

@@ -1,7 +1,7 @@
 // The rule for where a piece may stand. A layout is a list with a place for each piece, which is
 // none if the piece is left out of the room.
 import ./furniture { Piece, Placement }
-import ./outline { Outline }
+import ./outline { Outline, has_floor_for }
 
 pub type Layout = List<Placement?>
 
@@ -9,6 +9,9 @@ pub type Obstruction = wall | piece(Size)
 
 // Whether both pieces are solid, and stand on some of the same floor.
 pub fn collide(a: Piece, a_place: Placement?, b: Piece, b_place: Placement?) -> Bool {
+  claim result
+    == (a_place is some(first) and b_place is some(second) and share_floor(a, first, b, second))
+
   (some(first), some(second)) = (a_place, b_place) else return false
   not a.is_rug and not b.is_rug and a.footprint(first).overlaps(b.footprint(second))
 }
@@ -28,6 +31,26 @@ pub spec fn is_sound(outline: Outline, pieces: [Piece], layout: [Placement?]) ->
     }
 }
 
+// Whether some square of floor is under both pieces, and both are solid.
+pub spec fn share_floor(a: Piece, first: Placement, b: Piece, second: Placement) -> Bool {
+  not a.is_rug and not b.is_rug and a.footprint(first).shares_floor(b.footprint(second))
+}
+
+// What it means for a piece to fit, without relying on `holds`, `collide` or `overlaps`.
+pub spec fn fits(
+  outline: Outline,
+  pieces: [Piece],
+  layout: [Placement?],
+  index: Size,
+  place: Placement,
+) -> Bool {
+  has_floor_for(outline.walls(), pieces[index].footprint(place)) and every other in 0..pieces.size {
+    if other != index and layout[other] is some(taken) {
+      not share_floor(pieces[index], place, pieces[other], taken)
+    }
+  }
+}
+
 // Says what keeps a piece from moving to this place, if anything does.
 pub fn obstruction(
   outline: Outline,
@@ -41,6 +64,17 @@ pub fn obstruction(
     == (is_inside(outline, pieces[index], place) and every other in 0..pieces.size {
       other == index or not collide(pieces[index], place, pieces[other], layout[other])
     })
+
+  claim if place is some(wanted) {
+    match result {
+      none => fits(outline, pieces, layout, index, wanted)
+      some(:wall) => not has_floor_for(outline.walls(), pieces[index].footprint(wanted))
+      some(:piece(other)) => other < pieces.size
+        and other != index
+        and layout[other] is some(taken)
+        and share_floor(pieces[index], wanted, pieces[other], taken)
+    }
+  }
 
   if not is_inside(outline, pieces[index], place) { return :wall }
   for other in 0..pieces.size {
@@ -111,6 +145,18 @@ pub proof fn no_floor_is_under_two_solid_pieces(
       and not pieces[i].is_rug
       and not pieces[j].is_rug {
     not (pieces[i].footprint(first).covers(x, y) and pieces[j].footprint(second).covers(x, y))
+  }
+}
+
+pub proof fn no_piece_sticks_through_a_wall(
+  outline: Outline,
+  pieces: [Piece],
+  layout: [Placement?],
+  index: Size,
+) {
+  require is_sound(outline, pieces, layout), index < pieces.size
+  claim if layout[index] is some(place) {
+    has_floor_for(outline.walls(), pieces[index].footprint(place))
   }
 }
 

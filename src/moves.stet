@@ -1,12 +1,19 @@
 // Ways of choosing a piece's next place. The plan has the last word on whether it fits there.
 import ./furniture { Placement }
 import ./geometry { Coordinate, Direction, Point }
-import ./layout { Obstruction }
+import ./layout { Obstruction, fits }
 import ./plan { Plan }
 
 // Slides a piece a tick at a time, so that it stops against what's in its way and never jumps it.
 pub fn slide(edit plan: Plan, index: Size, way: Direction, ticks: Size) fails Obstruction {
   claim plan.saved == old plan.saved
+
+  // It stops short only where the next tick wouldn't fit.
+  claim if fails
+      and plan.layout[index] is some(place)
+      and place.corner.moved(way.dx, way.dy) is some(corner) {
+    not fits(plan.room.outline, plan.pieces, plan.layout, index, Placement { ..place, corner })
+  }
 
   for _ in 0..ticks {
     place = plan.layout[index] else return

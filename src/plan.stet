@@ -4,7 +4,7 @@ import json { Json }
 import ./furniture { Piece, Placement }
 import ./geometry { Length, Rect }
 import ./layout {
-  Layout, Obstruction, is_refitted, is_sound, is_trimmed, obstruction, refitted, within_walls,
+  Layout, Obstruction, fits, is_refitted, is_sound, is_trimmed, obstruction, refitted, within_walls,
 }
 import ./names { Name }
 import ./room { Room }
@@ -65,6 +65,7 @@ pub fn Plan.place(edit self, index: Size, place: Placement?) {
   require index < @pieces.size
   spec wanted = (old @layout).with_item_at(index, place)
   claim succeeds == is_sound(@room.outline, @pieces, wanted)
+  claim fails == (place is some(to) and not fits(@room.outline, @pieces, old @layout, index, to))
   claim @layout == if succeeds { wanted } else { old @layout }
   claim @saved == old @saved and @pieces == old @pieces and @room == old @room
 

@@ -82,6 +82,15 @@ proof fn an_end_beside_it_agrees(wall: Segment, rect: Rect, end: Point) {
   }
 }
 
+proof fn a_level_wall_is_to_one_side(wall: Segment, rect: Rect) {
+  require wall.from != wall.to, not wall.straddles(rect), rect.has_area()
+  require wall.from.y == wall.to.y, rect.top < wall.from.y < rect.bottom
+  claim (wall.from.x >= rect.right) == (wall.to.x >= rect.right)
+
+  (top, bottom) = (rect.top - wall.from.y, rect.bottom - wall.from.y)
+  scaling_keeps_between(wall.to.x - wall.from.x, top, 0, bottom, 1)
+}
+
 proof fn band_is_beside_it(corner: Point, rect: Rect, p: ExactPoint, q: ExactPoint) {
   require rect.surrounds(p), rect.surrounds(q)
   claim is_below(corner, p) == is_below(corner, q) or rect.top < corner.y < rect.bottom
@@ -102,7 +111,7 @@ proof fn one_wall_differs_by_its_ends(wall: Segment, rect: Rect, p: ExactPoint, 
     if rect.top < wall.from.y < rect.bottom { an_end_beside_it_agrees(wall, rect, wall.from) }
     if rect.top < wall.to.y < rect.bottom { an_end_beside_it_agrees(wall, rect, wall.to) }
   } else if rect.top < wall.from.y < rect.bottom {
-    prove not wall.bounds().overlaps(rect)
+    a_level_wall_is_to_one_side(wall, rect)
   }
 }
 
