@@ -1,6 +1,8 @@
 // A room's walls and its doors.
+part proofs/room
+
 import json { Json }
-import ./geometry { Direction, Distance, Face, Length, Rect }
+import ./geometry { Direction, Distance, ExactPoint, Face, Length, Rect }
 import ./names { Name }
 import ./outline { Outline }
 
@@ -96,7 +98,51 @@ pub fn Room.doorway(self, index: Size) -> Face {
 // The quarter circle that one leaf of a door passes over. The hinge is one corner of the square.
 pub data Sweep { square: Rect, hinge: Rect }
 
+pub spec fn Sweep.is_quarter_circle(self) -> Bool {
+  @square.has_area()
+    and @square.right - @square.left == @square.bottom - @square.top
+    and (@hinge.left == @square.left or @hinge.left == @square.right)
+    and (@hinge.top == @square.top or @hinge.top == @square.bottom)
+}
+
+pub spec fn Sweep.passes_over(self, point: ExactPoint) -> Bool {
+  (dx, dy) = (point.x - point.scale * @hinge.left, point.y - point.scale * @hinge.top)
+  radius = point.scale * (@square.right - @square.left)
+  @square.surrounds(point) and dx * dx + dy * dy < radius * radius
+}
+
+// Whether the leaf passes over any point inside the rectangle.
+pub spec fn Sweep.enters(self, rect: Rect) -> Bool {
+  opaque
+  any point: ExactPoint { rect.surrounds(point) and @passes_over(point) }
+}
+
+// Whether this is a leaf of that width, which swings from the doorway into the room.
+pub spec fn Sweep.is_leaf(self, doorway: Face, is_hinged_left: Bool, width: Int) -> Bool {
+  Face { edge, facing } = doorway
+  (dx, dy) = if is_hinged_left { (-facing.dy, facing.dx) } else { (facing.dy, -facing.dx) }
+  x = if dx < 0 { edge.left } else { edge.right }
+  y = if dy < 0 { edge.top } else { edge.bottom }
+  (far_x, far_y) = (x + (facing.dx - dx) * width, y + (facing.dy - dy) * width)
+  @hinge.left == x
+    and @hinge.top == y
+    and (@square.left, @square.right) == (min(x, far_x), max(x, far_x))
+    and (@square.top, @square.bottom) == (min(y, far_y), max(y, far_y))
+}
+
 pub fn Room.sweeps(self, index: Size) -> List<Sweep> {
+  spec opening = @doorway(index)
+  spec width = @doors[index].width
+  claim every sweep in result { sweep.is_quarter_circle() }
+  claim match @doors[index].swing {
+    :left => result is [leaf] and leaf.is_leaf(opening, true, width)
+    :right => result is [leaf] and leaf.is_leaf(opening, false, width)
+    :double => result is [first, second]
+      and first.is_leaf(opening, true, (width + 1) / 2)
+      and second.is_leaf(opening, false, (width + 1) / 2)
+    :away => result.is_empty()
+  }
+
   (door, doorway) = (@doors[index], @doorway(index))
   (left, right) = (doorway.facing.turned(1), doorway.facing.turned(-1))
   hinged_ends: List<Direction> = match door.swing {
@@ -114,6 +160,10 @@ pub fn Room.sweeps(self, index: Size) -> List<Sweep> {
 }
 
 pub fn Sweep.hits(self, rect: Rect) -> Bool {
+  claim if @is_quarter_circle() and rect.has_area() { result == @enters(rect) } by {
+    nearest_point_decides(self, rect)
+  }
+
   dx = max(0, max(rect.left - @hinge.left, @hinge.left - rect.right))
   dy = max(0, max(rect.top - @hinge.top, @hinge.top - rect.bottom))
   rect.overlaps(@square) and dx * dx + dy * dy < @square.width() * @square.width()
