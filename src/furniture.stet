@@ -83,7 +83,23 @@ pub fn Piece.face(self, place: Placement, side: Side) -> Face {
   Face { edge: @footprint(place).beside(facing, 0), facing }
 }
 
+pub spec fn Piece.working_area(self, place: Placement, side: Side) -> Rect? {
+  depth = match side {
+    :front => @space.front
+    :left => @space.left
+    :back => @space.back
+    :right => @space.right
+  }
+
+  if @is_rug or depth == 0 { none } else { @face(place, side).ahead(depth) }
+}
+
 pub fn Piece.working_areas(self, place: Placement) -> List<(Side, Rect)> {
+  claim every (side, area) in result { @working_area(place, side) == area and area.has_area() }
+  claim every side: Side {
+    if @working_area(place, side) is some(area) { result.has((side, area)) }
+  }
+
   if @is_rug { return [] }
   Side.all
     .filter(side => @space.at(side) > 0)

@@ -44,11 +44,26 @@ pub fn Plan.obstruction(self, index: Size, place: Placement?) -> Obstruction? {
   obstruction(@room.outline, @pieces, @layout, index, place)
 }
 
+// The floor that a piece takes up, if it's solid and in the room.
+pub spec fn Plan.solid_floor(self, index: Size) -> Rect? {
+  if index < @pieces.size and @layout[index] is some(place) and not @pieces[index].is_rug {
+    @pieces[index].footprint(place)
+  } else {
+    none
+  }
+}
+
 // The index and the footprint of each solid piece that's in the room.
 pub fn Plan.solids(self) -> List<(Size, Rect)> {
   claim every i, piece in @pieces {
     if @layout[i] is some(place) and not piece.is_rug { result.has((i, piece.footprint(place))) }
   }
+
+  claim every i: Size {
+    if @solid_floor(i) is some(footprint) { result.has((i, footprint)) }
+  }
+
+  claim every (i, footprint) in result { @solid_floor(i) == footprint and footprint.has_area() }
 
   var solids = List<(Size, Rect)>()
   for index, piece in @pieces {

@@ -2,6 +2,7 @@
 part proofs/survey
 
 import ./approach { leads_to, path_to }
+import ./blockers { blocks_door, blocks_side, blocks_space, door_blockers, space_blockers }
 import ./furniture { Piece, Placement, Side }
 import ./geometry { Face, Spot }
 import ./layout { Obstruction }
@@ -80,6 +81,19 @@ pub fn Survey.new(plan: Plan) -> Survey {
     }
   }
 
+  claim every door in 0..plan.room.doors.size {
+    every piece: Size {
+      result.blockages.has(:door_blocked(door, piece))
+        == blocks_door(plan, piece, plan.room.doorway(door).ahead(1), plan.room.sweeps(door))
+    }
+  }
+
+  claim every problem: Problem {
+    if problem is :space_blocked(piece, side, culprit) {
+      result.blockages.has(problem) == blocks_side(plan, culprit, piece, side)
+    }
+  }
+
   claim plan.room.doors.is_empty() or result.walks.map(walk => walk.0) == goals(plan)
 
   blockages = blocked_doors(plan) + blocked_spaces(plan)
@@ -134,6 +148,11 @@ fn path_to_any(reach: Reach, faces: [Face]) -> List<Spot>? {
 }
 
 pub fn Survey.problems(self) -> List<Problem> {
+  claim every problem in @blockages { result.has(problem) }
+  claim every (goal, outcome) in @walks {
+    if outcome is :cut_off(pinch) { result.has(:cut_off(goal, pinch)) }
+  }
+
   @blockages + @walks.filter_map(((goal, outcome)) => if outcome is :cut_off(pinch) {
     Problem.cut_off(goal, pinch)
   } else {
@@ -204,33 +223,84 @@ fn goals(plan: Plan) -> List<Goal> {
   found
 }
 
-// A piece blocks a door by standing in its swing, or right against its opening.
 fn blocked_doors(plan: Plan) -> List<Problem> {
+  claim every problem in result {
+    problem is :door_blocked(door, _) and door < plan.room.doors.size
+  }
+
+  claim every door in 0..plan.room.doors.size {
+    every piece: Size {
+      result.has(:door_blocked(door, piece))
+        == blocks_door(plan, piece, plan.room.doorway(door).ahead(1), plan.room.sweeps(door))
+    }
+  }
+
   var problems = List<Problem>()
-  solids = plan.solids()
   for door in 0..plan.room.doors.size {
-    (sill, sweeps) = (plan.room.doorway(door).ahead(1), plan.room.sweeps(door))
-    for (piece, footprint) in solids {
-      if footprint.overlaps(sill) or sweeps.any(sweep => sweep.hits(footprint)) {
-        problems.push(:door_blocked(door, piece))
+    invariant every problem in problems { problem is :door_blocked(each, _) and each < door }
+    invariant every each in 0..door {
+      every piece: Size {
+        problems.has(:door_blocked(each, piece))
+          == blocks_door(plan, piece, plan.room.doorway(each).ahead(1), plan.room.sweeps(each))
       }
     }
+
+    problems += door_blockers(plan, door).map(piece => Problem.door_blocked(door, piece))
+  }
+
+  problems
+}
+
+fn blocked_sides(plan: Plan, index: Size) -> List<Problem> {
+  require index < plan.pieces.size
+  claim every problem: Problem {
+    result.has(problem)
+      == (problem is :space_blocked(i, side, culprit)
+        and i == index
+        and blocks_side(plan, culprit, index, side))
+  }
+
+  place = plan.layout[index] else return []
+  var problems = List<Problem>()
+  areas = plan.pieces[index].working_areas(place)
+  for done, (side, area) in areas {
+    invariant every problem in problems {
+      problem is :space_blocked(i, each, culprit)
+        and i == index
+        and blocks_side(plan, culprit, index, each)
+    }
+
+    invariant every k in 0..done {
+      every culprit: Obstruction {
+        if blocks_space(plan, culprit, areas[k].1) {
+          problems.has(:space_blocked(index, areas[k].0, culprit))
+        }
+      }
+    }
+
+    problems += space_blockers(plan, area)
+      .map(culprit => Problem.space_blocked(index, side, culprit))
   }
 
   problems
 }
 
 fn blocked_spaces(plan: Plan) -> List<Problem> {
+  claim every problem: Problem {
+    result.has(problem)
+      == (problem is :space_blocked(i, side, culprit) and blocks_side(plan, culprit, i, side))
+  }
+
   var problems = List<Problem>()
-  solids = plan.solids()
-  for index, piece in plan.pieces {
-    place = plan.layout[index] else continue
-    for (side, area) in piece.working_areas(place) {
-      if not plan.room.outline.holds(area) { problems.push(:space_blocked(index, side, :wall)) }
-      for (other, footprint) in solids {
-        if footprint.overlaps(area) { problems.push(:space_blocked(index, side, :piece(other))) }
-      }
+  for index in 0..plan.pieces.size {
+    invariant every problem: Problem {
+      problems.has(problem)
+        == (problem is :space_blocked(i, side, culprit)
+          and i < index
+          and blocks_side(plan, culprit, i, side))
     }
+
+    problems += blocked_sides(plan, index)
   }
 
   problems
@@ -265,6 +335,13 @@ pub table Status | title: Str  | is_bad: Bool {
 
 pub fn Survey.status(self, plan: Plan, item: Item) -> Status {
   claim if result is :reachable { @reaches(item) }
+
+  // What's in the room is marked as bad just if it has a problem.
+  claim result is :left_out
+    or result.is_bad
+      == (any problem in @blockages { problem.victim() == item }
+        or any (goal, outcome) in @walks { goal.item == item and outcome is :cut_off(_) })
+  claim (result is :left_out) == (item is :piece(index) and plan.layout[index] is none)
 
   if item is :piece(index) and plan.layout[index] is none { return :left_out }
   if @walks.any(((goal, outcome)) => goal.item == item and outcome is :cut_off(_)) {

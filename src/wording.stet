@@ -39,6 +39,10 @@ pub data Finding { text: Text, problems: List<Problem> }
 
 // Everything that one pinch cuts off shares a sentence.
 pub fn findings(plan: Plan, survey: Survey) -> List<Finding> {
+  claim every problem in survey.problems() {
+    any finding in result { finding.problems.has(problem) }
+  }
+
   groups = survey.problems().group_by(problem => if problem is :cut_off(_, pinch) {
     describe_pinch(plan, pinch)
   } else {
