@@ -1,7 +1,8 @@
 import ./geometry { Rect }
+import ./model { Model }
 import ./plan { Plan }
 import ./room { Door }
-import ./samples { at, box, empty_room, entrance, furnished }
+import ./samples { at, box, drawn_plan, empty_room, entrance, furnished }
 
 fn can_reach(plan: Plan, width: Length, x: Int, y: Int) -> Bool {
   Reach(Site(plan), width).way_out(Spot { x: 2 * x, y: 2 * y }) is not none
@@ -101,6 +102,16 @@ test "it reaches the same spots as a slow model" (
   (reach, expected) = (Reach(Site(plan), width), model_reach(door.edge, solids, width))
   for y in -2..=26 {
     for x in -2..=30 {
+      expect (reach.run_at(Spot { x, y }) is not none) == expected.has(Spot { x, y })
+    }
+  }
+}
+
+test "it reaches the same spots as a slow model in rooms with inside corners" (seed: u64) {
+  plan = drawn_plan(seed)
+  (reach, expected) = (Reach(Site(plan), plan.walker), Model(plan).walkable(plan.walker))
+  for y in -2..=42 {
+    for x in -2..=50 {
       expect (reach.run_at(Spot { x, y }) is not none) == expected.has(Spot { x, y })
     }
   }

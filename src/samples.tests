@@ -1,9 +1,11 @@
 // Plans for other modules' tests.
-import ./furniture { Piece, Placement, WorkingSpace }
+import random
+import ./furniture { Access, Piece, Placement, WorkingSpace }
 import ./geometry { Coordinate, Direction, Length, Point }
+import ./moves
 import ./outline_text { read_outline }
 import ./plan { Plan }
-import ./room { Door, Room }
+import ./room { Door, Room, Swing }
 
 pub const entrance = Door { name: "Door", wall: 0, offset: 20, width: 80, swing: :left }
 
@@ -38,4 +40,53 @@ pub fn bedroom() -> Plan {
     (Piece { ..box("Rug", 160, 120), is_rug: true }, at(110, 100)),
     (box("Chest", 90, 45), at(40, 0)),
   ])
+}
+
+// Each is at most 24 by 20. The first two are L-shaped, and their walls are listed in opposite
+// directions.
+const small_rooms: List<Text> = [
+  "r 24, d 10, l 12, d 10, l 12",
+  "d 20, r 24, u 11, l 14, u 9, l 10",
+  "r 11, d 10, r 1, u 10, r 12, d 20, l 24",  // A thin partition makes it a U.
+  "r 13, r 11 d 7, d 13, l 24",
+  "r 24, d 20, l 9, l 4 u 9, l 2 d 9, l 9",
+  "24 x 20",
+]
+
+// A small room with up to three doors and six pieces, so that much is blocked or cut off.
+pub fn drawn_plan(seed: u64) -> Plan {
+  var rng = random.new(seed)
+  var plan = empty_room(small_rooms[rng.below(small_rooms.size)], [])
+  door_count = rng.between(1, 3)
+  while plan.room.doors.size < door_count {
+    door = Door {
+      name: "Door {plan.room.doors.size}",
+      wall: rng.below(plan.room.outline.corners.size),
+      offset: rng.below(16),
+      width: rng.between(3, 10),
+      swing: Swing.all[rng.below(4)],
+    }
+
+    plan.replace_room(Room.of(plan.room.outline, plan.room.doors + [door]) catch _ { continue })
+  }
+
+  plan.walker = rng.between(1, 8)
+  for index in 0..rng.between(1, 6) {
+    plan.add_piece(Piece {
+      ..box("Piece {index}", rng.between(1, 12), rng.between(1, 6)),
+      is_rug: rng.below(10) == 0,
+      space: WorkingSpace { front: rng.below(2) * rng.below(5), left: rng.below(2) },
+      access: Access.all[rng.below(5)],
+    })
+
+    // A piece is left out if neither place fits.
+    for _ in 0..2 {
+      plan.place(index, at(rng.below(22), rng.below(18), Direction.all[rng.below(4)])) catch _ {}
+    }
+
+    // Many are pushed up against something, as they would be in a real room.
+    moves.slide(edit plan, index, Direction.all[rng.below(4)], rng.below(2) * 24) catch _ {}
+  }
+
+  plan
 }

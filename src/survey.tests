@@ -1,6 +1,7 @@
 import ./furniture { Piece, Placement, WorkingSpace }
+import ./model { Model, gets_to }
 import ./room { Door }
-import ./samples { at, box, empty_room, entrance, furnished }
+import ./samples { at, box, drawn_plan, empty_room, entrance, furnished }
 import ./wording
 
 const closet = Door { name: "Closet", wall: 2, offset: 0, width: 100, swing: :away }
@@ -85,4 +86,49 @@ test "each piece has a status" {
 test "nothing is reachable in a room with no door" {
   plan = furnished(empty_room(doors: []), [(dresser, at(200, 0))])
   expect Survey(plan).status(plan, :piece(0)) == :placed
+}
+
+test "the way to a closet around the corner of an L can be cut off" {
+  start = empty_room("r 400, d 150, l 250, d 250, l 150", [entrance, Door { ..closet, wall: 4 }])
+  (gap, expected) =
+    each((60, List<Text>()), (59, ["Closet is cut off: only 59 cm between Screen and wall 4."]))
+  screen = Piece { ..box("Screen", 150 - gap, 5), access: :not_used }
+  expect sentences(furnished(start, [(screen, at(0, 200))])) == expected
+}
+
+// This is none for something that nobody has to walk to.
+fn model_can_use(model: Model, floor: Set<Spot>, item: Item) -> Bool? {
+  width = model.plan.walker
+  :piece(index) = item else {
+    :door(door) = item else panic("an item is a piece or a door")
+    return gets_to(floor, width, [model.doorway(door)])
+  }
+
+  if model.plan.pieces[index].is_rug or model.plan.layout[index] is none { return none }
+  [front, left, back, right] = Side.all.map(side => gets_to(floor, width, [
+    model.side(index, side),
+  ])) else panic("a piece has four sides")
+  match model.plan.pieces[index].access {
+    :front => front
+    :either_side => left or right
+    :both_sides => left and right
+    :anywhere => front or left or back or right
+    :not_used => none
+  }
+}
+
+test "it calls the same pieces and closets reachable or cut off as a slow model" (seed: u64) {
+  plan = drawn_plan(seed)
+  (survey, model) = (Survey(plan), Model(plan))
+  floor = model.walkable(plan.walker)
+  pieces = List.filled_by(plan.pieces.size, i => Item.piece(i))
+  for item in pieces + List.filled_by(plan.room.doors.size, i => Item.door(i)) {
+    status = survey.status(plan, item)
+    is_blocked = survey.blockages.any(problem => problem.victim() == item)
+    match model_can_use(model, floor, item) {
+      some(true) => expect status == if is_blocked { :blocked } else { :reachable }
+      some(false) => expect status == :cut_off
+      none => expect status is :placed | :left_out | :blocked
+    }
+  }
 }
