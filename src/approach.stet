@@ -1,4 +1,5 @@
 // Walking up to the side of a piece, or to a door.
+import ./gap { nearest_spot }
 import ./geometry { Face, Length, Rect, Spot }
 import ./reach { Reach, is_way_out }
 import ./shape { Span, ceil_sqrt, squared_distance }
@@ -34,6 +35,9 @@ pub fn path_to(reach: Reach, face: Face) -> List<Spot>? {
   range = standing_range(face, reach.width)
   for along in range.start..range.end {
     spot = standing_spot(face, reach.width, along) else continue
+
+    // Someone in the doorway might touch the outside of a wall that has the face right behind it.
+    if reach.site.leads_out(spot, nearest_spot(:block(face.edge), spot)) { continue }
     if reach.way_out(spot) is some(path) { return path }
   }
 

@@ -1,5 +1,6 @@
 import ./furniture { Piece, Placement, Side }
-import ./samples { at, box, empty_room, furnished }
+import ./room { Door }
+import ./samples { at, box, empty_room, entrance, furnished }
 
 // Asks about one side of the first piece.
 fn is_reachable(items: [(Piece, Placement)], side: Side, width: Length) -> Bool {
@@ -29,4 +30,14 @@ test "touching the corner of a bed doesn't reach its side" {
 test "a narrow nightstand beside a bed can be reached by a wide person" {
   items = [(box("Nightstand", 30, 30), at(230, 0)), (box("Bed", 140, 200), at(260, 0))]
   expect is_reachable(items, :front, 80)
+}
+
+test "a side can't be reached from the doorway through a wall that's across from it" {
+  // The door opens from a slot 30 cm wide, so a person in it touches the slot's other wall.
+  slotted = "r 100, d 150, r 30, u 150, r 270, d 300, l 400"
+  (desk, place) = (box("Desk", 100, 50), at(50, 10, :right))
+  plan = furnished(empty_room(slotted, [Door { ..entrance, wall: 3 }]), [(desk, place)])
+  reach = Reach(Site(plan), 60)
+  expect path_to(reach, desk.face(place, :front)) is none
+  expect path_to(reach, desk.face(place, :left)) is not none
 }

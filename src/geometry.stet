@@ -108,6 +108,11 @@ pub fn Face.ahead(self, depth: Int) -> Rect {
   @edge.beside(@facing, depth)
 }
 
+// How many half ticks the spot is in front of the face's line. It's negative behind it.
+pub fn Face.distance_ahead(self, spot: Spot) -> Int {
+  (spot.x - 2 * @edge.left) * @facing.dx + (spot.y - 2 * @edge.top) * @facing.dy
+}
+
 // Whether the face is one whole side of the rectangle, and looks away from it.
 pub spec fn Face.is_side_of(self, rect: Rect) -> Bool {
   Rect { left, top, right, bottom } = rect

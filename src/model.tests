@@ -44,15 +44,19 @@ fn walls(plan: Plan) -> List<Line> {
   })
 }
 
-// The walls go all the way around a spot that's in the room.
-fn is_indoors(walls: [Line], spot: Spot) -> Bool {
+// The walls go all the way around a point that's in the room.
+fn go_around(walls: [Line], x: F64, y: F64) -> Bool {
   turn = walls.sum(wall => {
-    (ax, ay) = (wall.from.x - spot.x, wall.from.y - spot.y)
-    (bx, by) = (wall.to.x - spot.x, wall.to.y - spot.y)
-    F64(ax * by - ay * bx).atan2(F64(ax * bx + ay * by))
+    (ax, ay) = (F64(wall.from.x) - x, F64(wall.from.y) - y)
+    (bx, by) = (F64(wall.to.x) - x, F64(wall.to.y) - y)
+    (ax * by - ay * bx).atan2(ax * bx + ay * by)
   })
 
-  turn.abs() > 6.0 or walls.any(wall => wall.distance(spot) == 0.0)
+  turn.abs() > 6.0
+}
+
+fn is_indoors(walls: [Line], spot: Spot) -> Bool {
+  go_around(walls, F64(spot.x), F64(spot.y)) or walls.any(wall => wall.distance(spot) == 0.0)
 }
 
 fn footprint(plan: Plan, index: Size, place: Placement) -> Rect {
@@ -193,6 +197,24 @@ pub fn Model.threshold(self) -> List<Spot> { @doorway(0).standing_spots(0) }
 
 pub fn Model.walkable(self, width: Int) -> Set<Spot> { @flood(@threshold(), width, _ => true) }
 
-pub fn gets_to(floor: Set<Spot>, width: Int, fronts: [Front]) -> Bool {
-  fronts.any(front => front.standing_spots(width).any(spot => floor.has(spot)))
+// The spots on this floor from which a person touches one of the fronts, with a part of them that's
+// in the room.
+pub fn Model.arrivals(self, floor: Set<Spot>, width: Int, fronts: [Front]) -> List<Spot> {
+  fronts.flat_map(front => front.standing_spots(width).filter(spot => {
+    if not floor.has(spot) { return false }
+    if width == 0 { return true }
+    Line { from, to } = front.edge
+    (dx, dy) = (spot.x.clamp(from.x, to.x) - spot.x, spot.y.clamp(from.y, to.y) - spot.y)
+    share = (F64(width) - 0.01) / front.edge.distance(spot)
+    x = F64(spot.x) + share * F64(dx)
+    y = F64(spot.y) + share * F64(dy)
+
+    // A point on the line of the doorway counts as in the room.
+    way_in = @doorway(0).way
+    go_around(walls(@plan), x + 1e-6 * F64(way_in.dx), y + 1e-6 * F64(way_in.dy))
+  }))
+}
+
+pub fn Model.gets_to(self, floor: Set<Spot>, width: Int, fronts: [Front]) -> Bool {
+  not @arrivals(floor, width, fronts).is_empty()
 }

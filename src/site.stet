@@ -85,6 +85,19 @@ pub fn Site.threshold(self, y: Int, outside: Int = 0) -> Span {
   Span { start: 2 * edge.left - outside * facing.dx, end: 2 * edge.right + 1 - outside * facing.dx }
 }
 
+// Whether a person who is in line with the doorway would have to go out of it to get to a spot
+// that's near them.
+pub fn Site.leads_out(self, from: Spot, to: Spot) -> Bool {
+  Face { edge, facing } = @doorway
+  is_in_line = if facing.is_vertical() {
+    2 * edge.left <= from.x <= 2 * edge.right
+  } else {
+    2 * edge.top <= from.y <= 2 * edge.bottom
+  }
+
+  is_in_line and @doorway.distance_ahead(to) < 0 <= @doorway.distance_ahead(from)
+}
+
 // Whether a person can stand here. Nobody may step back out of the doorway, since they could then
 // walk around to the far side of a wall.
 pub spec fn Site.is_free(self, x: Int, y: Int, width: Int) -> Bool {

@@ -1,5 +1,5 @@
 import ./furniture { Piece, Placement, WorkingSpace }
-import ./model { Model, gets_to }
+import ./model { Model }
 import ./room { Door }
 import ./samples { at, box, drawn_plan, empty_room, entrance, furnished }
 import ./wording
@@ -101,11 +101,11 @@ fn model_can_use(model: Model, floor: Set<Spot>, item: Item) -> Bool? {
   width = model.plan.walker
   :piece(index) = item else {
     :door(door) = item else panic("an item is a piece or a door")
-    return gets_to(floor, width, [model.doorway(door)])
+    return model.gets_to(floor, width, [model.doorway(door)])
   }
 
   if model.plan.pieces[index].is_rug or model.plan.layout[index] is none { return none }
-  [front, left, back, right] = Side.all.map(side => gets_to(floor, width, [
+  [front, left, back, right] = Side.all.map(side => model.gets_to(floor, width, [
     model.side(index, side),
   ])) else panic("a piece has four sides")
   match model.plan.pieces[index].access {
