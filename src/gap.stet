@@ -2,11 +2,9 @@
 import ./geometry { Rect, Spot, round_div }
 import ./shape { Shape }
 
-// A line across a gap, from the first shape to the second.
-pub data Gap { from: Spot, to: Spot }
-
-// This is in whole ticks, rounded down.
-pub fn Gap.width(self) -> Size { @from.squared_distance(@to).isqrt() / 2 }
+// A line across a gap, from the first shape to the second. An end on a slanted wall is rounded to a
+// spot, but that doesn't affect `width`, which is in whole ticks, rounded down.
+pub data Gap { from: Spot, to: Spot, width: Size }
 
 pub fn nearest_spot(shape: Shape, spot: Spot) -> Spot {
   match shape {
@@ -23,6 +21,18 @@ pub fn nearest_spot(shape: Shape, spot: Spot) -> Spot {
   }
 }
 
+// How far the spot is from the shape, in half ticks, rounded down.
+pub fn distance(shape: Shape, spot: Spot) -> Size {
+  if shape is :slant(wall) {
+    (from, to) = (wall.from.spot(), wall.to.spot())
+    (dx, dy, whole) = (to.x - from.x, to.y - from.y, from.squared_distance(to))
+    (x, y) = (spot.x - from.x, spot.y - from.y)
+    if 0 < x * dx + y * dy < whole { return ((x * dy - y * dx).pow(2) / whole).isqrt() }
+  }
+
+  nearest_spot(shape, spot).squared_distance(spot).isqrt()
+}
+
 fn corners(shape: Shape) -> List<Spot> {
   match shape {
     :block(Rect { left, top, right, bottom }) => [
@@ -37,9 +47,12 @@ fn corners(shape: Shape) -> List<Spot> {
 
 // Where the shapes run side by side, this picks the part of the gap that's closest to `near`.
 pub fn gap_between(first: Shape, second: Shape, near: Spot) -> Gap {
+  distances = corners(first).map(corner => distance(second, corner))
+    + corners(second).map(corner => distance(first, corner))
+  width = (distances.min() else panic("every shape has corners")) / 2
   gaps = ([near] + corners(first) + corners(second)).map(seed => {
     from = nearest_spot(first, seed)
-    Gap { from, to: nearest_spot(second, from) }
+    Gap { from, to: nearest_spot(second, from), width }
   })
 
   gaps.min_by(gap => (gap.from.squared_distance(gap.to), gap.from.squared_distance(near)))

@@ -77,8 +77,8 @@ fn tightest(site: Site, person: Reach, path: [Spot], at_most: Int) -> Pinch? {
     for (i, j) in flanking_pairs(person, spot) {
       (first, second) = (site.obstacles[i], site.obstacles[j])
       gap = gap_between(first.shape, second.shape, spot)
-      if gap.width() <= narrowest {
-        (pinch, narrowest) = (:between(first.owner, second.owner, gap), gap.width())
+      if gap.width <= narrowest {
+        (pinch, narrowest) = (:between(first.owner, second.owner, gap), gap.width)
       }
     }
   }
@@ -96,7 +96,7 @@ fn flanking_pairs(person: Reach, spot: Spot) -> List<(Size, Size)> {
     for (i, other_distance) in near {
       // Two obstacles that make a corner are close too, but nobody passes between them.
       if distance + other_distance <= limit
-          and gap_between(obstacles[i].shape, obstacle.shape, spot).width() >= person.width {
+          and gap_between(obstacles[i].shape, obstacle.shape, spot).width >= person.width {
         pairs.push((i, j))
       }
     }

@@ -20,7 +20,7 @@ fn pinch_for(
   plan = furnished(empty_room(walls), items)
   var finder = PinchFinder(Site(plan))
   match finder.find(:piece(0), sides.map(side => items[0].0.face(items[0].1, side)), width) {
-    :between(first, second, gap) => "{name(plan, first)}, {name(plan, second)}: {gap.width()}"
+    :between(first, second, gap) => "{name(plan, first)}, {name(plan, second)}: {gap.width}"
     :crowded(owner, _) => "crowded by {name(plan, owner)}"
   }
 }
@@ -98,7 +98,7 @@ test "a gap that's blamed is never wider than the person" (
     face = piece.face(plan.layout[index] else panic("it was placed"), side)
     if path_to(finder.reach(width), face) is not none { continue }
     match finder.find(:piece(index), [face], width) {
-      :between(_, _, gap) => expect gap.width() <= width
+      :between(_, _, gap) => expect gap.width <= width
       :crowded(owner, _) => expect owner != :piece(index)
     }
   }

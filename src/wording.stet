@@ -85,9 +85,9 @@ fn goal_name(plan: Plan, goal: Goal) -> Text {
 fn describe_pinch(plan: Plan, pinch: Pinch) -> Text {
   match pinch {
     :between(first, second, gap) if first == second =>
-      "the doorway is only {plan.unit.show(gap.width())} wide"
+      "the doorway is only {plan.unit.show(gap.width)} wide"
     :between(first, second, gap) => {
-      size = if gap.width() == 0 { "no gap" } else { "only {plan.unit.show(gap.width())}" }
+      size = if gap.width == 0 { "no gap" } else { "only {plan.unit.show(gap.width)}" }
       "{size} between {owner_name(plan, first)} and {owner_name(plan, second)}"
     }
     :crowded(owner, _) => "{owner_name(plan, owner)} leaves no room to stand there"
