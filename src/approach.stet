@@ -44,6 +44,17 @@ pub fn path_to(reach: Reach, face: Face) -> List<Spot>? {
   none
 }
 
+// Each place where a person would stand at the face, whether or not there's room there.
+pub fn standing_spots(face: Face, width: Length) -> List<Spot> {
+  range = standing_range(face, width)
+  var spots = List<Spot>()
+  for along in range.start..range.end {
+    spots.push(standing_spot(face, width, along) else continue)
+  }
+
+  spots
+}
+
 // The face's extent along its own length, in half ticks, including both ends.
 fn ends(face: Face) -> (Int, Int) {
   edge = face.edge

@@ -269,7 +269,7 @@ fn draw_pinch(edit frame: Frame, grid: Grid, plan: Plan, pinch: Pinch) {
       middle = Spot { x: (gap.from.x + gap.to.x) / 2, y: (gap.from.y + gap.to.y) / 2 }
       (middle, if is_upright { "▲{width}▼" } else { "◄{width}►" })
     }
-    :crowded(_, nearest) => (nearest, Text("◄!►"))
+    :crowded(_, nearest) | :doorway_crowded(_, nearest) => (nearest, Text("◄!►"))
   }
 
   (column, row) = grid.cell_at(spot)

@@ -4,7 +4,27 @@ import ./shape { Shape }
 
 // A line across a gap, from the first shape to the second. An end on a slanted wall is rounded to a
 // spot, but that doesn't affect `width`, which is in whole ticks, rounded down.
-pub data Gap { from: Spot, to: Spot, width: Size }
+pub data Gap { from: Spot, to: Spot, width: Size, is_straight: Bool }
+
+// A straight gap of exactly a person's width is enough, but a diagonal one may not be.
+pub fn Gap.may_stop(self, person: Int) -> Bool {
+  @width < person or (@width == person and not @is_straight)
+}
+
+// This is 1 on one side of the gap's line, -1 on the other, and 0 on it.
+pub fn Gap.side_of(self, spot: Spot) -> Int {
+  ((@to.x - @from.x) * (spot.y - @from.y) - (@to.y - @from.y) * (spot.x - @from.x)).sign()
+}
+
+pub fn Gap.separates(self, first: Spot, second: Spot) -> Bool {
+  @side_of(first) * @side_of(second) < 0
+}
+
+// Whether the spot is opposite some part of the gap, and not beyond one of its ends.
+pub fn Gap.is_abreast_of(self, spot: Spot) -> Bool {
+  along = (spot.x - @from.x) * (@to.x - @from.x) + (spot.y - @from.y) * (@to.y - @from.y)
+  0 <= along <= @from.squared_distance(@to)
+}
 
 pub fn nearest_spot(shape: Shape, spot: Spot) -> Spot {
   match shape {
@@ -45,6 +65,9 @@ fn corners(shape: Shape) -> List<Spot> {
   }
 }
 
+// A spot along a slanted wall may have been rounded.
+fn is_exact(shape: Shape, spot: Spot) -> Bool { shape is :block(_) or corners(shape).has(spot) }
+
 // Where the shapes run side by side, this picks the part of the gap that's closest to `near`.
 pub fn gap_between(first: Shape, second: Shape, near: Spot) -> Gap {
   distances = corners(first).map(corner => distance(second, corner))
@@ -52,7 +75,10 @@ pub fn gap_between(first: Shape, second: Shape, near: Spot) -> Gap {
   width = (distances.min() else panic("every shape has corners")) / 2
   gaps = ([near] + corners(first) + corners(second)).map(seed => {
     from = nearest_spot(first, seed)
-    Gap { from, to: nearest_spot(second, from), width }
+    to = nearest_spot(second, from)
+    is_straight =
+      (from.x == to.x or from.y == to.y) and is_exact(first, from) and is_exact(second, to)
+    Gap { from, to, width, is_straight }
   })
 
   gaps.min_by(gap => (gap.from.squared_distance(gap.to), gap.from.squared_distance(near)))

@@ -22,6 +22,7 @@ fn pinch_for(
   match finder.find(:piece(0), sides.map(side => items[0].0.face(items[0].1, side)), width) {
     :between(first, second, gap) => "{name(plan, first)}, {name(plan, second)}: {gap.width}"
     :crowded(owner, _) => "crowded by {name(plan, owner)}"
+    :doorway_crowded(owner, _) => "doorway crowded by {name(plan, owner)}"
   }
 }
 
@@ -99,7 +100,7 @@ test "a gap that's blamed is never wider than the person" (
     if path_to(finder.reach(width), face) is not none { continue }
     match finder.find(:piece(index), [face], width) {
       :between(_, _, gap) => expect gap.width <= width
-      :crowded(owner, _) => expect owner != :piece(index)
+      :crowded(owner, _) | :doorway_crowded(owner, _) => expect owner != :piece(index)
     }
   }
 }

@@ -102,6 +102,9 @@ fn Reach.run_at(self, spot: Spot) -> Size? {
   (try @rows.get(spot.y)).first_where(i => @runs[i].span.start <= spot.x < @runs[i].span.end)
 }
 
+// Whether the person's center can be at this very spot.
+pub fn Reach.has(self, spot: Spot) -> Bool { @run_at(spot) is not none }
+
 // Whether each spot is half a tick from the one before, and has room for the person.
 pub spec fn is_walk(site: Site, width: Int, path: [Spot]) -> Bool {
   every spot in path { site.is_free(spot.x, spot.y, width) } and every i in 1..path.size {

@@ -3,6 +3,7 @@ import random
 import ./furniture { Access, Piece, Placement, WorkingSpace }
 import ./geometry { Coordinate, Direction, Length, Point }
 import ./moves
+import ./outline { Outline }
 import ./outline_text { read_outline }
 import ./plan { Plan }
 import ./room { Door, Room, Swing }
@@ -54,26 +55,28 @@ const small_rooms: List<Text> = [
 ]
 
 // A small room with up to three doors and six pieces, so that much is blocked or cut off.
-pub fn drawn_plan(seed: u64) -> Plan {
+pub fn drawn_plan(seed: u64, scale: Int = 1) -> Plan {
   var rng = random.new(seed)
-  var plan = empty_room(small_rooms[rng.below(small_rooms.size)], [])
+  corners = read_outline(small_rooms[rng.below(small_rooms.size)], :centimeters).corners
+  outline = Outline.of(corners.map(corner => Point { x: scale * corner.x, y: scale * corner.y }))
+  var plan = Plan(:centimeters, Room.without_doors(outline else panic("scaling keeps walls apart")))
   door_count = rng.between(1, 3)
   while plan.room.doors.size < door_count {
     door = Door {
       name: "Door {plan.room.doors.size}",
       wall: rng.below(plan.room.outline.corners.size),
-      offset: rng.below(16),
-      width: rng.between(3, 10),
+      offset: rng.below(16 * scale),
+      width: rng.between(3 * scale, 10 * scale),
       swing: Swing.all[rng.below(4)],
     }
 
     plan.replace_room(Room.of(plan.room.outline, plan.room.doors + [door]) catch _ { continue })
   }
 
-  plan.walker = rng.between(1, 8)
+  plan.walker = rng.between(1, 8 * scale)
   for index in 0..rng.between(1, 6) {
     plan.add_piece(Piece {
-      ..box("Piece {index}", rng.between(1, 12), rng.between(1, 6)),
+      ..box("Piece {index}", rng.between(1, 12 * scale), rng.between(1, 6 * scale)),
       is_rug: rng.below(10) == 0,
       space: WorkingSpace { front: rng.below(2) * rng.below(5), left: rng.below(2) },
       access: Access.all[rng.below(5)],
@@ -81,11 +84,12 @@ pub fn drawn_plan(seed: u64) -> Plan {
 
     // A piece is left out if neither place fits.
     for _ in 0..2 {
-      plan.place(index, at(rng.below(22), rng.below(18), Direction.all[rng.below(4)])) catch _ {}
+      place = at(rng.below(22 * scale), rng.below(18 * scale), Direction.all[rng.below(4)])
+      plan.place(index, place) catch _ {}
     }
 
     // Many are pushed up against something, as they would be in a real room.
-    moves.slide(edit plan, index, Direction.all[rng.below(4)], rng.below(2) * 24) catch _ {}
+    moves.slide(edit plan, index, Direction.all[rng.below(4)], rng.below(2) * 24 * scale) catch _ {}
   }
 
   plan

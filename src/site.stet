@@ -6,7 +6,7 @@ import ./shape { Shape, Span, clear_of_bounds, is_clear_of_wall, squared_distanc
 
 pub type Owner = wall(Size) | piece(Size)
 pub data Obstacle { owner: Owner, shape: Shape }
-pub data Site { bounds: Rect, doorway: Face, obstacles: List<Obstacle> }
+pub data Site { bounds: Rect, doorway: Face, door_wall: Size, obstacles: List<Obstacle> }
 
 fn wall_shape(wall: Segment) -> Shape {
   claim every x: Int {
@@ -72,7 +72,12 @@ pub fn Site.new(plan: Plan) -> Site {
     }
   }
 
-  Site { bounds: plan.room.outline.bounds(), doorway, obstacles }
+  Site {
+    bounds: plan.room.outline.bounds(),
+    doorway,
+    door_wall: plan.room.doors[0].wall,
+    obstacles,
+  }
 }
 
 // The spots in row y that are in the doorway, or this many half ticks outside it.

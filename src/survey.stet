@@ -320,7 +320,7 @@ pub fn Problem.is_caused_by(self, piece: Size) -> Bool {
     :door_blocked(_, culprit) => culprit == piece
     :space_blocked(_, _, culprit) => culprit == :piece(piece)
     :cut_off(_, :between(first, second, _)) => first == :piece(piece) or second == :piece(piece)
-    :cut_off(_, :crowded(culprit, _)) => culprit == :piece(piece)
+    :cut_off(_, :crowded(culprit, _) | :doorway_crowded(culprit, _)) => culprit == :piece(piece)
   }
 }
 

@@ -1,3 +1,4 @@
+import ./blame
 import ./furniture { Piece, Placement, WorkingSpace }
 import ./model { Model }
 import ./room { Door }
@@ -131,4 +132,80 @@ test "it calls the same pieces and closets reachable or cut off as a slow model"
       none => expect status is :placed | :left_out | :blocked
     }
   }
+}
+
+// What's wrong with each pinch that the survey names, according to the slow model.
+fn wrong_pinches(plan: Plan) -> List<Text> {
+  model = Model(plan)
+  Survey(plan).walks.filter_map(((goal, outcome)) => {
+    :cut_off(pinch) = outcome else return none
+    fronts = match goal.item {
+      :piece(index) => goal.sides.map(side => model.side(index, side))
+      :door(index) => [model.doorway(index)]
+    }
+
+    "{goal.item}, {pinch}: {try blame.fault(model, fronts, pinch)}"
+  })
+}
+
+test "each pinch is truly named and measured, and is the narrowest on the best way" (seed: u64) {
+  expect wrong_pinches(drawn_plan(seed)) == []
+}
+
+test "pinches are right in larger rooms too, where a gap's mouth is many steps long" {
+  set_time_limit(120s)
+  expect wrong_pinches(drawn_plan(u64(each(0..20)), scale: 3)) == []
+}
+
+const once_wrong: List<u64> = [
+  5, 8, 9, 19, 28, 77, 82, 96, 122, 166, 298, 471, 671, 733, 802, 1656, 3039, 3749, 4190, 12378,
+  13690, 15569, 18707, 18992, 26856, 40073, 60927, 65453, 69650, 71222, 85315, 103154,
+]
+
+test "the drawn plans that once had a wrong pinch" {
+  expect wrong_pinches(drawn_plan(each(once_wrong))) == []
+}
+
+test "a doorway of exactly the person's width isn't blamed for a piece that faces it" {
+  start = empty_room("40 x 40", [Door { ..entrance, wall: 3, offset: 4, width: 7, swing: :away }])
+  var plan = furnished(start, [(box("Chest", 8, 9), at(3, 0, :left))])
+  plan.walker = 7
+  expect sentences(plan) == [
+    "Chest is cut off: wall 4 leaves no room to stand there.",
+    "Door is cut off: only 3 cm between Chest and wall 4.",
+  ]
+  expect wrong_pinches(plan) == []
+}
+
+test "a piece that faces a wall is told so, whatever stands next to it" {
+  chest = Piece { ..box("Chest", 50, 50), access: :not_used }
+  expect findings([(box("Desk", 100, 50), at(200, 0, :up)), (chest, at(150, 0))])
+    == ["Desk is cut off: no gap between Desk and wall 1."]
+}
+
+test "a thin screen over the door is blamed, in any wall" {
+  (wall, place) =
+    each((0, at(10, 0)), (1, at(399, 10, :left)), (2, at(10, 299)), (3, at(0, 10, :left)))
+  screen = Piece { ..box("Screen", 100, 1), access: :not_used }
+  start = empty_room(doors: [Door { ..entrance, wall }])
+  expect sentences(furnished(start, [(screen, place), (box("Desk", 100, 50), at(200, 100))])) == [
+    "Screen blocks Door.",
+    "Desk and Door are cut off: no gap between Screen and wall {wall + 1}.",
+  ]
+}
+
+test "a wall just outside the door is blamed if it leaves no room in the doorway" {
+  slotted = "r 100, d 150, r 29, u 150, r 271, d 300, l 400"
+  expect sentences(empty_room(slotted, [Door { ..entrance, wall: 3 }]))
+    == ["Door is cut off: wall 2 leaves no room to stand in the doorway."]
+}
+
+test "a small side isn't called crowded if the person would have room there" {
+  // Someone 60 wide can reach around the bench to the lamp, though someone 45 wide can't.
+  bench = Piece { ..box("Bench", 60, 10), access: :not_used }
+  screen = Piece { ..box("Screen", 345, 5), access: :not_used }
+  items = [(box("Lamp", 20, 20), at(200, 280, :up)), (bench, at(145, 270))]
+  expect findings(items).is_empty()
+  expect findings(items + [(screen, at(0, 100))])
+    == ["Lamp and Closet are cut off: only 55 cm between Screen and wall 2."]
 }

@@ -91,6 +91,7 @@ fn describe_pinch(plan: Plan, pinch: Pinch) -> Text {
       "{size} between {owner_name(plan, first)} and {owner_name(plan, second)}"
     }
     :crowded(owner, _) => "{owner_name(plan, owner)} leaves no room to stand there"
+    :doorway_crowded(owner, _) => "{owner_name(plan, owner)} leaves no room to stand in the doorway"
   }
 }
 
