@@ -214,6 +214,13 @@ pub Plan is StandIn {
   }
 
   fn from_stand_in(take file: SavedPlan) -> Plan? {
+    claim if result is some(plan) { plan.stand_in() == old file }
+    claim (result is not none)
+      == (is_sound(old file.room.outline, old file.pieces, old file.layout)
+        and every each in old file.saved {
+          is_sound(old file.room.outline, old file.pieces, each.layout)
+        })
+
     var plan = Plan(file.unit, file.room)
     plan.walker = file.walker
     for piece in file.pieces { plan.add_piece(piece) }
@@ -228,11 +235,25 @@ pub Plan is StandIn {
 
 // Empties the room and places each piece. Returns false if one doesn't fit.
 fn Plan.arrange(edit self, places: [Placement?]) -> Bool {
+  claim result == is_sound(@room.outline, @pieces, places)
+  claim if result { @layout == places }
+  claim self == Plan { ..old self, layout: @layout }
+
   if places.size != @pieces.size { return false }
   @layout = List.filled(@pieces.size, none)
   for index, place in places {
+    invariant @unit == old @unit and @walker == old @walker and @room == old @room
+    invariant @pieces == old @pieces and @saved == old @saved
+    invariant every i in 0..places.size {
+      @layout[i] == if i < index { places[i] } else { none }
+    }
+
     @place(index, place) catch _ { return false }
   }
 
   true
+}
+
+pub proof fn a_plan_reads_back_as_it_was(plan: Plan) {
+  claim Plan.from_stand_in(plan.stand_in()) == plan
 }

@@ -1,5 +1,6 @@
+import sim
 import system { FakeDisk }
-import ./samples { bedroom }
+import ./samples { bedroom, drawn_plan }
 
 with Fs, Disk, FileInfo, FileControl = FakeDisk.new()
 
@@ -21,6 +22,21 @@ test "a plan comes back as it was saved" {
   expect file.saved is none
   file.save("plan", wider())
   expect PlanFile.open("plan").saved == wider()
+}
+
+test "any plan that was saved is there after a power cut" (seed: u64) {
+  var file = saved_bedroom(), plan = drawn_plan(seed)
+  plan.save_arrangement("First")
+  plan.take_out(0)
+  file.save("plan", plan)
+  Disk.restart(Sim.below(9))
+  expect PlanFile.open("plan").saved == plan
+}
+
+test "a file that's empty, cut short or someone else's JSON isn't taken for a plan" {
+  whole = encode(bedroom())
+  io.save("plan", each("", `{}`, "[]", "null", `{"name": "milk"}`, whole[..whole.size / 2]))
+  expect PlanFile.open("plan") fails json.Error { .. }
 }
 
 test "a file that breaks a rule is refused" {
