@@ -3,7 +3,7 @@ import ./furniture { Piece, Placement, WorkingSpace }
 import ./model { Model }
 import ./room { Door }
 import ./samples { at, box, drawn_plan, empty_room, entrance, furnished }
-import ./wording
+import ./wording { Finding }
 
 const closet = Door { name: "Closet", wall: 2, offset: 0, width: 100, swing: :away }
 const dresser = Piece { name: "Dresser", width: 100, depth: 50, space: WorkingSpace { front: 70 } }
@@ -208,4 +208,48 @@ test "a small side isn't called crowded if the person would have room there" {
   expect findings(items).is_empty()
   expect findings(items + [(screen, at(0, 100))])
     == ["Lamp and Closet are cut off: only 55 cm between Screen and wall 2."]
+}
+
+fn name_of(owner: Owner) -> Text {
+  match owner {
+    :piece(index) => "Piece {index}"
+    :wall(index) => "wall {index + 1}"
+  }
+}
+
+test "each sentence names what suffers, and what's in the way" (seed: u64) {
+  plan = drawn_plan(seed)
+  for Finding { text, problems } in wording.findings(plan, Survey(plan)) {
+    for problem in problems {
+      match problem {
+        :door_blocked(door, piece) => expect text == "Piece {piece} blocks Door {door}."
+        :space_blocked(piece, _, culprit) => {
+          name = if culprit is :piece(other) { "Piece {other}" } else { "a wall" }
+          expect text.starts_with("Piece {piece} needs ")
+          expect text.ends_with(", but {name} is in the way.")
+        }
+        :cut_off(goal, pinch) => {
+          (subjects, reason) = text.cut_text(" cut off: ")
+          expect subjects.contains(match goal.item {
+            :piece(index) => "Piece {index}"
+            :door(index) => "Door {index}"
+          })
+
+          expect reason == expected_reason(pinch)
+        }
+      }
+    }
+  }
+}
+
+fn expected_reason(pinch: Pinch) -> Text {
+  match pinch {
+    :between(first, second, gap) => {
+      if first == second { return "the doorway is only {gap.width} cm wide." }
+      size = if gap.width == 0 { "no gap" } else { "only {gap.width} cm" }
+      "{size} between {name_of(first)} and {name_of(second)}."
+    }
+    :crowded(culprit, _) => "{name_of(culprit)} leaves no room to stand there."
+    :doorway_crowded(culprit, _) => "{name_of(culprit)} leaves no room to stand in the doorway."
+  }
 }
