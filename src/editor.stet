@@ -10,7 +10,8 @@ import ./survey { Item, Survey }
 import ./wording { item_name, obstruction_name }
 
 // What's on show. While a piece is lifted, it's the plan as it would be if that were put down.
-pub data Scene { plan: Plan, survey: Survey, ghost: Ghost? }
+pub type Scene { pub readonly plan: Plan, pub readonly survey: Survey, pub readonly ghost: Ghost? }
+  claim @survey == Survey(@plan)
 
 fn Scene.new(take plan: Plan, ghost: Ghost?) -> Frozen<Scene> {
   Frozen.of(Scene { survey: Survey(plan), plan, ghost })
@@ -29,6 +30,7 @@ pub type Editor {
   // The piece that the last change slid. A run of slides is undone as one.
   sliding: Size? = none,
 }
+  claim @lift is not none or @scene.plan == @plan
 
 pub fn Editor.new(plan: Plan) -> Editor {
   Editor { plan, scene: Scene(plan, none), selected: items(plan).first() }
