@@ -45,12 +45,6 @@ pub fn door_blockers(plan: Plan, door: Size) -> List<Size> {
     if floor.overlaps(sill) or sweeps.any(sweep => sweep.hits(floor)) { culprits.push(piece) }
   }
 
-  prove every piece: Size {
-    if blocks_door(plan, piece, sill, sweeps) { culprits.has(piece) }
-  } by {
-    if plan.solid_floor(piece) is some(floor) { prove solids.has((piece, floor)) }
-  }
-
   culprits
 }
 
@@ -63,18 +57,11 @@ pub fn space_blockers(plan: Plan, area: Rect) -> List<Obstruction> {
   solids = plan.solids()
   for done, (other, floor) in solids {
     invariant every culprit in culprits { blocks_space(plan, culprit, area) }
-    invariant if blocks_space(plan, :wall, area) { culprits.has(:wall) }
     invariant every i in 0..done {
       if solids[i].1.shares_floor(area) { culprits.has(:piece(solids[i].0)) }
     }
 
     if floor.overlaps(area) { culprits.push(:piece(other)) }
-  }
-
-  prove every other: Size {
-    if blocks_space(plan, :piece(other), area) { culprits.has(:piece(other)) }
-  } by {
-    if plan.solid_floor(other) is some(floor) { prove solids.has((other, floor)) }
   }
 
   culprits

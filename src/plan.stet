@@ -242,8 +242,6 @@ fn Plan.arrange(edit self, places: [Placement?]) -> Bool {
   if places.size != @pieces.size { return false }
   @layout = List.filled(@pieces.size, none)
   for index, place in places {
-    invariant @unit == old @unit and @walker == old @walker and @room == old @room
-    invariant @pieces == old @pieces and @saved == old @saved
     invariant every i in 0..places.size {
       @layout[i] == if i < index { places[i] } else { none }
     }

@@ -128,8 +128,6 @@ pub fn Survey.new(plan: Plan) -> Survey {
     if survey.reaches(:door(i)) {
       survey.has_path_to(Site(plan), plan.walker, plan.room.doorway(i))
     }
-  } by {
-    reached_goal_has_path(survey, wanted, Site(plan), plan.walker, :door(i), [plan.room.doorway(i)])
   }
 
   survey

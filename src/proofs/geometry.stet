@@ -15,9 +15,10 @@ pub proof fn entering_is_straddling(line: Segment, rect: Rect) {
     (dx, dy) = (line.to.x - line.from.x, line.to.y - line.from.y)
     (left, right) = (rect.left - line.from.x, rect.right - line.from.x)
     (top, bottom) = (rect.top - line.from.y, rect.bottom - line.from.y)
-    share = share_inside(dx, dy, left, top, right, bottom)
     share_is_inside(dx, dy, left, top, right, bottom)
-    prove 0 <= share.k <= share.n and rect.surrounds(line.point_at(share))
+
+    // This is the point by which it enters.
+    prove rect.surrounds(line.point_at(share_inside(dx, dy, left, top, right, bottom)))
   }
 }
 
@@ -28,15 +29,8 @@ proof fn any_point_inside_is_a_cut(line: Segment, rect: Rect, k: Int, n: Int) {
   (dx, dy) = (line.to.x - line.from.x, line.to.y - line.from.y)
   (left, right) = (rect.left - line.from.x, rect.right - line.from.x)
   (top, bottom) = (rect.top - line.from.y, rect.bottom - line.from.y)
-  extents_overlap(dx, left, right, k, n)
-  extents_overlap(dy, top, bottom, k, n)
   has_corner_on_right(dx, dy, left, top, right, bottom, k, n)
   has_corner_on_right(-dx, -dy, left, top, right, bottom, -k, n)
-}
-
-proof fn extents_overlap(delta: Int, low: Int, high: Int, k: Int, n: Int) {
-  require 0 <= k <= n, n * low < k * delta < n * high
-  claim low < max(0, delta) and min(0, delta) < high
 }
 
 proof fn has_corner_on_right(
@@ -94,11 +88,6 @@ proof fn share_is_inside(dx: Int, dy: Int, left: Int, top: Int, right: Int, bott
   claim share.n * top < share.k * dy < share.n * bottom
 
   (across, down) = (max(1, dx.abs()), max(1, dy.abs()))
-  (x_start, x_end) = stretch(dx, left, right)
-  (y_start, y_end) = stretch(dy, top, bottom)
-  prove x_start * down < x_end * down and y_start * across < y_end * across
-  prove x_start * down < y_end * across
-  prove y_start * across < x_end * down
   within_stretch(dx, left, right, 2 * down, share.k)
   within_stretch(dy, top, bottom, 2 * across, share.k)
 }

@@ -52,11 +52,8 @@ proof fn all_points_see_it_alike(wall: Segment, rect: Rect, p: ExactPoint) {
   if wall.bounds().overlaps(rect) {
     scaling_keeps_between(dx, top, y, bottom, p.scale)
     scaling_keeps_between(dy, left, x, right, p.scale)
-    prove dy != 0
     prove (dx * y > dy * x) == has_on_right_hand(wall, rect)
   } else {
-    prove min(0, dy) < bottom and top < max(0, dy)
-    prove if right <= min(0, dx) { x < p.scale * min(0, dx) } else { x > p.scale * max(0, dx) }
     beyond_both_ends(dx, dy, x, y, p.scale)
   }
 }
@@ -68,17 +65,9 @@ proof fn an_end_beside_it_agrees(wall: Segment, rect: Rect, end: Point) {
 
   (dx, dy) = (wall.to.x - wall.from.x, wall.to.y - wall.from.y)
   (x, y) = (end.x - wall.from.x, end.y - wall.from.y)
-  (left, right) = (rect.left - wall.from.x, rect.right - wall.from.x)
   if wall.bounds().overlaps(rect) {
     scaling_keeps_between(dx, rect.top - wall.from.y, y, rect.bottom - wall.from.y, 1)
     prove dx * y == dy * x
-    if has_on_right_hand(wall, rect) {
-      prove dy * x >= dy * left and dy * x >= dy * right
-      prove if dy > 0 { x >= right } else { x <= left }
-    } else {
-      prove dy * x <= dy * left and dy * x <= dy * right
-      prove if dy > 0 { x <= left } else { x >= right }
-    }
   }
 }
 
@@ -91,22 +80,15 @@ proof fn a_level_wall_is_to_one_side(wall: Segment, rect: Rect) {
   scaling_keeps_between(wall.to.x - wall.from.x, top, 0, bottom, 1)
 }
 
-proof fn band_is_beside_it(corner: Point, rect: Rect, p: ExactPoint, q: ExactPoint) {
-  require rect.surrounds(p), rect.surrounds(q)
-  claim is_below(corner, p) == is_below(corner, q) or rect.top < corner.y < rect.bottom
-}
-
 proof fn one_wall_differs_by_its_ends(wall: Segment, rect: Rect, p: ExactPoint, q: ExactPoint) {
   require wall.from != wall.to, not wall.straddles(rect), rect.surrounds(p), rect.surrounds(q)
   claim (is_right_of(wall, p) != is_right_of(wall, q))
     == (is_in_band(wall.from, rect, p, q) != is_in_band(wall.to, rect, p, q))
 
-  prove rect.has_area()
-
-  band_is_beside_it(wall.from, rect, p, q)
-  band_is_beside_it(wall.to, rect, p, q)
   if wall.from.y != wall.to.y {
     if is_below(wall.from, p) != is_below(wall.to, p) { all_points_see_it_alike(wall, rect, p) }
+
+    // The same goes for the other point.
     if is_below(wall.from, q) != is_below(wall.to, q) { all_points_see_it_alike(wall, rect, q) }
     if rect.top < wall.from.y < rect.bottom { an_end_beside_it_agrees(wall, rect, wall.from) }
     if rect.top < wall.to.y < rect.bottom { an_end_beside_it_agrees(wall, rect, wall.to) }
@@ -129,14 +111,7 @@ proof fn a_chain_differs_by_its_ends(
     == (is_in_band(walls[0].from, rect, p, q) != is_in_band(walls[n - 1].to, rect, p, q))
 
   one_wall_differs_by_its_ends(walls[n - 1], rect, p, q)
-  one_more_wall(walls, n, p)
-  one_more_wall(walls, n, q)
   if n > 1 { a_chain_differs_by_its_ends(walls, n - 1, rect, p, q) }
-}
-
-proof fn one_more_wall(walls: [Segment], n: Int, p: ExactPoint) {
-  require 0 < n <= walls.size
-  claim encloses(walls[..n], p) == (encloses(walls[..n - 1], p) != is_right_of(walls[n - 1], p))
 }
 
 proof fn middle_decides(walls: [Segment], rect: Rect) {
@@ -153,7 +128,6 @@ proof fn middle_decides(walls: [Segment], rect: Rect) {
       entering_is_straddling(wall, rect)
     }
 
-    prove rect.surrounds(middle)
     prove every point: ExactPoint {
       if is_uncut and rect.surrounds(point) { encloses(walls, point) == encloses(walls, middle) }
     } by {

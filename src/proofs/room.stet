@@ -22,15 +22,6 @@ proof fn scaled_circle(dx: Int, dy: Int, radius: Int, scale: Int) {
       < (scale * radius) * (scale * radius))
 }
 
-// A point in a circle can go a little farther out, and still be in it.
-proof fn room_to_spare(dx: Int, dy: Int, radius: Int, scale: Int) {
-  require dx >= 0, dy >= 0, dx * dx + dy * dy < radius * radius, scale == 2 * (dx + dy) + 2
-  claim (scale * dx + 1) * (scale * dx + 1) + (scale * dy + 1) * (scale * dy + 1)
-    < (scale * radius) * (scale * radius)
-
-  prove scale * scale * (dx * dx + dy * dy + 1) <= scale * scale * (radius * radius)
-}
-
 // Along one axis, a position just inside both the square and the rectangle, at the hinge's end.
 spec fn just_inside(hinge: Int, start: Int, low: Int, high: Int, scale: Int) -> Int {
   step = scale * distance_to(hinge, low, high) + 1
@@ -76,7 +67,6 @@ proof fn nearest_point_decides(sweep: Sweep, rect: Rect) {
 
     is_just_inside(sweep.hinge.left, square.left, square.right, rect.left, rect.right, scale)
     is_just_inside(sweep.hinge.top, square.top, square.bottom, rect.top, rect.bottom, scale)
-    room_to_spare(dx, dy, radius, scale)
     prove rect.surrounds(point) and sweep.passes_over(point)
   }
 }

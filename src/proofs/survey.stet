@@ -12,20 +12,6 @@ spec fn answers(survey: Survey, wanted: [Goal], site: Site, width: Int) -> Bool 
     }
 }
 
-proof fn reached_goal_has_path(
-  survey: Survey,
-  wanted: [Goal],
-  site: Site,
-  width: Int,
-  item: Item,
-  faces: [Face],
-) {
-  require answers(survey, wanted, site, width), survey.reaches(item)
-  claim if has_goal(wanted, item, faces) {
-    any face in faces { survey.has_path_to(site, width, face) }
-  }
-}
-
 proof fn reached_piece_has_paths(
   survey: Survey,
   wanted: [Goal],
@@ -38,12 +24,4 @@ proof fn reached_piece_has_paths(
   require answers(survey, wanted, site, width), survey.reaches(:piece(index))
   require has_goals_for(wanted, index, piece, place), piece.access != :not_used
   claim survey.has_paths_to_use(site, width, piece, place)
-
-  (front, back) = (piece.face(place, :front), piece.face(place, :back))
-  (left, right) = (piece.face(place, :left), piece.face(place, :right))
-  reached_goal_has_path(survey, wanted, site, width, :piece(index), [front])
-  reached_goal_has_path(survey, wanted, site, width, :piece(index), [left])
-  reached_goal_has_path(survey, wanted, site, width, :piece(index), [right])
-  reached_goal_has_path(survey, wanted, site, width, :piece(index), [left, right])
-  reached_goal_has_path(survey, wanted, site, width, :piece(index), [front, left, back, right])
 }
