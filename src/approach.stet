@@ -1,5 +1,4 @@
 // Walking up to the side of a piece, or to a door.
-import ./gap { nearest_spot }
 import ./geometry { Face, Length, Rect, Spot }
 import ./reach { Reach, is_way_out }
 import ./shape { Span, ceil_sqrt, squared_distance }
@@ -37,11 +36,22 @@ pub fn path_to(reach: Reach, face: Face) -> List<Spot>? {
     spot = standing_spot(face, reach.width, along) else continue
 
     // Someone in the doorway might touch the outside of a wall that has the face right behind it.
-    if reach.site.leads_out(spot, nearest_spot(:block(face.edge), spot)) { continue }
+    if reach.site.leads_out(spot, contact(face, spot)) { continue }
     if reach.way_out(spot) is some(path) { return path }
   }
 
   none
+}
+
+// The nearest spot on the face, other than its ends, which it shares with whatever lies around
+// them.
+pub fn contact(face: Face, spot: Spot) -> Spot {
+  (low, high) = ends(face)
+  if face.facing.is_vertical() {
+    Spot { x: max(low + 1, min(spot.x, high - 1)), y: 2 * face.edge.top }
+  } else {
+    Spot { x: 2 * face.edge.left, y: max(low + 1, min(spot.y, high - 1)) }
+  }
 }
 
 // Each place where a person would stand at the face, whether or not there's room there.

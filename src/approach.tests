@@ -41,3 +41,10 @@ test "a side can't be reached from the doorway through a wall that's across from
   expect path_to(reach, desk.face(place, :front)) is none
   expect path_to(reach, desk.face(place, :left)) is not none
 }
+
+test "a side that's flat against a wall isn't reached by touching its end at a door jamb" {
+  door = Door { ..entrance, wall: 2, offset: 0, width: 60 }
+  (desk, place) = (box("Desk", 100, 50), at(150, 150, :right))
+  plan = furnished(empty_room("r 400, d 150, l 200, d 150, l 200", [door]), [(desk, place)])
+  expect path_to(Reach(Site(plan), 60), desk.face(place, :front)) is none
+}

@@ -266,8 +266,7 @@ fn draw_pinch(edit frame: Frame, grid: Grid, plan: Plan, pinch: Pinch) {
     :between(_, _, gap) => {
       width = plan.unit.number(gap.width)
       is_upright = (gap.to.y - gap.from.y).abs() > (gap.to.x - gap.from.x).abs()
-      middle = Spot { x: (gap.from.x + gap.to.x) / 2, y: (gap.from.y + gap.to.y) / 2 }
-      (middle, if is_upright { "▲{width}▼" } else { "◄{width}►" })
+      (gap.middle(), if is_upright { "▲{width}▼" } else { "◄{width}►" })
     }
     :crowded(_, nearest) | :doorway_crowded(_, nearest) => (nearest, Text("◄!►"))
   }

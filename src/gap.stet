@@ -11,6 +11,8 @@ pub fn Gap.may_stop(self, person: Int) -> Bool {
   @width < person or (@width == person and not @is_straight)
 }
 
+pub fn Gap.middle(self) -> Spot { Spot { x: (@from.x + @to.x) / 2, y: (@from.y + @to.y) / 2 } }
+
 // This is 1 on one side of the gap's line, -1 on the other, and 0 on it.
 pub fn Gap.side_of(self, spot: Spot) -> Int {
   ((@to.x - @from.x) * (spot.y - @from.y) - (@to.y - @from.y) * (spot.x - @from.x)).sign()

@@ -204,8 +204,12 @@ pub fn Model.arrivals(self, floor: Set<Spot>, width: Int, fronts: [Front]) -> Li
     if not floor.has(spot) { return false }
     if width == 0 { return true }
     Line { from, to } = front.edge
-    (dx, dy) = (spot.x.clamp(from.x, to.x) - spot.x, spot.y.clamp(from.y, to.y) - spot.y)
-    share = (F64(width) - 0.01) / front.edge.distance(spot)
+
+    // They reach toward the front itself, and not just for one of its ends.
+    (inset_x, inset_y) = ((to.x - from.x).sign(), (to.y - from.y).sign())
+    dx = spot.x.clamp(from.x + inset_x, to.x - inset_x) - spot.x
+    dy = spot.y.clamp(from.y + inset_y, to.y - inset_y) - spot.y
+    share = (F64(width) - 0.01) / F64(dx).hypot(F64(dy))
     x = F64(spot.x) + share * F64(dx)
     y = F64(spot.y) + share * F64(dy)
 

@@ -1,6 +1,6 @@
 // Why a face can't be reached. This finds the widest person who can get there, follows them, and
 // notes where they only just squeeze through.
-import ./approach { path_to, standing_spots }
+import ./approach { contact, path_to, standing_spots }
 import ./gap { Gap, distance, gap_between, nearest_spot }
 import ./geometry { Face, Length, Rect, Spot }
 import ./reach { Reach }
@@ -116,8 +116,8 @@ fn wall_outside(person: Reach, spot: Spot) -> Pinch? {
 // Where a person could stand at the face, if only they could get there.
 fn spots_with_room(site: Site, face: Face, width: Length) -> List<Spot> {
   standing_spots(face, width).filter(spot => {
-    contact = nearest_spot(:block(face.edge), spot)
-    is_through_doorway = site.leads_out(contact, spot) or site.leads_out(spot, contact)
+    touched = contact(face, spot)
+    is_through_doorway = site.leads_out(touched, spot) or site.leads_out(spot, touched)
     not is_through_doorway and site.obstacles.all(each => distance(each.shape, spot) >= width)
   })
 }

@@ -97,6 +97,15 @@ fn spot_at(path: [Spot], step: Int) -> Spot { path[step.clamp(0, path.size - 1)]
 pub fn just_beyond(person: Reach, wider: Reach, rest: [Spot]) -> Squeeze? {
   stretch = rest.first_items(slack * wider.width.isqrt())
   if tightest(person, wider, stretch) is some(squeeze) { return squeeze }
-  near = stretch.flat_map(spot => squeezes(person, wider, spot))
-  near.first_where(each => not each.walked.is_straight)
+
+  // If the stretch goes through none, it's the diagonal one that it comes closest to.
+  var closest: Squeeze? = none, least = Int.max_value()
+  for spot in stretch {
+    for squeeze in squeezes(person, wider, spot) {
+      away = squeeze.walked.middle().squared_distance(spot)
+      if not squeeze.walked.is_straight and away < least { (closest, least) = (squeeze, away) }
+    }
+  }
+
+  closest
 }

@@ -160,6 +160,7 @@ test "pinches are right in larger rooms too, where a gap's mouth is many steps l
 const once_wrong: List<u64> = [
   5, 8, 9, 19, 28, 77, 82, 96, 122, 166, 298, 471, 671, 733, 802, 1656, 3039, 3749, 4190, 12378,
   13690, 15569, 18707, 18992, 26856, 40073, 60927, 65453, 69650, 71222, 85315, 103154,
+  17900546197556799213, 16106742106312776191,
 ]
 
 test "the drawn plans that once had a wrong pinch" {
