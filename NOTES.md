@@ -19,18 +19,23 @@
 - Lengths are whole centimeters or half inches. Anything finer is refused rather than rounded. The
   unit is chosen with the room, and can't be changed.
 - No length or room may be over 100 m (5,000 in), which keeps the arithmetic exact. In a room that
-  large, with 100 pieces, a key takes about half a second.
+  large, with 100 pieces, a key takes about half a second, or two to three if most are cut off.
 - A room's last wall may be left off if it's straight.
 - A position is that of a piece's top left corner, from the room's leftmost and topmost points.
 - The person is a circle, 60 cm or 24 in wide to begin with. A straight gap of exactly that width is
   enough, but a diagonal one may need up to 1 cm (half an inch) to spare.
 - A side is reached when the person can touch it with their center opposite some part of it, or
   with all of it within their width. A closet or another door is reached in the same way.
+- A person in the doorway is half outside the room. A wall of the room that's just outside the door
+  can be in their way, and they can't reach anything out there.
 - Walks start from one door, the way in. It's the first that was added, unless another is chosen.
 - An open door or drawer doesn't narrow a walkway, and a door's swing may share working space.
 - A piece may be put where it blocks a door or a working space. That's reported, and not refused.
 - A door that slides or opens outward is blocked only by a piece right against its opening.
 - If there are several ways to something that's cut off, the pinch is the narrowest gap on the best.
+  Of equals, it's the one nearest the door. A straight gap that the person fits is never blamed.
+- If it's the place to stand that's too tight, what crowds it is named in place of a gap. A side
+  that's flat against a wall or one piece is told so, whatever else is on the way.
 - A slide stops at the first thing that it meets. A turn nudges the piece aside if it has to, or
   else lifts it. A lifted piece goes back to where it was unless it's put down.
 - All arrangements share one room, one list of furniture and one person. A new piece is left out of

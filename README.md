@@ -47,22 +47,58 @@ A new plan asks for the room, in centimeters or inches. Type `400 x 300`, or go 
 
 ## What's proved
 
-- No two solid pieces' footprints overlap in any arrangement, even one that's read from a file.
-- No wall passes through a piece's footprint.
-- A piece is refused a place only for the walls, or for floor that it would share with another
-  piece when both are solid.
-- Moving a piece changes no saved arrangement, and saving one changes none of another name.
-- A piece is called reachable only if each side that it needs has a path to it from the doorway. At
-  every step of that path (5 mm or a quarter inch), a circle of the full width is clear of every
-  wall and every solid piece.
+**Where pieces stand**
+- No two solid pieces overlap in any arrangement, even one that's read from a file.
+- Every point inside a piece's footprint is in the room, and none is on a wall. A footprint has the
+  piece's own width and depth.
+- A piece is refused a place exactly if part of it would be outside the walls, or it and another
+  solid piece would share floor. The refusal names something that's really in the way. A slide
+  stops short only for the same reasons, or at the edge of the largest plan.
+
+**What can be reached**
+- A piece is called reachable only if each side that it needs has a path to it from the doorway:
+  both sides of a bed for two, for instance. The same goes for a closet or another door. At every
+  step of that path (5 mm or a quarter inch), a circle of the full width is clear of every wall and
+  every solid piece, and it ends touching the side, to within a step.
+- Each side lies along the correct edge of its piece, and each doorway is where it was measured.
+
+**What's blocked**
+- A piece is reported as blocking a door exactly if it's solid, and is under the door's swing or
+  right against its opening.
+- A working space is reported as blocked by just those solid pieces that stand in it, and by a wall
+  exactly if part of it is outside the room.
+- Each of these, and each thing that's cut off, is in one of the findings. While no piece is
+  lifted, those on the screen were worked out from the plan as it is now.
+
+**What's kept**
+- Sliding, turning, lifting or leaving out a piece, changing the person's width, and opening an
+  arrangement change no saved arrangement. The comparison is given each as it was saved.
+- Saving or deleting one leaves those of other names as they were, and changing the doors leaves
+  them all.
+- Adding or deleting a piece moves no other piece in any arrangement. After a piece or the room is
+  measured again, a piece is left out just where it no longer fits, and nothing else moves.
+- The record that's written to the file rebuilds the very same plan.
 
 The proofs don't rule out a panic. If a key causes one, that key is undone and the work is kept.
 
 ## What's only tested
 
-- Where a footprint, a usable side and a doorway lie, and that a piece is on the inner side of the
-  walls.
-- That a way through is found when there is one. This is compared with a slow model.
-- Which pinch is blamed, and which doors and working spaces are blocked.
-- The forms, the drawing, the comparison, the printout, undo and saving, including a failing disk
-  and two copies of the program on one file.
+These are compared with a slow model, on drawn plans in small rooms. The rooms include an L, a U and
+some with slanted walls.
+- That a way through is found when there is one, and so that nothing is wrongly called cut off.
+- Which side of a door's wall is the inside, that a path stays in the room, and that nobody reaches
+  through a wall from the doorway. The proofs about paths and door swings take the first as given.
+- That a pinch is truly named and measured, and is the narrowest gap on the best way, to within
+  1 cm (half an inch) if it's diagonal.
+
+These have examples, and some have drawn plans or key presses too.
+- Finding a place for a new or a turned piece. That can miss one between two slanted walls.
+- That each key and form makes the right change to the plan, and tells of pieces that it left out.
+- The words of each finding, the drawing, the comparison's figures, the printout and undo.
+- Writing and reading the file's JSON, and leaving other files alone, including a failing disk, a
+  power cut and two copies of the program on one file.
+
+## What's checked as it runs
+
+- When a file is read, its walls mustn't cross, its doors have to fit them, and each piece is placed
+  again. A file that fails is refused.
