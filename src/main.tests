@@ -66,6 +66,20 @@ test "of two copies that change one file, the later is warned and hands its plan
   })
 }
 
+test "a plan that's overwritten after its last change is warned of, and handed back"
+    with scenarios {
+  with_bedroom(() => {
+    process = open_bedroom()
+    process.type_text("+")
+    expect becomes_true(5s, () => file_has("room.json", `"walker": 65`))
+    write_file("room.json", storage.encode(bedroom()))
+    expect shows(process, "Not saved: something else has changed the file")
+    process.type_text("q")
+    expect process.wait_for_exit(5s) == 1 and process.terminal_output().contains(`"walker": 65`)
+    expect read_file("room.json") == storage.encode(bedroom())
+  })
+}
+
 test "a file that isn't a plan is left alone" with scenarios {
   with_bedroom(() => {
     write_file("list.txt", "milk")
