@@ -75,3 +75,39 @@ test "whatever goes wrong in a save, the file holds the old plan or the new, and
   file.save("plan", next)
   expect PlanFile.open("plan").saved == next
 }
+
+// Each Bool chooses between two plans.
+type Event = save(Bool) | other_copy_saves(Bool) | other_program_writes | deleted
+
+fn either(is_wider: Bool) -> Plan {
+  if is_wider { wider() } else { bedroom() }
+}
+
+fn contents() -> Text? {
+  io.read_text("plan") catch io.Error { reason: :missing, .. } { none }
+}
+
+test "a save succeeds only if the file then holds the plan, whatever else has touched it" (
+  events: [Event; 8],
+) {
+  var file = saved_bedroom(), is_theirs = false
+  for event in events {
+    before = contents()
+    match event {
+      :save(choice) => {
+        file.save("plan", either(choice)) catch ChangedElsewhere(_) {
+          expect is_theirs and contents() == before
+          continue
+        }
+
+        expect before != "milk" and PlanFile.open("plan").saved == either(choice)
+        is_theirs = false
+      }
+      :other_copy_saves(choice) => io.save("plan", encode(either(choice)))
+      :other_program_writes => io.save("plan", "milk")
+      :deleted => io.remove("plan")
+    }
+
+    if event is not :save(_) and contents() != before { is_theirs = contents() is not none }
+  }
+}
