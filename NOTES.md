@@ -46,5 +46,6 @@
 - Saving under a name that's taken replaces that arrangement. Undo covers this and every other
   change, back to the start of the session.
 - If the file can't be saved, or something else has changed it, a warning stays on the screen. The
-  plan is then written to standard output at exit.
+  plan is then written to standard output at exit. A file that's deleted while it's open is written
+  again.
 - `p` writes FILE.txt in the working folder. It replaces an earlier printout, but no other file.

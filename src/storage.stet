@@ -4,7 +4,7 @@ import json
 import ./plan { Plan }
 import ./printout
 
-// `saved` is the plan that the file is known to hold. `ours` lists what the file may contain if
+// `saved` is the plan that was last read or written. `ours` lists what the file may contain if
 // nobody else has touched it, which is more than one thing after a save that failed partway.
 pub type PlanFile { pub readonly saved: Plan?, ours: List<List<u8>> }
 
@@ -14,19 +14,21 @@ pub ChangedElsewhere is Shown {
   fn text(self) -> LogLine { "something else has changed the file" }
 }
 
+fn read_if_there(path: Path) -> List<u8>? {
+  io.read(path) catch io.Error { reason: :missing, .. } { none }
+}
+
 // A file that's missing is a plan that hasn't been started.
 pub fn PlanFile.open(path: Path) -> PlanFile {
-  bytes = io.read(path) catch io.Error { reason: :missing, .. } {
-    return PlanFile { saved: none, ours: [] }
-  }
-
+  bytes = read_if_there(path) else return PlanFile { saved: none, ours: [] }
   PlanFile { saved: json.decode_saved<Plan>(bytes), ours: [bytes] }
 }
 
 pub fn encode(plan: Plan) -> Text { json.pretty(json.encode(plan)) + "\n" }
 
+// Even if the plan hasn't changed, something else may have changed or deleted the file.
 pub fn PlanFile.save(edit self, path: Path, plan: Plan) {
-  if @saved == plan { return }
+  if @saved == plan and read_if_there(path) is some(found) and @ours.has(found) { return }
   bytes = encode(plan).into_bytes()
   @saved = none
   @ours.push_unique(bytes)
