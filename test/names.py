@@ -1,5 +1,5 @@
 #!/usr/bin/env python3
-"""Opens, changes and prints a plan that's behind a link, which only the built program can show."""
+"""Opens, changes and prints a plan by each kind of name, under the built program's own limits."""
 import json
 import os
 import pty
@@ -27,16 +27,22 @@ def press(name, keys):
 
 os.mkdir("home")
 os.mkdir("disk")
+os.mkdir("home/plans")
 os.symlink("../disk", "home/synced")
+os.symlink("../disk/room.json", "home/link.json")
 
-for name in ["synced/room.json"]:
-    with open("disk/room.json", "w") as file:
+plain = ["room.json", "room", "room.txt", ".room", "my room.json", "plans/room.json"]
+elsewhere = ["../disk/room.json", os.path.abspath("disk/room.json"), "synced/room.json", "link.json"]
+for name in plain + elsewhere:
+    real = os.path.realpath(os.path.join("home", name))
+    with open(real, "w") as file:
         json.dump(plan, file)
 
     press(name, b"+pq")
-    with open("disk/room.json") as file:
+    with open(real) as file:
         assert json.load(file)["walker"] == 65, name
     printout = f"home/{os.path.basename(name)}.txt"
     with open(printout, "rb") as file:
         assert file.read() == subprocess.check_output([program, name, "--print"], cwd="home"), name
     os.remove(printout)
+    os.remove(real)
