@@ -27,3 +27,15 @@ test "a new piece goes in the middle, turned if that's the only way" {
   expect find_room(plan, 1) == at(55, 0, :right)
   expect find_room(plan, 2) is none
 }
+
+test "room is found between two slanted walls" {
+  var plan = empty_room("r 100 u 300, r 300 d 300, l 400", [])
+  plan.add_piece(box("Bed", 190, 150))
+  expect find_room(plan, 0) == at(60, 150)
+}
+
+test "the nearest fit may be against a slanted wall" {
+  var plan = empty_room("r 300 d 300, l 300", [])
+  plan.add_piece(box("Chest", 50, 50))
+  expect nearest_fit(plan, 0, at(105, 145)) == at(100, 150)
+}
