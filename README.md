@@ -91,8 +91,10 @@ some with slanted walls.
 - That a pinch is truly named and measured, and is the narrowest gap on the best way, to within
   1 cm (half an inch) if it's diagonal.
 
+That a new or a turned piece is found the nearest place where it fits, if there's any, is compared
+with trying every place, in drawn rooms with walls at any angle.
+
 These have examples, and some have drawn plans or key presses too.
-- Finding a place for a new or a turned piece. That can miss one between two slanted walls.
 - That each key and form makes the right change to the plan, and tells of pieces that it left out.
 - The words of each finding, the drawing, the comparison's figures, the printout and undo.
 - Writing and reading the file's JSON, and leaving other files alone, including a failing disk, a

@@ -143,6 +143,24 @@ pub fn Segment.bounds(self) -> Rect {
   }
 }
 
+// The bounds of the part of the segment that's strictly between two rows, rounded outward.
+pub fn Segment.bounds_between(self, top: Int, bottom: Int) -> Rect? {
+  whole = @bounds()
+  if whole.bottom <= top or bottom <= whole.top { return none }
+  if whole.height() == 0 { return whole }
+
+  (first, last) = (max(top, whole.top), min(bottom, whole.bottom))
+  (upper, lower) = if @from.y < @to.y { (@from, @to) } else { (@to, @from) }
+  (dx, dy) = (lower.x - upper.x, lower.y - upper.y)
+  (start, end) = ((first - upper.y) * dx, (last - upper.y) * dx)
+  Rect {
+    left: upper.x + min(start, end).floor_div(dy),
+    top: first,
+    right: upper.x + max(start, end).ceil_div(dy),
+    bottom: last,
+  }
+}
+
 // This is none if the segment slants.
 pub fn Segment.direction(self) -> Direction? {
   Direction.all.first_where(

@@ -1,6 +1,6 @@
 // Ways of choosing a piece's next place. The plan has the last word on whether it fits there.
 import ./furniture { Placement }
-import ./geometry { Coordinate, Direction, Point }
+import ./geometry { Direction, Length, Point, Rect }
 import ./layout { Obstruction, fits }
 import ./plan { Plan }
 
@@ -22,24 +22,39 @@ pub fn slide(edit plan: Plan, index: Size, way: Direction, ticks: Size) fails Ob
   }
 }
 
-// Finds the closest place to `wanted` where the piece fits, facing the same way. It tries places
-// that line up with a wall's end or another piece, so it can miss one between two slanted walls.
+// Finds the closest place to `wanted` where the piece fits, facing the same way.
 pub fn nearest_fit(plan: Plan, index: Size, wanted: Placement) -> Placement? {
-  var neighbors = plan.room.outline.walls().map(wall => wall.bounds())
-  for (other, footprint) in plan.solids() {
-    if other != index { neighbors.push(footprint) }
+  piece = plan.pieces[index]
+  (width, height) = piece.extent(wanted.facing)
+  (walls, bounds) = (plan.room.outline.walls(), plan.room.outline.bounds())
+  others =
+    plan.solids().filter(solid => solid.0 != index and not piece.is_rug).map(solid => solid.1)
+
+  // Each row has one place to try in each opening, though some openings are outside the room.
+  var places = List<Placement>()
+  for y in bounds.top..=bounds.bottom - height {
+    obstacles = walls.filter_map(wall => wall.bounds_between(y, y + height))
+      + others.filter(rect => rect.top < y + height and y < rect.bottom)
+    for (left, right) in openings(obstacles, width) {
+      x = wanted.corner.x.clamp(left, right - width)
+      places.push(Placement { ..wanted, corner: Point { x, y } })
+    }
   }
 
-  (width, height) = plan.pieces[index].extent(wanted.facing)
-  xs = positions(wanted.corner.x, neighbors.flat_map(rect => [rect.right, rect.left - width]))
-  ys = positions(wanted.corner.y, neighbors.flat_map(rect => [rect.bottom, rect.top - height]))
-  var places = xs.flat_map(x => ys.map(y => Placement { ..wanted, corner: Point { x, y } }))
   places.sort_by_int(place => place.corner.spot().squared_distance(wanted.corner.spot()))
   places.first_where(place => plan.obstruction(index, place) is none)
 }
 
-fn positions(wanted: Int, others: List<Int>) -> List<Coordinate> {
-  Set.of(others + [wanted]).keys().filter_map(position => Coordinate.of(position))
+// The left and right ends of each gap between the obstacles that's at least this wide.
+fn openings(take obstacles: List<Rect>, width: Length) -> List<(Int, Int)> {
+  obstacles.sort_by_int(rect => rect.left)
+  var found = List<(Int, Int)>(), left = obstacles.first()?.right else return []
+  for rect in obstacles {
+    if rect.left - left >= width { found.push((left, rect.left)) }
+    left = max(left, rect.right)
+  }
+
+  found
 }
 
 // The place that would center the piece on the room, whether or not it fits there.

@@ -35,7 +35,7 @@ test "a new piece goes in the middle, turned if that's the only way" {
 test "room is found between two slanted walls" {
   var plan = empty_room("r 100 u 300, r 300 d 300, l 400", [])
   plan.add_piece(box("Bed", 190, 150))
-  expect find_room(plan, 0) == at(60, 150)
+  expect find_room(plan, 0) == at(53, 143)
 }
 
 test "the nearest fit may be against a slanted wall" {
