@@ -37,6 +37,16 @@ test "a lifted piece can't be carried out of sight" {
   expect editor.lift?.place == at(200, -40)
 }
 
+test "a lifted piece that's turned at the edge of the plan can be carried back" {
+  var editor = Editor(furnished(empty_room(), [(box("Sofa", 200, 90), at(100, 100))]))
+  editor.lift_or_put_down()
+  for _ in 0..30 { editor.slide(:left, 10) }
+  editor.turn(1)
+  for _ in 0..20 { editor.slide(:right, 10) }
+  editor.lift_or_put_down()
+  expect editor.lift is none and editor.plan.layout[0]?.facing == :left
+}
+
 test "a piece is nudged off the wall to turn" {
   var editor = Editor(furnished(empty_room(), [(box("Desk", 100, 50), at(200, 0))]))
   editor.turn(1)
