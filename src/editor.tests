@@ -47,6 +47,30 @@ test "a lifted piece that's turned at the edge of the plan can be carried back" 
   expect editor.lift is none and editor.plan.layout[0]?.facing == :left
 }
 
+type Handling = carry(Direction) | turn | lift_or_put_down | leave_out
+type Extent = Int where 1 <= it <= 40
+
+test "however a piece is handled, part of it is over the plan" (
+  size: (Extent, Extent),
+  steps: [Handling; 12],
+) {
+  var editor = Editor(empty_room("24 x 20", []))
+  editor.add(box("Sofa", size.0, size.1))
+  editor.lift_or_put_down()
+  for step in steps {
+    match step {
+      :carry(way) => for _ in 0..15 { editor.slide(way, 3) }
+      :turn => editor.turn(1)
+      :lift_or_put_down => editor.lift_or_put_down()
+      :leave_out => editor.leave_out()
+    }
+
+    (_, place) = editor.in_hand() else continue
+    shown = editor.plan.pieces[0].footprint(place)
+    expect shown.left < 24 and shown.right > 0 and shown.top < 20 and shown.bottom > 0
+  }
+}
+
 test "a piece is nudged off the wall to turn" {
   var editor = Editor(furnished(empty_room(), [(box("Desk", 100, 50), at(200, 0))]))
   editor.turn(1)
