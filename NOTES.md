@@ -37,7 +37,8 @@
 - If it's the place to stand that's too tight, what crowds it is named in place of a gap. A side
   that's flat against a wall or one piece is told so, whatever else is on the way.
 - A slide stops at the first thing that it meets. A turn nudges the piece aside if it has to, or
-  else lifts it. A lifted piece goes back to where it was unless it's put down.
+  else lifts it. A lifted piece stays partly over the plan, and goes back to where it was unless
+  it's put down.
 - All arrangements share one room, one list of furniture and one person. A new piece is left out of
   those already saved, and a deleted one goes from them all. After a piece or the room is measured
   again, a piece is left out wherever it no longer fits, and the user is told. These are the only

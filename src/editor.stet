@@ -85,8 +85,7 @@ pub fn Editor.slide(edit self, way: Direction, ticks: Size) {
   if @lift is not none {
     corner = place.corner.moved(way.dx * ticks, way.dy * ticks) else return
     wanted = Placement { ..place, corner }
-    is_in_sight = @plan.pieces[index].footprint(wanted).overlaps(@plan.room.outline.bounds())
-    if is_in_sight { @hold(index, wanted) }
+    if moves.in_sight(@plan, index, wanted) == wanted { @hold(index, wanted) }
     return
   }
 
@@ -108,7 +107,7 @@ pub fn Editor.turn(edit self, clockwise_quarters: Int) {
   (index, place) = @in_hand() else return
   piece = @plan.pieces[index]
   wanted = piece.turned(place, clockwise_quarters) else return
-  if @lift is not none { return @hold(index, wanted) }
+  if @lift is not none { return @hold(index, moves.in_sight(@plan, index, wanted)) }
 
   if moves.nearest_fit(@plan, index, wanted) is some(fit)
       and piece.footprint(fit).overlaps(piece.footprint(place)) {

@@ -64,6 +64,15 @@ pub fn centered(plan: Plan, index: Size, facing: Direction) -> Placement {
   Placement { corner: Point { x: (middle.x - width) / 2, y: (middle.y - height) / 2 }, facing }
 }
 
+// The closest place to `wanted` where some of the piece is over the plan, whether or not it fits.
+pub fn in_sight(plan: Plan, index: Size, wanted: Placement) -> Placement {
+  bounds = plan.room.outline.bounds()
+  (width, height) = plan.pieces[index].extent(wanted.facing)
+  x = wanted.corner.x.clamp(bounds.left - width + 1, bounds.right - 1)
+  y = wanted.corner.y.clamp(bounds.top - height + 1, bounds.bottom - 1)
+  Placement { ..wanted, corner: Point { x, y } }
+}
+
 // Looks for room near the middle, and turns the piece if it has to.
 pub fn find_room(plan: Plan, index: Size) -> Placement? {
   nearest_fit(plan, index, centered(plan, index, :down))
