@@ -1,4 +1,5 @@
-import ./samples { bedroom, empty_room }
+import ./room { Door }
+import ./samples { bedroom, empty_room, entrance }
 
 fn picture(plan: Plan, columns: Int, rows: Int) -> Text {
   var frame = Frame((columns, rows))
@@ -34,6 +35,12 @@ test "a bedroom with a blocked closet, and a side of the bed that's cut off" {
 test "a partition that's thinner than a cell is still drawn" {
   plan = empty_room("r 202, d 100, r 2, u 100, r 196, d 200, l 400", [])
   expect picture(plan, 24, 7).lines()[1] == "██        ████        ██"
+}
+
+test "a door isn't walled off when its wall runs through the middle of a row" {
+  plan = empty_room("400 x 300", [Door { ..entrance, wall: 2, swing: :away }])
+  lines = picture(plan, 39, 19).lines()
+  expect lines[lines.size - 2].contains("░░░░") and lines[lines.size - 1].contains("Door")
 }
 
 test "a frame of any size can be drawn on" {
