@@ -1,5 +1,5 @@
 // Fitting a room onto a grid of character cells, which are twice as tall as they are wide.
-import ./geometry { Rect, Spot, round_div }
+import ./geometry { Point, Rect, Spot, round_div }
 
 // Walls are drawn outside the floor, and look about as thick in both directions.
 pub const wall_columns = 2
@@ -46,4 +46,15 @@ pub fn Grid.cell_at(self, spot: Spot) -> (Int, Int) {
 
 pub fn Grid.middle_of(self, column: Int, row: Int) -> Spot {
   Spot { x: (2 * (column - @left) + 1) * @scale, y: (2 * (row - @top) + 1) * 2 * @scale }
+}
+
+// A cell is judged by its middle, so that has to be on the same side of every edge as the cell is
+// drawn, and never on the edge.
+pub proof fn a_cell_and_its_middle_agree(grid: Grid, column: Int, row: Int, corner: Point) {
+  require grid.scale > 0
+
+  spec drawn = grid.lines(Rect { left: corner.x, top: corner.y, right: corner.x, bottom: corner.y })
+  spec middle = grid.middle_of(column, row)
+  claim if column < drawn.left { middle.x < 2 * corner.x } else { middle.x > 2 * corner.x }
+  claim if row < drawn.top { middle.y < 2 * corner.y } else { middle.y > 2 * corner.y }
 }
