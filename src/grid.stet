@@ -44,8 +44,10 @@ pub fn Grid.cell_at(self, spot: Spot) -> (Int, Int) {
   (@left + spot.x.floor_div(2 * @scale), @top + spot.y.floor_div(4 * @scale))
 }
 
+// Edges lie on whole ticks, so a middle that would be on one is moved half a tick up or left.
 pub fn Grid.middle_of(self, column: Int, row: Int) -> Spot {
-  Spot { x: (2 * (column - @left) + 1) * @scale, y: (2 * (row - @top) + 1) * 2 * @scale }
+  (x, y) = ((2 * (column - @left) + 1) * @scale, (2 * (row - @top) + 1) * 2 * @scale)
+  Spot { x: if @scale % 2 == 0 { x - 1 } else { x }, y: y - 1 }
 }
 
 // A cell is judged by its middle, so that has to be on the same side of every edge as the cell is
