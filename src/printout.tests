@@ -1,4 +1,4 @@
-import ./samples { at, bedroom, empty_room }
+import ./samples { at, bedroom, box, empty_room, furnished }
 
 test "each arrangement has a page, with its places and its problems" {
   var plan = bedroom()
@@ -24,4 +24,12 @@ test "a layout that's been saved isn't printed twice" {
 
 test "a room with no door isn't given the all clear" {
   expect pages(empty_room(doors: [])).ends_with("no walkways were checked.\n")
+}
+
+test "long names don't push a piece's place or an arrangement's figures off the paper" {
+  var plan = furnished(empty_room(), [(box("Chest of drawers", 120, 45), at(200, 100, :right))])
+  plan.save_arrangement("Chest under the window")
+  printed = pages(plan)
+  expect printed.lines().filter(line => tui.display_width(line) > 80).is_empty()
+  expect printed.contains("120 × 45 cm  reachable  200 from left, 100 from top, facing right")
 }
