@@ -1,4 +1,7 @@
+import random
+import ./geometry { Direction }
 import ./samples { at, bedroom, box, empty_room, furnished }
+import ./units { Unit }
 
 test "each arrangement has a page, with its places and its problems" {
   var plan = bedroom()
@@ -32,4 +35,30 @@ test "long names don't push a piece's place or an arrangement's figures off the 
   printed = pages(plan)
   expect printed.lines().filter(line => tui.display_width(line) > 80).is_empty()
   expect printed.contains("120 × 45 cm  reachable  200 from left, 100 from top, facing right")
+}
+
+// Names are made of a letter that nothing else prints, so that none of it can be lost unnoticed.
+fn drawn_name(edit rng: random.Rng, letter: Str) -> Text {
+  List.filled_by(rng.between(1, 3), _ => letter.repeat(rng.between(1, 50))).join(" ")
+}
+
+test "every line fits the paper, and no name or place is cut short" (seed: u64, unit: Unit) {
+  var rng = random.new(seed), plan = Plan(unit, empty_room("10000 x 10000", []).room)
+  for index in 0..rng.between(1, 3) {
+    piece = box(drawn_name(edit rng, "Ж"), rng.between(1, 3000), rng.between(1, 3000))
+    place = at(3000 * index + 1, rng.below(7000), Direction.all[rng.below(4)])
+    plan = furnished(plan, [(piece, place)]) catch _ { continue }
+  }
+
+  title = drawn_name(edit rng, "漢")
+  plan.save_arrangement(title)
+  printed = pages(plan)
+  expect printed.lines().filter(line => tui.display_width(line) > 80).is_empty()
+
+  (above, some(below)) = printed.cut_text(drawing.legend) else panic("a page has a legend")
+  expect above.count("漢") == 2 * title.count("漢")
+  expect below.count("Ж") == plan.pieces.sum(piece => piece.name.count("Ж"))
+  for place in plan.layout {
+    expect below.contains(wording.describe_place(plan, place else continue))
+  }
 }
