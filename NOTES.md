@@ -50,3 +50,4 @@
   plan is then written to standard output at exit. A file that's deleted while it's open is written
   again.
 - `p` writes FILE.txt in the working folder. It replaces an earlier printout, but no other file.
+- The printout is 80 columns wide. If a table is wider, each name goes on a line above its figures.

@@ -20,7 +20,7 @@ pub fn pages(plan: Plan) -> Text {
 
   var rows: List<List<Text>> = [comparison.headings.map(title => Text(title))]
   for entry in entries { rows.push(entry.figures()) }
-  summary = unicode.format_table(rows, [:left, :right, :right, :right, :right, :right])
+  summary = named_rows(rows, [:left, :right, :right, :right, :right, :right])
   sheets = entries.map(entry => page(entry)).join("\x0c")
   "{heading}For a person {plan.unit.show(plan.walker)} wide\n\n{summary}\n{sheets}"
 }
@@ -29,7 +29,7 @@ fn page(entry: Entry) -> Text {
   var frame = Frame((page_columns, drawing_rows))
   draw_plan(edit frame, entry.plan, entry.survey)
   picture = frame.text().trim_chars("\n")
-  "{entry.name}\n\n{picture}\n\n{drawing.legend}\n\n{furniture_list(entry)}\n{findings(entry)}"
+  "{wrapped(entry.name)}\n{picture}\n\n{drawing.legend}\n\n{furniture_list(entry)}\n{findings(entry)}"
 }
 
 fn furniture_list(entry: Entry) -> Text {
@@ -42,7 +42,7 @@ fn furniture_list(entry: Entry) -> Text {
     row
   })
 
-  unicode.format_table(rows, [])
+  named_rows(rows, [])
 }
 
 fn findings(entry: Entry) -> Text {
@@ -52,6 +52,21 @@ fn findings(entry: Entry) -> Text {
   }
 
   if sentences.is_empty() { sentences.push("Nothing is blocked.") }
-  lines = sentences.flat_map(text => tui.wrap([Run { text }], page_columns))
-  lines.map(runs => runs.map(run => run.text).join("") + "\n").join("")
+  sentences.map(text => wrapped(text)).join("")
+}
+
+// A table whose first column has names. If it's too wide, each name goes above the rest of its row.
+fn named_rows(rows: [List<Text>], alignments: [unicode.Align]) -> Text {
+  whole = unicode.format_table(rows, alignments)
+  if whole.lines().all(line => tui.display_width(line) <= page_columns) { return whole }
+
+  nameless = unicode.format_table(rows.map(row => [Text()] + row[1..]), alignments)
+  var text = ""
+  for index, line in nameless.lines() { text.add("{wrapped(rows[index][0])}{line}\n") }
+  text
+}
+
+fn wrapped(text: Str) -> Text {
+  lines = tui.wrap([Run { text }], page_columns).map(runs => runs.map(run => run.text).join(""))
+  lines.map(line => "{line.trim_end()}\n").join("")
 }
