@@ -31,6 +31,11 @@ test "saving over an arrangement or deleting one can be undone" {
   expect user.plan() == with_two_saved().plan()
 }
 
+test "saving an arrangement again unchanged doesn't offer an undo that would delete it" {
+  var user = Driver(bedroom())
+  expect not user.press("sKept\rsKept\r").contains("u undoes it")
+}
+
 test "the working layout can't be deleted" {
   var user = Driver(bedroom())
   expect user.press("cx").contains("Nothing is saved yet")
