@@ -95,3 +95,20 @@ test "after any keys, no solid pieces overlap, the plan reads back, and all can 
   user.press("u".repeat(actions.size + 1))
   expect user.plan() == bedroom()
 }
+
+test "whenever the screen offers u, that brings back the plan from before the last keys" (
+  first: Action,
+) {
+  // A key that's pressed twice often has nothing left to change.
+  second = each(Action.all)
+  var user = Driver(bedroom())
+  for action in [first, second, second] {
+    before = user.plan()
+    user.press(action.keys)
+    if user.app.editor.notice.contains(" u ") {
+      var undone = copy user.app.editor
+      undone.undo()
+      expect undone.plan == before
+    }
+  }
+}
