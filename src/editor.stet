@@ -217,10 +217,10 @@ pub fn Editor.delete_selected(edit self) {
 }
 
 pub fn Editor.save_arrangement(edit self, name: Name) {
-  @notice = if @plan.find_saved(name) is none {
-    "Saved as \"{name}\". Press c to compare."
-  } else {
-    "Saved over the old \"{name}\". u undoes it."
+  @notice = match @plan.find_saved(name) {
+    some(index) if @plan.saved[index].layout != @plan.layout =>
+      "Saved over the old \"{name}\". u undoes it."
+    else => "Saved as \"{name}\". Press c to compare."
   }
 
   @change(plan => plan.save_arrangement(name))
