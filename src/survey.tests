@@ -201,6 +201,12 @@ test "a wall just outside the door is blamed if it leaves no room in the doorway
     == ["Door is cut off: wall 2 leaves no room to stand in the doorway."]
 }
 
+test "a wall that slants past the outside of the door is blamed too" {
+  notched = "l 200, u 200, r 400, d 400, l 400, u 154, r 200 u 46"
+  expect sentences(empty_room(notched, [Door { ..entrance, offset: 50 }]))
+    == ["Door is cut off: wall 7 leaves no room to stand in the doorway."]
+}
+
 test "a small side isn't called crowded if the person would have room there" {
   // Someone 60 wide can reach around the bench to the lamp, though someone 45 wide can't.
   bench = Piece { ..box("Bench", 60, 10), access: :not_used }
