@@ -1,5 +1,7 @@
+import random
 import ./blame
 import ./furniture { Piece, Placement, WorkingSpace }
+import ./geometry { Direction }
 import ./model { Model }
 import ./room { Door }
 import ./samples { at, box, drawn_plan, empty_room, entrance, furnished }
@@ -259,4 +261,34 @@ fn expected_reason(pinch: Pinch) -> Text {
     :crowded(culprit, _) => "{name_of(culprit)} leaves no room to stand there."
     :doorway_crowded(culprit, _) => "{name_of(culprit)} leaves no room to stand in the doorway."
   }
+}
+
+// The way in opens from a notch, whose far wall is close to the door and may be at any angle.
+fn notched_plan(seed: u64) -> Plan {
+  var rng = random.new(seed)
+  (length, mouth, tip) = (rng.between(12, 18), rng.between(1, 8), rng.between(0, 8))
+  far_wall = if mouth == tip {
+    ""
+  } else if mouth > tip {
+    " u {mouth - tip}"
+  } else {
+    " d {tip - mouth}"
+  }
+
+  end_wall = if tip == 0 { "" } else { " u {tip}," }
+  walls = "l {length}, u 10, r 24, d 22, l 24, u {12 - mouth}, r {length}{far_wall},{end_wall}"
+  width = rng.between(3, 12)
+  var plan = empty_room(walls, [Door { ..entrance, offset: rng.between(0, length - width), width }])
+  plan.walker = rng.between(2, 12)
+  for _ in 0..rng.below(3) {
+    piece = box("Box", rng.between(1, 8), rng.between(1, 4))
+    place = at(rng.below(20), rng.below(10), Direction.all[rng.below(4)])
+    plan = furnished(plan, [(piece, place)]) catch _ { continue }
+  }
+
+  plan
+}
+
+test "pinches are right when there's a wall just outside the door" (seed: u64) {
+  expect wrong_pinches(notched_plan(seed)) == []
 }
