@@ -58,7 +58,17 @@ pub fn PinchFinder.find(edit self, owner: Owner, faces: [Face], too_wide: Length
   if widest > 0 { return @follow(target, @reach(widest), widest + 1) }
 
   // The way is sealed, so the person is imagined to slip through the cracks between pieces.
-  @follow(target, Reach(with_cracks(@site), 1), 1)
+  slim = Reach(with_cracks(@site), 1)
+  if slim.is_empty() { walled_doorway(@site) } else { @follow(target, slim, 1) }
+}
+
+// Only a wall that slants right past the door can keep out someone who slips through cracks.
+fn walled_doorway(site: Site) -> Pinch {
+  middle = site.doorway.edge.middle()
+  walls = site.obstacles.filter(each => each.owner is :wall(index) and index != site.door_wall)
+  nearest =
+    walls.min_by(each => distance(each.shape, middle)) else panic("a room has three walls or more")
+  :doorway_crowded(nearest.owner, nearest_spot(nearest.shape, middle))
 }
 
 // Someone a tick wider stands a step farther back, and perhaps a little to one side. In all, that's
@@ -91,15 +101,40 @@ fn PinchFinder.follow(edit self, target: Target, person: Reach, too_wide: Length
 
 // The wider person could walk the path from where it joins their floor, so that part isn't to
 // blame.
-fn bottleneck(person: Reach, wider: Reach, path: [Spot], can_stand: Bool) -> Pinch? {
-  (end, site) = (path.find_where(spot => squeeze.joins(person, wider, spot)), wider.site)
-  if end is none and wall_outside(wider, try path.last()) is some(pinch) { return pinch }
+fn bottleneck(person: Reach, wider: Reach, take path: List<Spot>, can_stand: Bool) -> Pinch? {
+  var end = path.find_where(spot => squeeze.joins(person, wider, spot))
+  if end is none {
+    // The wider person may have room in another part of the doorway.
+    entry = try path.last()
+    sidesteps = along_doorway(person, entry)
+    if sidesteps.first_where(steps => steps.any(spot => wider.has(spot))) is some(steps) {
+      path += steps
+      end = path.find_where(spot => squeeze.joins(person, wider, spot))
+    } else {
+      for spot in [entry] + sidesteps.join([]) {
+        if wall_outside(wider, spot) is some(pinch) { return pinch }
+      }
+    }
+  }
 
   last = end else path.size - 1
   var found = squeeze.tightest(person, wider, path[..last + 1])
   if found is none and can_stand { found = squeeze.just_beyond(person, wider, path[last..]) }
   Squeeze { pair, gap, .. } = try found
-  :between(site.obstacles[pair.0].owner, site.obstacles[pair.1].owner, gap)
+  :between(wider.site.obstacles[pair.0].owner, wider.site.obstacles[pair.1].owner, gap)
+}
+
+// The steps that the person can take to each side, from a spot in the doorway.
+fn along_doorway(person: Reach, start: Spot) -> List<List<Spot>> {
+  [1, -1].map(quarters => {
+    way = person.site.doorway.facing.turned(quarters)
+    var steps = List<Spot>(), spot = start
+    loop {
+      spot = Spot { x: spot.x + way.dx, y: spot.y + way.dy }
+      if not person.has(spot) { return steps }
+      steps.push(spot)
+    }
+  })
 }
 
 // A person in the doorway is half outside the room, where another of its walls may be in their way.

@@ -102,6 +102,9 @@ fn Reach.run_at(self, spot: Spot) -> Size? {
   (try @rows.get(spot.y)).first_where(i => @runs[i].span.start <= spot.x < @runs[i].span.end)
 }
 
+// Whether there's no room for the person anywhere in the doorway.
+pub fn Reach.is_empty(self) -> Bool { @runs.is_empty() }
+
 // Whether the person's center can be at this very spot.
 pub fn Reach.has(self, spot: Spot) -> Bool { @run_at(spot) is not none }
 

@@ -292,3 +292,8 @@ fn notched_plan(seed: u64) -> Plan {
 test "pinches are right when there's a wall just outside the door" (seed: u64) {
   expect wrong_pinches(notched_plan(seed)) == []
 }
+
+test "a door that a slanted wall all but touches is told so" {
+  expect sentences(notched_plan(445))
+    == ["Door is cut off: wall 7 leaves no room to stand in the doorway."]
+}
