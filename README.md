@@ -52,8 +52,9 @@ A new plan asks for the room, in centimeters or inches. Type `400 x 300`, or go 
 - Every point inside a piece's footprint is in the room, and none is on a wall. A footprint has the
   piece's own width and depth.
 - A piece is refused a place exactly if part of it would be outside the walls, or it and another
-  solid piece would share floor. The refusal names something that's really in the way. A slide
-  is refused its next step only for the same reasons, or at the edge of the largest plan.
+  solid piece would share floor. The refusal names something that's really in the way.
+- A slide moves just that piece, in a straight line, without turning it. It goes the whole way
+  unless its next step is refused for the same reasons, or at the edge of the largest plan.
 
 **What can be reached**
 - A piece is called reachable only if each side that it needs has a path to it from the doorway:

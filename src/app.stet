@@ -69,7 +69,7 @@ pub fn App.accept(edit self, form: Form) {
       }
     }
     :arrangement(typed) => @editor.save_arrangement(read_title(typed))
-    :walker(typed) => @editor.change(plan => plan.walker = read_walker(typed, plan.unit))
+    :walker(typed) => @editor.set_walker(read_walker(typed, @editor.plan.unit))
   }
 
   @screen = :arranging

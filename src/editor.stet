@@ -164,11 +164,18 @@ pub fn Editor.leave_out(edit self) {
   @notice = "{@plan.pieces[index].name} is left out. Space brings it back in."
 }
 
+pub fn Editor.set_walker(edit self, width: Length) {
+  claim @plan.walker == width
+    and @plan.layout == old @plan.layout
+    and @plan.saved == old @plan.saved
+
+  @change(plan => plan.walker = width)
+}
+
 pub fn Editor.widen_walker(edit self, ticks: Int) {
   claim @plan.saved == old @plan.saved
 
-  width = Length.of(@plan.walker + ticks) else return
-  @change(plan => plan.walker = width)
+  @set_walker(Length.of(@plan.walker + ticks) else return)
 }
 
 // Changes a measurement, and tells the user of each piece that had to be left out for it.

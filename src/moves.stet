@@ -4,6 +4,10 @@ import ./geometry { Direction, Length, Point, Rect }
 import ./layout { Obstruction, fits }
 import ./plan { Plan }
 
+spec fn progress(from: Placement, to: Placement, way: Direction) -> Int {
+  (to.corner.x - from.corner.x) * way.dx + (to.corner.y - from.corner.y) * way.dy
+}
+
 // Slides a piece a tick at a time, so that it stops against what's in its way and never jumps it.
 pub fn slide(edit plan: Plan, index: Size, way: Direction, ticks: Size) fails Obstruction {
   claim plan.saved == old plan.saved
@@ -15,7 +19,25 @@ pub fn slide(edit plan: Plan, index: Size, way: Direction, ticks: Size) fails Ob
     not fits(plan.room.outline, plan.pieces, plan.layout, index, Placement { ..place, corner })
   }
 
-  for _ in 0..ticks {
+  // Only this piece moves, straight along its way, and all of it unless it's stopped.
+  claim if (old plan.layout).get(index) is some(some(start)) {
+    plan.layout[index] is some(end)
+      and plan.layout == (old plan.layout).with_item_at(index, end)
+      and end.facing == start.facing
+      and 0 <= progress(start, end, way) <= ticks
+      and progress(start, end, way.turned(1)) == 0
+      and succeeds == (progress(start, end, way) == ticks)
+  }
+
+  for done in 0..ticks {
+    invariant if (old plan.layout).get(index) is some(some(start)) {
+      plan.layout[index] is some(now)
+        and plan.layout == (old plan.layout).with_item_at(index, now)
+        and now.facing == start.facing
+        and now.corner.x == start.corner.x + done * way.dx
+        and now.corner.y == start.corner.y + done * way.dy
+    }
+
     place = plan.layout[index] else return
     corner = place.corner.moved(way.dx, way.dy) else fail Obstruction.wall
     plan.place(index, Placement { ..place, corner })
