@@ -1,6 +1,12 @@
 # Notes
 
 ## Open questions
+- When a room grows to the left or at the top, should its furniture stay with the walls that didn't
+  change? For now each piece keeps its distance from the room's leftmost and topmost points. So a
+  50 cm alcove in the left wall moves every piece 50 cm left, in every arrangement, and the user is
+  only told of those that are left out. The alternative is to line the new walls up with the old.
+- Should a door be reported if it swings into a wall, as in a narrow hall? Only pieces are.
+- Should `4 x 3m` mean 4 m by 3 m? Each length is read by itself, so it's 4 cm by 3 m.
 - Should a piece turn to any angle? For now it turns by quarters. Walls may slant, but a door has to
   be in a wall that runs straight across or down the plan.
 - Should the program say whether a piece can be carried in through the door? It doesn't, since that
@@ -19,7 +25,7 @@
 - Lengths are whole centimeters or half inches. Anything finer is refused rather than rounded. The
   unit is chosen with the room, and can't be changed.
 - No length or room may be over 100 m (5,000 in), which keeps the arithmetic exact. In a room that
-  large, with 100 pieces, a key takes about half a second, or two to three if most are cut off.
+  large, with 100 pieces, a key takes about half a second, or up to five if most are cut off.
 - A room's last wall may be left off if it's straight.
 - A position is that of a piece's top left corner, from the room's leftmost and topmost points.
 - The person is a circle, 60 cm or 24 in wide to begin with. A straight gap of exactly that width is

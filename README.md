@@ -77,7 +77,9 @@ A new plan asks for the room, in centimeters or inches. Type `400 x 300`, or go 
 - Saving or deleting one leaves those of other names as they were, and changing the doors leaves
   them all.
 - Adding or deleting a piece moves no other piece in any arrangement. After a piece or the room is
-  measured again, a piece is left out just where it no longer fits, and nothing else moves.
+  measured again, a piece is left out just where it no longer fits, and the others keep their
+  positions. Those are from the room's leftmost and topmost points, so if new walls change either,
+  the furniture shifts with it.
 - The record that's written to the file rebuilds the very same plan.
 
 The proofs don't rule out a panic. If a key causes one, that key is undone and the work is kept.
@@ -85,12 +87,13 @@ The proofs don't rule out a panic. If a key causes one, that key is undone and t
 ## What's only tested
 
 These are compared with a slow model, on drawn plans in small rooms. The rooms include an L, a U and
-some with slanted walls.
+some with slanted walls, and for pinches, some with a wall just outside the door.
 - That a way through is found when there is one, and so that nothing is wrongly called cut off.
 - Which side of a door's wall is the inside, that a path stays in the room, and that nobody reaches
   through a wall from the doorway. The proofs about paths and door swings take the first as given.
 - That a pinch is truly named and measured, and is the narrowest gap on the best way, to within
-  1 cm (half an inch) if it's diagonal.
+  1 cm (half an inch) if it's diagonal. The search is a heuristic, and can name the wrong thing where
+  two walls leave a neck of 1 cm or less, or where both a piece and a wall outside crowd the doorway.
 
 That a new or a turned piece is found the nearest place where it fits, if there's any, is compared
 with trying every place, in drawn rooms with walls at any angle.
@@ -99,7 +102,7 @@ These have examples, and some have drawn plans or key presses too.
 - That each key and form makes the right change to the plan, and tells of pieces that it left out.
 - The words of each finding, the drawing, the comparison's figures, the printout and undo.
 - Writing and reading the file's JSON, and leaving other files alone, including a failing disk, a
-  power cut and two copies of the program on one file.
+  power cut, two copies of the program on one file, and a plan that's behind a link.
 
 ## What's checked as it runs
 
