@@ -92,8 +92,9 @@ some with slanted walls, and for pinches, some with a wall just outside the door
 - Which side of a door's wall is the inside, that a path stays in the room, and that nobody reaches
   through a wall from the doorway. The proofs about paths and door swings take the first as given.
 - That a pinch is truly named and measured, and is the narrowest gap on the best way, to within
-  1 cm (half an inch) if it's diagonal. The search is a heuristic, and can name the wrong thing where
-  two walls leave a neck of 1 cm or less, or where both a piece and a wall outside crowd the doorway.
+  1 cm (half an inch) if it's diagonal. The search is a heuristic, and can name the wrong thing
+  where two walls leave a neck of 1 cm or less, or where both a piece and a wall outside crowd the
+  doorway.
 
 That a new or a turned piece is found the nearest place where it fits, if there's any, is compared
 with trying every place, in drawn rooms with walls at any angle.
