@@ -1,17 +1,5 @@
 # Notes
 
-## Open questions
-- When a room grows to the left or at the top, should its furniture stay with the walls that didn't
-  change? For now each piece keeps its distance from the room's leftmost and topmost points. So a
-  50 cm alcove in the left wall moves every piece 50 cm left, in every arrangement, and the user is
-  only told of those that are left out. The alternative is to line the new walls up with the old.
-- Should a door be reported if it swings into a wall, as in a narrow hall? Only pieces are.
-- Should `4 x 3m` mean 4 m by 3 m? Each length is read by itself, so it's 4 cm by 3 m.
-- Should a piece turn to any angle? For now it turns by quarters. Walls may slant, but a door has to
-  be in a wall that runs straight across or down the plan.
-- Should the program say whether a piece can be carried in through the door? It doesn't, since that
-  needs heights and the hallway, and the spec gives neither.
-
 ## Rules that must always hold
 1. Two solid pieces never overlap, in any arrangement.
 2. No piece sticks through a wall.
@@ -20,13 +8,19 @@
 5. If a piece blocks a door or a drawer, or something is cut off, I'm told what's in the way.
 6. A saved arrangement stays as I saved it while I move the furniture around.
 7. My plan comes back as I left it, and a file that isn't my plan is never overwritten.
+8. Measuring the room again never moves a piece off its spot of floor, in any arrangement. It stays,
+   or I'm told that it's left out.
+9. A door whose stretch of wall is still there never moves.
 
 ## Other rules
 - Lengths are whole centimeters or half inches. Anything finer is refused rather than rounded. The
   unit is chosen with the room, and can't be changed.
 - No length or room may be over 100 m (5,000 in), which keeps the arithmetic exact. In a room that
   large, with 100 pieces, a key takes about half a second, or up to five if most are cut off.
-- A room's last wall may be left off if it's straight.
+- In width x length, a width with no unit is in meters or feet if the length has them. So `4 x 3m`
+  is 4 m wide, and `400 x 3m` is refused as too large. Every other length is read by itself.
+- A room's last wall may be left off if it's straight. Walls may slant, but a door has to be in one
+  that runs straight across or down the plan.
 - A position is that of a piece's top left corner, from the room's leftmost and topmost points.
 - The person is a circle, 60 cm or 24 in wide to begin with. A straight gap of exactly that width is
   enough, but a diagonal one may need up to 1 cm (half an inch) to spare.
@@ -37,6 +31,7 @@
 - Walks start from one door, the way in. It's the first that was added, unless another is chosen.
 - An open door or drawer doesn't narrow a walkway, and a door's swing may share working space.
 - A piece may be put where it blocks a door or a working space. That's reported, and not refused.
+- A door that swings into a wall isn't reported, since no arrangement changes that.
 - A door that slides or opens outward is blocked only by a piece right against its opening.
 - If there are several ways to something that's cut off, the pinch is the narrowest gap on the best.
   Of equals, it's the one nearest the door. A straight gap that the person fits is never blamed.
@@ -49,7 +44,8 @@
   those already saved, and a deleted one goes from them all. After a piece or the room is measured
   again, a piece is left out wherever it no longer fits, and the user is told. These are the only
   exceptions to rule 6.
-- New walls are refused while a door wouldn't fit them. A door stays with its wall's number.
+- If a doorway's stretch of wall is still there, but is typed as two walls that meet inside the
+  opening, the new walls are refused. Keeping the wall's number would move the door, against rule 9.
 - Saving under a name that's taken replaces that arrangement. Undo covers this and every other
   change, back to the start of the session.
 - If the file can't be saved, or something else has changed it, a warning stays on the screen. The
