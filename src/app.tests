@@ -1,0 +1,60 @@
+// Measuring the room again.
+import ./driver { Driver }
+import ./room { Door }
+import ./samples { at, box, empty_room, entrance, furnished }
+
+fn my_room() -> Plan {
+  var plan = furnished(empty_room("400 x 300", [Door { ..entrance, wall: 2 }]), [
+    (box("Bed", 140, 200), at(260, 0)),
+    (box("Desk", 120, 60), at(0, 0)),
+  ])
+  plan.save_arrangement("A")
+  plan
+}
+
+fn Driver.type_walls(edit self, walls: Str) -> ignorable Text { @press("w\x15{walls}\r") }
+
+test "new walls are lined up with the old" {
+  (walls, bed, desk, wall_number, offset) = each(
+    // An alcove in the left wall.
+    ("r 400, d 300, l 400, u 100, l 50, u 100, r 50, u 100", at(310, 0), at(50, 0), 3, 20),
+    // A chimney breast in the top wall, and a bay.
+    ("r 130, d 30, r 120, u 30, r 150, d 300, l 400, u 300", at(260, 0), at(0, 0), 7, 20),
+    ("r 130, u 50, r 120, d 50, r 150, d 300, l 400, u 300", at(260, 50), at(0, 50), 7, 20),
+    // The same room from another corner.
+    ("u 300, l 400, d 300, r 400", at(260, 0), at(0, 0), 4, 20),
+    ("410 x 310", at(260, 0), at(0, 0), 3, 20),
+    // The door's wall is longer to the left.
+    ("r 400, d 300, l 450, u 150, r 50, u 150", at(310, 0), at(50, 0), 3, 70),
+  )
+  var user = Driver(my_room())
+  expect not user.type_walls(walls).contains("Left out")
+  expect user.plan().layout == [bed, desk] and user.plan().saved[0].layout == [bed, desk]
+  expect user.plan().room.doors == [Door { ..entrance, wall: wall_number - 1, offset }]
+  user.press("u")
+  expect user.plan() == my_room()
+}
+
+test "a door swings over the same floor when the walls are typed from another corner" {
+  var user = Driver(my_room())
+  user.type_walls("up 300, left 400, down 300, right 400")
+  expect user.plan().room.sweeps(0) == my_room().room.sweeps(0)
+}
+
+test "a piece whose spot is gone is left out, and the user is told" {
+  (walls, desk) = each(
+    ("390 x 300", at(0, 0)),
+    ("r 390, d 300, l 390, u 100, l 50, u 100, r 50, u 100", at(50, 0)),
+  )
+  var user = Driver(my_room())
+  expect user.type_walls(walls).contains(`Left out for lack of room: Bed, Bed in "A". u undoes it.`)
+  expect user.plan().layout == [none, desk] and user.plan().saved[0].layout == [none, desk]
+  expect user.plan().room.doors == my_room().room.doors
+}
+
+test "a step in the middle of the doorway is refused" {
+  var user = Driver(my_room())
+  expect user.type_walls("right 400, down 300, left 340, down 40, left 60, up 340")
+    .contains("Door would have no wall.")
+  expect user.plan() == my_room()
+}
