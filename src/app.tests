@@ -44,7 +44,7 @@ test "a door swings over the same floor when the walls are typed from another co
 test "a piece whose spot is gone is left out, and the user is told" {
   (walls, desk) = each(
     ("390 x 300", at(0, 0)),
-    ("r 390, d 300, l 390, u 100, l 50, u 100, r 50, u 100", at(50, 0)),
+    ("r 390, r 10 d 300, l 400, u 100, l 50, u 100, r 50, u 100", at(50, 0)),
   )
   var user = Driver(my_room())
   expect user.type_walls(walls).contains(`Left out for lack of room: Bed, Bed in "A". u undoes it.`)

@@ -184,9 +184,9 @@ pub fn Editor.remeasure(edit self, apply: fn(edit Plan)) {
   @change(apply)
   var losses = List<Text>()
   for index, piece in @plan.pieces {
-    if @plan.layout[index] != before.layout[index] { losses.push(piece.name) }
+    if @plan.layout[index] is none and before.layout[index] is not none { losses.push(piece.name) }
     for position, each in @plan.saved {
-      if each.layout[index] != before.saved[position].layout[index] {
+      if each.layout[index] is none and before.saved[position].layout[index] is not none {
         losses.push("{piece.name} in \"{each.name}\"")
       }
     }

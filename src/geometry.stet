@@ -17,6 +17,9 @@ pub fn Point.moved(self, dx: Int, dy: Int) -> Point? {
   Point { x: try Coordinate.of(@x + dx), y: try Coordinate.of(@y + dy) }
 }
 
+// A move to the right and down.
+pub data Shift { dx: Coordinate, dy: Coordinate }
+
 // A position in half ticks, so that the middle of any rectangle or gap is one.
 pub data Spot { x: Int, y: Int }
 
@@ -93,6 +96,11 @@ pub fn Rect.beside(self, side: Direction, depth: Int) -> Rect {
 
 // The outermost strip of the rectangle itself, one unit thick.
 pub fn Rect.rim(self, side: Direction) -> Rect { @beside(side, 0).beside(side.turned(2), 1) }
+
+pub fn Rect.moved(self, shift: Shift) -> Rect {
+  Shift { dx, dy } = shift
+  Rect { left: @left + dx, top: @top + dy, right: @right + dx, bottom: @bottom + dy }
+}
 
 pub fn Rect.grown(self, dx: Int, dy: Int) -> Rect {
   Rect { left: @left - dx, top: @top - dy, right: @right + dx, bottom: @bottom + dy }

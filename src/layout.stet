@@ -1,7 +1,8 @@
 // The rule for where a piece may stand. A layout is a list with a place for each piece, which is
 // none if the piece is left out of the room.
 import ./furniture { Piece, Placement }
-import ./outline { Outline, has_floor_for }
+import ./geometry { Shift }
+import ./outline { Outline, floor_is_on_the_plan, has_floor_for }
 
 pub type Layout = List<Placement?>
 
@@ -86,28 +87,52 @@ pub fn obstruction(
   none
 }
 
-// Whether `after` is `before`, less just the pieces that aren't inside the walls.
-pub spec fn is_trimmed(
+// Whether the piece is on the same spot of floor as before, whose figures have changed by `shift`,
+// and faces the same way. It's left out just if it isn't inside the walls there.
+pub spec fn keeps_its_spot(
+  outline: Outline,
+  piece: Piece,
+  shift: Shift,
+  before: Placement?,
+  after: Placement?,
+) -> Bool {
+  if before is some(was) and has_floor_for(outline.walls(), piece.footprint(was).moved(shift)) {
+    after is some(now)
+      and now.corner.x == was.corner.x + shift.dx
+      and now.corner.y == was.corner.y + shift.dy
+      and now.facing == was.facing
+  } else {
+    after is none
+  }
+}
+
+fn same_spot(outline: Outline, piece: Piece, shift: Shift, place: Placement?) -> Placement? {
+  claim keeps_its_spot(outline, piece, shift, place, result)
+
+  was = try place
+  proof floor_is_on_the_plan(outline, piece.footprint(was).moved(shift))
+  now = Placement { ..was, corner: try was.corner.moved(shift.dx, shift.dy) }
+  if is_inside(outline, piece, now) { now } else { none }
+}
+
+pub spec fn is_carried_over(
   outline: Outline,
   pieces: [Piece],
+  shift: Shift,
   before: [Placement?],
   after: [Placement?],
 ) -> Bool {
   after.size == before.size and every i in 0..before.size {
-    after[i] == if is_inside(outline, pieces[i], before[i]) { before[i] } else { none }
+    keeps_its_spot(outline, pieces[i], shift, before[i], after[i])
   }
 }
 
-// Takes out each piece that no longer fits after the walls have changed.
-pub fn within_walls(outline: Outline, pieces: [Piece], layout: [Placement?]) -> Layout {
+// Keeps each piece on its spot after the walls have changed, or takes it out if it no longer fits.
+pub fn carried_over(outline: Outline, pieces: [Piece], shift: Shift, layout: [Placement?]) -> Layout {
   require layout.size == pieces.size
-  claim is_trimmed(outline, pieces, layout, result)
+  claim is_carried_over(outline, pieces, shift, layout, result)
 
-  List.filled_by(layout.size, i => if is_inside(outline, pieces[i], layout[i]) {
-    layout[i]
-  } else {
-    none
-  })
+  List.filled_by(layout.size, i => same_spot(outline, pieces[i], shift, layout[i]))
 }
 
 // Whether `after` is `before` if that's still sound, and otherwise `before` less this one piece.

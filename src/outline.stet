@@ -2,7 +2,9 @@
 part proofs/outline
 
 import json { Json }
-import ./geometry { ExactPoint, Face, Length, Point, Rect, Segment, Spot, entering_is_straddling }
+import ./geometry {
+  ExactPoint, Face, Length, Point, Rect, Segment, Shift, Spot, entering_is_straddling, max_length,
+}
 
 // Wall n runs from corner n to the next corner.
 pub type Outline { pub readonly corners: List<Point> }
@@ -88,6 +90,21 @@ pub fn Outline.bounds(self) -> Rect {
   }
 
   bounds
+}
+
+// How every position's figures change when this room is given new walls. Those are laid over the
+// old so that the most corners coincide, and of equal ways, so that the figures change least.
+pub fn Outline.shift_to(self, new: Outline) -> Shift {
+  if new == self { return Shift { dx: 0, dy: 0 } }
+  var coinciding = Map<Shift, Int>()
+  for from in @corners {
+    for to in new.corners {
+      coinciding.increment(Shift { dx: to.x - from.x, dy: to.y - from.y })
+    }
+  }
+
+  coinciding.keys().min_by(way => (-coinciding[way], way.dx.abs() + way.dy.abs(), way.dx, way.dy))
+    else panic("a room has corners")
 }
 
 spec fn is_below(corner: Point, point: ExactPoint) -> Bool { point.scale * corner.y > point.y }

@@ -20,3 +20,12 @@ test "a room holds exactly the rectangles that are inside its walls" {
     }
   }
 }
+
+test "of equal ways to line up, the least change is taken, and then the smaller figures" {
+  (walls, dx, dy) = each(
+    ("20 x 20", 0, 0),
+    ("r 5 d 5, l 5 d 5, l 5 u 5, r 5 u 5", -5, 0),  // It ties with 5 right, 5 up and 5 down.
+    ("r 20 u 5, d 20, l 20 u 15", 0, -5),           // It ties with 5 down.
+  )
+  expect Outline.rectangle(10, 10).shift_to(read_outline(walls, :centimeters)) == Shift { dx, dy }
+}

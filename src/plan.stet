@@ -4,7 +4,8 @@ import json { Json }
 import ./furniture { Piece, Placement }
 import ./geometry { Length, Rect }
 import ./layout {
-  Layout, Obstruction, fits, is_refitted, is_sound, is_trimmed, obstruction, refitted, within_walls,
+  Layout, Obstruction, carried_over, fits, is_carried_over, is_refitted, is_sound, obstruction,
+  refitted,
 }
 import ./names { Name }
 import ./room { Room }
@@ -135,21 +136,24 @@ pub fn Plan.replace_piece(edit self, index: Size, take piece: Piece) {
   }
 }
 
-// Pieces that the new walls would cut are taken out, in every arrangement.
+// In every arrangement, each piece stays on its spot of floor, or is taken out if it no longer
+// fits.
 pub fn Plan.replace_room(edit self, take room: Room) {
   claim @room == old room and @pieces == old @pieces and has_same_names(@saved, old @saved)
-  claim is_trimmed(@room.outline, @pieces, old @layout, @layout)
+  spec lined_up = (old @room.outline).shift_to(old room.outline)
+  claim is_carried_over(@room.outline, @pieces, lined_up, old @layout, @layout)
   claim every i, each in old @saved {
-    is_trimmed(@room.outline, @pieces, each.layout, @saved[i].layout)
+    is_carried_over(@room.outline, @pieces, lined_up, each.layout, @saved[i].layout)
   }
 
   // A change to the doors alone moves nothing.
   claim if @room.outline == old @room.outline { @layout == old @layout and @saved == old @saved }
 
+  shift = @room.outline.shift_to(room.outline)
   @room = room
-  @layout = within_walls(@room.outline, @pieces, @layout)
+  @layout = carried_over(@room.outline, @pieces, shift, @layout)
   for edit each in @saved {
-    each.layout = within_walls(@room.outline, @pieces, each.layout)
+    each.layout = carried_over(@room.outline, @pieces, shift, each.layout)
   }
 }
 
