@@ -52,7 +52,7 @@ pub fn App.compare(edit self) {
 pub fn App.accept(edit self, form: Form) {
   match form {
     :room(draft) => {
-      room = draft.read(@editor.plan.room.doors)
+      room = draft.read(@editor.plan.room)
       if not @has_room { return @start(Plan(draft.unit, room)) }
       @editor.remeasure(plan => plan.replace_room(room))
     }

@@ -2,6 +2,7 @@
 import ./furniture { Access, Piece, WorkingSpace }
 import ./geometry { Distance, Length }
 import ./names { Name, read_name }
+import ./outline { Outline }
 import ./outline_text { read_outline, write_outline }
 import ./plan { Plan }
 import ./room { Door, DoorProblem, Room, Swing }
@@ -53,9 +54,12 @@ pub fn RoomDraft.of(plan: Plan) -> RoomDraft {
   RoomDraft { unit: plan.unit, walls: write_outline(plan.room.outline, plan.unit) }
 }
 
-pub fn RoomDraft.read(self, doors: [Door]) -> Room {
-  outline = Field.walls.read(() => read_outline(@walls, @unit))
-  Room.of(outline, copy doors) catch e {
+pub fn RoomDraft.outline(self) -> Outline { Field.walls.read(() => read_outline(@walls, @unit)) }
+
+// Returns the room with these walls in place of its own.
+pub fn RoomDraft.read(self, room: Room) -> Room {
+  outline = @outline()
+  room.with_walls(outline) catch e {
     fail BadField {
       field: :walls,
       message: "{e.name} {door_complaint(e.problem).1}. Move it or delete it first.",

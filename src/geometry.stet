@@ -121,6 +121,15 @@ pub fn Face.distance_ahead(self, spot: Spot) -> Int {
   (spot.x - 2 * @edge.left) * @facing.dx + (spot.y - 2 * @edge.top) * @facing.dy
 }
 
+pub fn Face.moved(self, shift: Shift) -> Face { Face { ..self, edge: @edge.moved(shift) } }
+
+// For how many ticks the two lie along each other, and look the same way.
+pub fn Face.shared_length(self, other: Face) -> Int {
+  across = min(@edge.right, other.edge.right) - max(@edge.left, other.edge.left)
+  down = min(@edge.bottom, other.edge.bottom) - max(@edge.top, other.edge.top)
+  if @facing == other.facing and across >= 0 and down >= 0 { across + down } else { 0 }
+}
+
 // Whether the face is one whole side of the rectangle, and looks away from it.
 pub spec fn Face.is_side_of(self, rect: Rect) -> Bool {
   Rect { left, top, right, bottom } = rect

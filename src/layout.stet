@@ -128,7 +128,12 @@ pub spec fn is_carried_over(
 }
 
 // Keeps each piece on its spot after the walls have changed, or takes it out if it no longer fits.
-pub fn carried_over(outline: Outline, pieces: [Piece], shift: Shift, layout: [Placement?]) -> Layout {
+pub fn carried_over(
+  outline: Outline,
+  pieces: [Piece],
+  shift: Shift,
+  layout: [Placement?],
+) -> Layout {
   require layout.size == pieces.size
   claim is_carried_over(outline, pieces, shift, layout, result)
 

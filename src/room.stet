@@ -95,6 +95,58 @@ pub fn Room.doorway(self, index: Size) -> Face {
   Face { ..wall, edge }
 }
 
+// The room after it's measured again. A door stays where it is if one new wall holds its whole
+// opening, and otherwise keeps its wall's number and its distance from the corner.
+pub fn Room.with_walls(self, outline: Outline) -> Room {
+  shift = @outline.shift_to(outline)
+  faces = outline.walls().map(wall => outline.face(wall))
+  openings = List.filled_by(@doors.size, i => @doorway(i).moved(shift))
+  stayed = List.filled_by(@doors.size, i => @doors[i].set_in(faces, openings[i]))
+  var doors = List<Door>()
+  for i, door in @doors {
+    if stayed[i] is none
+        and @problem_in_following(door, openings[i], faces, stayed) is some(problem) {
+      fail BadDoor { name: door.name, problem }
+    }
+
+    doors.push(stayed[i] else door)
+  }
+
+  Room.of(outline, doors)
+}
+
+// The door as it's measured along the wall that holds all of this opening, if there's one.
+fn Door.set_in(self, faces: [Face?], opening: Face) -> Door? {
+  for wall, found in faces {
+    if found is some(face) and face.shared_length(opening) == @width {
+      offset = opening.edge.left - face.edge.left + opening.edge.top - face.edge.top
+      return Door { ..self, wall, offset }
+    }
+  }
+
+  none
+}
+
+// Why a door that can't stay at its opening can't keep its wall's number either.
+fn Room.problem_in_following(
+  self,
+  door: Door,
+  opening: Face,
+  faces: [Face?],
+  stayed: [Door?],
+) -> DoorProblem? {
+  // If two walls in a line share the opening, it's still there, and so the door mustn't move.
+  if faces.sum(face => face?.shared_length(opening) else 0) == door.width { return :past_the_end }
+  if faces.size != @outline.corners.size { return :no_such_wall }
+  face = faces[door.wall] else return :slanted_wall
+  if face.facing != opening.facing { return :no_such_wall }
+  if stayed.any(each => each is some(other) and other.overlaps(door)) {
+    :overlaps_another
+  } else {
+    none
+  }
+}
+
 // The quarter circle that one leaf of a door passes over. The hinge is one corner of the square.
 pub data Sweep { square: Rect, hinge: Rect }
 

@@ -45,3 +45,28 @@ test "a double door needs half the depth, and a sliding one needs none" {
     and not is_hit(:double, 57, 30)
   expect not is_hit(:away, 50, 0)
 }
+
+test "a door isn't moved when its stretch of wall is typed as two" {
+  room = room_with("r 200, r 200, d 300, l 400", [Door { ..door, wall: 1 }])
+  expect room.with_walls(read_outline("r 220, r 180, d 300, l 400", :centimeters)).doors
+    == [Door { ..door, wall: 1, offset: 0 }]
+  expect room.with_walls(read_outline("r 250, r 150, d 300, l 400", :centimeters)) fails BadDoor {
+    name: "Door",
+    problem: :past_the_end,
+  }
+}
+
+test "a door doesn't follow its wall's number to another side of the room" {
+  room = room_with("400 x 300", [Door { ..door, wall: 2 }])
+  expect room.with_walls(read_outline("l 400, u 310, r 400", :centimeters)) fails BadDoor {
+    problem: :no_such_wall,
+    ..,
+  }
+}
+
+test "of two doors that would overlap, the one that has to move is named" {
+  closet = Door { ..door, name: "Closet", wall: 2 }
+  room = room_with("r 200, d 50, r 200, d 250, l 400", [door, closet])
+  walls = read_outline("r 200, d 250, l 400, u 200, r 200", :centimeters)
+  expect room.with_walls(walls) fails BadDoor { name: "Door", problem: :overlaps_another }
+}

@@ -54,7 +54,7 @@ fn title(app: App, form: Form) -> Text {
 fn preview(app: App, form: Form) {
   (plan, scene) = (app.editor.plan, app.editor.scene)
   match form {
-    :room(draft) => bare_room(draft.read([]) catch _ { return ui.spacer() })
+    :room(draft) => bare_room(Room.without_doors(draft.outline() catch _ { return ui.spacer() }))
     :door(draft) => bare_room(draft.read(plan) catch _ { plan.room })
     :piece(_) | :arrangement(_) | :walker(_) =>
       ui.canvas((edit frame) => draw_plan(edit frame, scene.plan, scene.survey))
