@@ -123,6 +123,17 @@ pub fn Face.distance_ahead(self, spot: Spot) -> Int {
 
 pub fn Face.moved(self, shift: Shift) -> Face { Face { ..self, edge: @edge.moved(shift) } }
 
+pub spec fn Face.has_width(self, width: Int) -> Bool {
+  @edge.right - @edge.left + @edge.bottom - @edge.top == width
+}
+
+// Whether all of the other face is part of this one.
+pub spec fn Face.includes(self, other: Face) -> Bool {
+  @facing == other.facing
+    and @edge.left <= other.edge.left <= other.edge.right <= @edge.right
+    and @edge.top <= other.edge.top <= other.edge.bottom <= @edge.bottom
+}
+
 // For how many ticks the two lie along each other, and look the same way.
 pub fn Face.shared_length(self, other: Face) -> Int {
   across = min(@edge.right, other.edge.right) - max(@edge.left, other.edge.left)

@@ -48,6 +48,8 @@ spec fn has_overlap(doors: [Door]) -> Bool {
 pub fn Room.without_doors(take outline: Outline) -> Room { Room { outline, doors: [] } }
 
 pub fn Room.of(take outline: Outline, take doors: List<Door>) -> Room {
+  claim if succeeds { result.outline == old outline and result.doors == old doors }
+
   for index, door in doors {
     if misfit(outline, door) is some(problem) { fail BadDoor { name: door.name, problem } }
     if doors[..index].any(other => other.overlaps(door)) {
@@ -98,25 +100,64 @@ pub fn Room.doorway(self, index: Size) -> Face {
 // The room after it's measured again. A door stays where it is if one new wall holds its whole
 // opening, and otherwise keeps its wall's number and its distance from the corner.
 pub fn Room.with_walls(self, outline: Outline) -> Room {
+  spec lined_up = @outline.shift_to(outline)
+  claim if succeeds {
+    result.outline == outline and result.doors.size == @doors.size
+  }
+
+  claim if succeeds {
+    every i, door in result.doors {
+      door == Door { ..@doors[i], wall: door.wall, offset: door.offset }
+    }
+  }
+
+  // No door is turned to face another way, and none moves if a wall still holds its opening.
+  claim if succeeds {
+    every i in 0..@doors.size { result.doorway(i).facing == @doorway(i).facing }
+  }
+
+  claim if succeeds {
+    every i in 0..@doors.size {
+      every wall in outline.walls() {
+        if outline.face(wall) is some(face) and face.includes(@doorway(i).moved(lined_up)) {
+          result.doorway(i) == @doorway(i).moved(lined_up)
+        }
+      }
+    }
+  }
+
   shift = @outline.shift_to(outline)
   faces = outline.walls().map(wall => outline.face(wall))
   openings = List.filled_by(@doors.size, i => @doorway(i).moved(shift))
   stayed = List.filled_by(@doors.size, i => @doors[i].set_in(faces, openings[i]))
-  var doors = List<Door>()
   for i, door in @doors {
+    invariant every j in 0..i {
+      stayed[j] is not none
+        or (faces.get(@doors[j].wall) is some(some(face)) and face.facing == openings[j].facing)
+    }
+
     if stayed[i] is none
         and @problem_in_following(door, openings[i], faces, stayed) is some(problem) {
       fail BadDoor { name: door.name, problem }
     }
-
-    doors.push(stayed[i] else door)
   }
 
-  Room.of(outline, doors)
+  Room.of(outline, List.filled_by(@doors.size, i => stayed[i] else @doors[i]))
 }
 
 // The door as it's measured along the wall that holds all of this opening, if there's one.
 fn Door.set_in(self, faces: [Face?], opening: Face) -> Door? {
+  claim if opening.has_width(@width) {
+    match result {
+      some(door) => door == Door { ..self, wall: door.wall, offset: door.offset }
+        and door.wall < faces.size
+        and faces[door.wall] is some(face)
+        and face.facing == opening.facing
+        and is_opening(opening, face.edge, door)
+      none => every found in faces { not (found is some(face) and face.includes(opening)) }
+    }
+  }
+
   for wall, found in faces {
     if found is some(face) and face.shared_length(opening) == @width {
       offset = opening.edge.left - face.edge.left + opening.edge.top - face.edge.top
