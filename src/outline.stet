@@ -92,19 +92,65 @@ pub fn Outline.bounds(self) -> Rect {
   bounds
 }
 
+spec fn count_at(corners: [Point], from: Point, way: Shift) -> Int {
+  corners.count(to => to.x == from.x + way.dx and to.y == from.y + way.dy)
+}
+
+// How many pairs of an old corner and a new one coincide, if the old figures change this way.
+spec fn matches(before: [Point], after: [Point], way: Shift) -> Int {
+  before.sum(from => count_at(after, from, way))
+}
+
+// Whether the first way of lining up is at least as good as the second.
+spec fn is_as_good(before: [Point], after: [Point], a: Shift, b: Shift) -> Bool {
+  (a_change, b_change) = (a.dx.abs() + a.dy.abs(), b.dx.abs() + b.dy.abs())
+  if matches(before, after, a) != matches(before, after, b) {
+    matches(before, after, a) > matches(before, after, b)
+  } else if a_change != b_change {
+    a_change < b_change
+  } else {
+    a.dx < b.dx or (a.dx == b.dx and a.dy <= b.dy)
+  }
+}
+
 // How every position's figures change when this room is given new walls. Those are laid over the
 // old so that the most corners coincide, and of equal ways, so that the figures change least.
 pub fn Outline.shift_to(self, new: Outline) -> Shift {
+  claim new == self or every other: Shift { is_as_good(@corners, new.corners, result, other) }
+
   if new == self { return Shift { dx: 0, dy: 0 } }
   var coinciding = Map<Shift, Int>()
-  for from in @corners {
-    for to in new.corners {
-      coinciding.increment(Shift { dx: to.x - from.x, dy: to.y - from.y })
+  for i, from in @corners {
+    invariant every way: Shift {
+      (coinciding.get(way) else 0) == matches(@corners[..i], new.corners, way)
+    }
+
+    invariant every _, count in coinciding { count > 0 }
+
+    for j, to in new.corners {
+      invariant every way: Shift {
+        (coinciding.get(way) else 0)
+          == matches(@corners[..i], new.corners, way) + count_at(new.corners[..j], from, way)
+      }
+
+      invariant every _, count in coinciding { count > 0 }
+
+      coinciding.get_or_insert(Shift { dx: to.x - from.x, dy: to.y - from.y }, 0) += 1
     }
   }
 
-  coinciding.keys().min_by(way => (-coinciding[way], way.dx.abs() + way.dy.abs(), way.dx, way.dy))
+  best = coinciding.keys()
+      .min_by(way => (-coinciding[way], way.dx.abs() + way.dy.abs(), way.dx, way.dy))
     else panic("a room has corners")
+  prove coinciding.has(best)
+  prove matches(@corners, new.corners, best) == coinciding[best]
+  prove every way: Shift {
+    if coinciding.has(way) { coinciding.keys().has(way) }
+  }
+
+  prove every way in coinciding.keys() { coinciding[best] >= coinciding[way] }
+  prove every way in coinciding.keys() { is_as_good(@corners, new.corners, best, way) }
+  best
 }
 
 spec fn is_below(corner: Point, point: ExactPoint) -> Bool { point.scale * corner.y > point.y }
