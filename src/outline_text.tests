@@ -50,3 +50,11 @@ test "a stepped outline reads back as it's written" (
   shape = read_outline("{text}, down 1, left {1 + steps.sum(step => step.0)}", unit)
   expect read_outline(write_outline(shape, unit), unit) == shape
 }
+
+test "a width with no unit takes the length's meters or feet" {
+  expect metric(each("4 x 3m", "400cm x 3m", "4m x 300")) == Outline.rectangle(400, 300)
+  expect metric("4.2 x 3.1m") == Outline.rectangle(420, 310)
+  expect read_outline("12 x 10ft", :inches) == Outline.rectangle(288, 240)
+  expect read_outline("12 x 10", :inches) == Outline.rectangle(24, 20)
+  expect refusal("400 x 3m") == "It can't be over 10000 cm."
+}
