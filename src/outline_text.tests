@@ -58,3 +58,41 @@ test "a width with no unit takes the length's meters or feet" {
   expect read_outline("12 x 10", :inches) == Outline.rectangle(24, 20)
   expect refusal("400 x 3m") == "It can't be over 10000 cm."
 }
+
+// What follows a number, whether it's in meters or feet, and how many ticks it adds after those.
+fn endings(unit: Unit) -> List<(Text, Bool, Int)> {
+  match unit {
+    :centimeters => [
+      ("cm", false, 0),
+      (" CM ", false, 0),
+      ("m", true, 0),
+      (" M", true, 0),
+      ("m 20cm", true, 20),
+    ]
+    :inches => [
+      (" in", false, 0),
+      (`"`, false, 0),
+      ("FT", true, 0),
+      ("'", true, 0),
+      (`' 6"`, true, 12),
+    ]
+  }
+}
+
+test "however width x length is written, each is as long as a listing would mean" (
+  unit: Unit,
+  width: Short,
+  length: Short,
+) {
+  all = endings(unit) + [("", false, 0), (" ", false, 0)]
+  for (width_ending, is_width_large, width_extra) in all {
+    for (length_ending, is_length_large, length_extra) in all {
+      is_large = if width_ending.is_blank() { is_length_large } else { is_width_large }
+      expect read_outline("{width}{width_ending}x{length}{length_ending}", unit)
+        == Outline.rectangle(
+          width * (if is_large { unit.large_ticks } else { unit.ticks }) + width_extra,
+          length * (if is_length_large { unit.large_ticks } else { unit.ticks }) + length_extra,
+        )
+    }
+  }
+}
