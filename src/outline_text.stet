@@ -9,8 +9,9 @@ const syntax_help =
 
 pub fn read_outline(typed: Str, unit: Unit) -> Outline {
   text = typed.lower_ascii()
-  if text.cut('x') is (width, some(height)) {
-    return Outline.rectangle(unit.read_length(width), unit.read_length(height))
+  if text.cut('x') is (before, some(after)) {
+    (width, length) = unit.read_width_and_length(before, after)
+    return Outline.rectangle(width, length)
   }
 
   var corners = List<(Int, Int)>(), x = 0, y = 0

@@ -23,11 +23,11 @@ pub fn Unit.stride(self) -> Size {
   }
 }
 
-// Splits a length into its meters or feet, and its centimeters or inches.
-fn Unit.parts(self, text: Str) -> (Text, Text) {
+// Splits a length into its meters or feet, if it has any, and its centimeters or inches.
+fn Unit.parts(self, text: Str) -> (Text?, Text) {
   plain = text.lower_ascii().replace("'", "ft").replace(`"`, "in")
   (first, rest) = plain.trim().trim_suffix(@symbol).cut_text(@large_symbol)
-  small = rest else return ("0", first)
+  small = rest else return (none, first)
   (first, if small.is_blank() { "0" } else { small })
 }
 
@@ -42,7 +42,7 @@ fn thousandths(text: Str) -> i128? {
 // fit.
 pub fn Unit.read_distance(self, text: Str) -> Distance {
   (large_text, small_text) = @parts(text)
-  (some(large), some(small)) = (thousandths(large_text), thousandths(small_text))
+  (some(large), some(small)) = (thousandths(large_text else "0"), thousandths(small_text))
     else fail BadInput { message: "Give a length such as {@example}." }
 
   total = large * @large_ticks + small * @ticks
@@ -55,4 +55,10 @@ pub fn Unit.read_distance(self, text: Str) -> Distance {
 
 pub fn Unit.read_length(self, text: Str) -> Length {
   Length.of(@read_distance(text)) else fail BadInput { message: "It can't be 0." }
+}
+
+// A width with no unit takes the length's meters or feet, as in a listing's "4 x 3m".
+pub fn Unit.read_width_and_length(self, width: Str, length: Str) -> (Length, Length) {
+  takes_unit = thousandths(width) is not none and @parts(length).0 is not none
+  (@read_length("{width}{if takes_unit { @large_symbol } else { "" }}"), @read_length(length))
 }
