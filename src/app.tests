@@ -1,16 +1,7 @@
 // Measuring the room again.
 import ./driver { Driver }
 import ./room { Door }
-import ./samples { at, box, empty_room, entrance, furnished }
-
-fn my_room() -> Plan {
-  var plan = furnished(empty_room("400 x 300", [Door { ..entrance, wall: 2 }]), [
-    (box("Bed", 140, 200), at(260, 0)),
-    (box("Desk", 120, 60), at(0, 0)),
-  ])
-  plan.save_arrangement("A")
-  plan
-}
+import ./samples { at, entrance, my_room }
 
 fn Driver.type_walls(edit self, walls: Str) -> ignorable Text { @press("w\x15{walls}\r") }
 

@@ -4,7 +4,7 @@ import extra/tui
 import server/scenarios {
   HostProcess, becomes_true, read_file, run_command, start_command, write_file,
 }
-import ./samples { bedroom }
+import ./samples { bedroom, file_moved_by, my_room }
 
 fn with_bedroom(scene: fn()) {
   scenarios.run(main, autostart: false, () => {
@@ -123,5 +123,17 @@ test "a printout doesn't replace some other file" with scenarios {
     process = open_bedroom()
     process.type_text("p")
     expect shows(process, "Can't write the printout") and read_file("room.json.txt") == "milk"
+  })
+}
+
+test "a plan whose corners start at 100, 100 behaves as it does at 0, 0" with scenarios {
+  scenarios.run(main, autostart: false, () => {
+    write_file("room.json", file_moved_by(my_room(), 100, 100))
+    expect run_command("room.json --print").stdout == printout.pages(my_room())
+    process = start_command("room.json", has_terminal: true)
+    expect shows(process, "260 from left, 0 from top")
+    process.type_text("w\rq")
+    expect process.wait_for_exit(5s) == 0
+    expect run_command("room.json --print").stdout == printout.pages(my_room())
   })
 }

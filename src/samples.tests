@@ -1,4 +1,5 @@
 // Plans for other modules' tests.
+import json
 import random
 import ./furniture { Access, Piece, Placement, WorkingSpace }
 import ./geometry { Coordinate, Direction, Length, Point }
@@ -27,6 +28,15 @@ pub fn furnished(take start: Plan, items: [(Piece, Placement)]) -> Plan {
   }
 
   start
+}
+
+pub fn my_room() -> Plan {
+  var plan = furnished(empty_room("400 x 300", [Door { ..entrance, wall: 2 }]), [
+    (box("Bed", 140, 200), at(260, 0)),
+    (box("Desk", 120, 60), at(0, 0)),
+  ])
+  plan.save_arrangement("A")
+  plan
 }
 
 pub fn bedroom() -> Plan {
@@ -93,4 +103,20 @@ pub fn drawn_plan(seed: u64, scale: Int = 1) -> Plan {
   }
 
   plan
+}
+
+// The plan's file, as if it were edited by hand to add these to every corner and every position.
+pub fn file_moved_by(original: Plan, dx: Int, dy: Int) -> Text {
+  added_to(`"y":`, dy, added_to(`"x":`, dx, json.encode(original)))
+}
+
+fn added_to(key: Str, amount: Int, text: Str) -> Text {
+  parts = text.split_text(key).list()
+  var edited = Text(parts[0])
+  for part in parts[1..] {
+    end = part.find_in(ascii_set(",}")) else panic("a number is never last")
+    edited.add("{key}{(part[..end].to_int() else panic("it's a number")) + amount}{part[end..]}")
+  }
+
+  edited
 }
