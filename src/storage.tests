@@ -1,6 +1,6 @@
 import sim
 import system { FakeDisk }
-import ./samples { bedroom, drawn_plan }
+import ./samples { bedroom, drawn_plan, file_moved_by }
 
 with Fs, Disk, FileInfo, FileControl = FakeDisk.new()
 
@@ -31,6 +31,24 @@ test "any plan that was saved is there after a power cut" (seed: u64) {
   file.save("plan", plan)
   Disk.restart(Sim.below(9))
   expect PlanFile.open("plan").saved == plan
+}
+
+// A drawn plan is at most 24 across, so this can take it to the edge of the largest.
+type Margin = Int where 0 <= it <= 9976
+
+test "wherever a file's corners start, it opens as the same plan, and isn't rewritten for that" (
+  seed: u64,
+  margin: (Margin, Margin),
+) {
+  var plan = drawn_plan(seed)
+  plan.save_arrangement("First")
+  plan.take_out(0)
+  text = file_moved_by(plan, margin.0, margin.1)
+  io.save("plan", text)
+  var file = PlanFile.open("plan")
+  expect file.saved == plan
+  file.save("plan", plan)
+  expect contents() == text
 }
 
 test "a file that's empty, cut short or someone else's JSON isn't taken for a plan" {
