@@ -92,6 +92,14 @@ pub fn Outline.bounds(self) -> Rect {
   bounds
 }
 
+// The same walls, with their leftmost and topmost points at 0.
+pub fn Outline.at_origin(self) -> Outline {
+  Rect { left, top, .. } = @bounds()
+  if left == 0 and top == 0 { return self }
+  Outline.of(@corners.map(corner => Point { x: corner.x - left, y: corner.y - top }))
+    else panic("moving walls doesn't make them cross")
+}
+
 spec fn count_at(corners: [Point], from: Point, way: Shift) -> Int {
   corners.count(to => to.x == from.x + way.dx and to.y == from.y + way.dy)
 }

@@ -157,6 +157,14 @@ pub fn Plan.replace_room(edit self, take room: Room) {
   }
 }
 
+// Positions are from the room's leftmost and topmost points, which a file may have anywhere.
+pub fn Plan.at_origin(take self) -> Plan {
+  outline = @room.outline.at_origin()
+  if outline == @room.outline { return self }
+  @replace_room(Room.of(outline, @room.doors) catch _ { panic("the doors fit the same walls") })
+  self
+}
+
 pub fn Plan.find_saved(self, name: Str) -> Size? { @saved.find_where(each => each.name == name) }
 
 // This replaces any arrangement of the same name.

@@ -21,7 +21,7 @@ fn read_if_there(path: Path) -> List<u8>? {
 // A file that's missing is a plan that hasn't been started.
 pub fn PlanFile.open(path: Path) -> PlanFile {
   bytes = read_if_there(path) else return PlanFile { saved: none, ours: [] }
-  PlanFile { saved: json.decode_saved<Plan>(bytes), ours: [bytes] }
+  PlanFile { saved: json.decode_saved<Plan>(bytes).at_origin(), ours: [bytes] }
 }
 
 pub fn encode(plan: Plan) -> Text { json.pretty(json.encode(plan)) + "\n" }
