@@ -1,6 +1,7 @@
 // The files that the program writes: the plan, and its printout.
 import io
 import json
+import system
 import ./plan { Plan }
 import ./printout
 
@@ -14,8 +15,16 @@ pub ChangedElsewhere is Shown {
   fn text(self) -> LogLine { "something else has changed the file" }
 }
 
+// Only a limit can tell that a pipe never ends. This is forty times what 100 arrangements of 100
+// pieces take.
+const max_piped_bytes = 64_000_000
+
+// A device is refused unread, since it may never end.
 fn read_if_there(path: Path) -> List<u8>? {
-  io.read(path) catch io.Error { reason: :missing, .. } { none }
+  kind = io.stat(path)?.kind
+  if kind is some(:char_device | :block_device) { fail io.error(path, :not_file) }
+  max_bytes = if kind is some(:pipe | :socket) { max_piped_bytes } else { system.no_limit }
+  io.read(path, max_bytes) catch io.Error { reason: :missing, .. } { none }
 }
 
 // A file that's missing is a plan that hasn't been started.
