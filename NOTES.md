@@ -51,5 +51,8 @@
 - If the file can't be saved, or something else has changed it, a warning stays on the screen. The
   plan is then written to standard output at exit. A file that's deleted while it's open is written
   again.
+- A file whose corners don't start at 0, 0 is moved there as it's opened, and is only rewritten once
+  the plan changes.
+- A device is refused as a plan, and so is a pipe that gives over 64 MB. A file may be any size.
 - `p` writes FILE.txt in the working folder. It replaces an earlier printout, but no other file.
 - The printout is 80 columns wide. If a table is wider, each name goes on a line above its figures.

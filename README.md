@@ -31,8 +31,8 @@ from the door. Here the chest blocks the closet, and a 45 cm pinch cuts off one 
     tmp/main room.json            # starts a plan or opens one, and saves it as you go
     tmp/main room.json --print    # writes every arrangement as plain text, for a printer
 
-A new plan asks for the room, in centimeters or inches. Type `400 x 300`, or go around the walls:
-`right 400, down 250, left 50 down 50, left 350`. It then asks for the door. After that:
+A new plan asks for the room, in centimeters or inches. Type `400 x 300` or `4 x 3m`, or go around
+the walls: `right 400, down 250, left 50 down 50, left 350`. It then asks for the door. After that:
 
 | Key | What it does |
 |-|-|
@@ -44,6 +44,28 @@ A new plan asks for the room, in centimeters or inches. Type `400 x 300`, or go 
 | `+`, `-`, `W` | Change the person's width |
 | `s`, `c`, `p` | Save this arrangement, compare the saved ones, write them to a file to print |
 | `u`, `?`, `q` | Undo, help, quit |
+
+## Measuring the room again
+
+You can start with a rectangle, arrange things, and add the alcoves later with `w`. The new walls
+are lined up with the old, and one `u` undoes it all.
+- They're laid over the old, without turning, so that as many corners as possible coincide. Of equal
+  ways, the one that changes the pieces' figures least, across plus down, is taken. If that ties,
+  it's the one that gives the smaller figures from the left, and then from the top.
+- Each piece stays on its spot of floor, facing the same way, in every arrangement. Its figures are
+  from the room's leftmost and topmost points, so they may change. If it no longer fits there, it's
+  left out and you're told.
+- A door stays where it is if one new wall, with the room on the same side, holds its whole opening.
+  It takes that wall's number, and its distance from that wall's corner.
+- A door whose stretch of wall is gone keeps its wall's number and its distance from the corner, if
+  there are as many walls as before and that wall has the room on the same side.
+- Failing both, or if the door wouldn't fit, the new walls are refused, the door is named, and
+  nothing changes. The hinges and the way in always stay as they were.
+
+**The walls alone can't always show what you meant.** If `400 x 300` becomes `450 x 300`, either
+side wall could have moved, and it's taken to be the right one, since that changes no figures. If
+you correct the width and add an alcove at once, the room may line up by the wall that you moved. So
+make one change at a time, and look at the plan afterward.
 
 ## What's proved
 
@@ -76,11 +98,17 @@ A new plan asks for the room, in centimeters or inches. Type `400 x 300`, or go 
   arrangement change no saved arrangement. The comparison is given each as it was saved.
 - Saving or deleting one leaves those of other names as they were, and changing the doors leaves
   them all.
-- Adding or deleting a piece moves no other piece in any arrangement. After a piece or the room is
-  measured again, a piece is left out just where it no longer fits, and the others keep their
-  positions. Those are from the room's leftmost and topmost points, so if new walls change either,
-  the furniture shifts with it.
+- Adding or deleting a piece moves no other piece in any arrangement. After a piece is measured
+  again, it's left out just where it no longer fits, and the others keep their positions.
 - The record that's written to the file rebuilds the very same plan.
+
+**New walls**
+- Walls that have changed are lined up with the old by the rule above: no other way is better.
+- In every arrangement, each piece then keeps its spot of floor and faces the same way. It's left
+  out exactly if part of that spot is outside the new walls. That you're told is only tested.
+- If the walls are accepted, a door doesn't move if one of them holds its whole opening, with the
+  room on the same side. Every door keeps its name, width, hinges and place in the list, and faces
+  the same way. Where any other door goes, and when walls are refused, is only tested.
 
 The proofs don't rule out a panic. If a key causes one, that key is undone and the work is kept.
 
@@ -99,11 +127,16 @@ some with slanted walls, and for pinches, some with a wall just outside the door
 That a new or a turned piece is found the nearest place where it fits, if there's any, is compared
 with trying every place, in drawn rooms with walls at any angle.
 
+What new walls do to the doors and the pieces, what you're told and undoing it are compared with a
+slow model of the rule, on drawn changes to drawn rooms.
+
 These have examples, and some have drawn plans or key presses too.
 - That each key and form makes the right change to the plan, and tells of pieces that it left out.
 - The words of each finding, the drawing, the comparison's figures, the printout and undo.
 - Writing and reading the file's JSON, and leaving other files alone, including a failing disk, a
   power cut, two copies of the program on one file, and a plan that's behind a link.
+- That a file whose corners don't start at 0, 0 opens as the same plan at 0, 0, and that a device or
+  an endless pipe is refused.
 
 ## What's checked as it runs
 
