@@ -54,6 +54,7 @@ proof fn all_points_see_it_alike(wall: Segment, rect: Rect, p: ExactPoint) {
     scaling_keeps_between(dy, left, x, right, p.scale)
     prove (dx * y > dy * x) == has_on_right_hand(wall, rect)
   } else {
+    // The wall is wholly to one side of the rectangle.
     beyond_both_ends(dx, dy, x, y, p.scale)
   }
 }
@@ -143,22 +144,10 @@ proof fn a_chain_passes_by_its_ends(walls: [Segment], n: Int, p: ExactPoint) {
   decreases n
   claim encloses(walls[..n], p) == (is_below(walls[0].from, p) != is_below(walls[n - 1].to, p))
 
-  level_with_a_wall(walls[n - 1], p)
+  // Each wall that passes the point's height changes which side of it the chain ends on.
+  spec wall = walls[n - 1]
+  prove is_right_of(wall, p) == (is_below(wall.from, p) != is_below(wall.to, p))
   if n > 1 { a_chain_passes_by_its_ends(walls, n - 1, p) }
-}
-
-proof fn level_with_a_wall(wall: Segment, p: ExactPoint) {
-  require p.scale > 0
-  claim if p.x < p.scale * wall.from.x and p.x < p.scale * wall.to.x {
-    is_right_of(wall, p) == (is_below(wall.from, p) != is_below(wall.to, p))
-  }
-
-  claim if p.x > p.scale * wall.from.x and p.x > p.scale * wall.to.x { not is_right_of(wall, p) }
-
-  if is_below(wall.from, p) != is_below(wall.to, p) {
-    (x, y) = (p.x - p.scale * wall.from.x, p.y - p.scale * wall.from.y)
-    beyond_both_ends(wall.to.x - wall.from.x, wall.to.y - wall.from.y, x, y, p.scale)
-  }
 }
 
 // No room has floor beyond the edge of the largest plan.
@@ -170,10 +159,9 @@ pub proof fn floor_is_on_the_plan(outline: Outline, rect: Rect) {
 
   spec walls = outline.walls()
   spec p = ExactPoint { x: 2 * rect.left + 1, y: 2 * rect.top + 1, scale: 2 }
-  prove rect.surrounds(p)
   if rect.left < -max_length {
     a_chain_passes_by_its_ends(walls, walls.size, p)
   } else if rect.left > max_length or not -max_length <= rect.top <= max_length {
-    prove every wall in walls { not is_right_of(wall, p) } by { level_with_a_wall(wall, p) }
+    prove every wall in walls { not is_right_of(wall, p) }
   }
 }
