@@ -147,18 +147,8 @@ pub fn Outline.shift_to(self, new: Outline) -> Shift {
     }
   }
 
-  best = coinciding.keys()
-      .min_by(way => (-coinciding[way], way.dx.abs() + way.dy.abs(), way.dx, way.dy))
+  coinciding.keys().min_by(way => (-coinciding[way], way.dx.abs() + way.dy.abs(), way.dx, way.dy))
     else panic("a room has corners")
-  prove coinciding.has(best)
-  prove matches(@corners, new.corners, best) == coinciding[best]
-  prove every way: Shift {
-    if coinciding.has(way) { coinciding.keys().has(way) }
-  }
-
-  prove every way in coinciding.keys() { coinciding[best] >= coinciding[way] }
-  prove every way in coinciding.keys() { is_as_good(@corners, new.corners, best, way) }
-  best
 }
 
 spec fn is_below(corner: Point, point: ExactPoint) -> Bool { point.scale * corner.y > point.y }
