@@ -11,6 +11,9 @@
 8. Measuring the room again never moves a piece off its spot of floor, in any arrangement. It stays,
    or I'm told that it's left out.
 9. A door whose stretch of wall is still there never moves.
+10. If I follow the moving day list, each piece that's carried whole reaches its place without ever
+    passing through a wall, the ceiling or an earlier piece.
+11. No piece is called stuck if the rules for carrying get everything in, with 2 cm (1 in) to spare.
 
 ## Other rules
 - Lengths are whole centimeters or half inches. Anything finer is refused rather than rounded. The
@@ -56,3 +59,17 @@
 - A device is refused as a plan, and so is a pipe that gives over 64 MB. A file may be any size.
 - `p` writes FILE.txt in the working folder. It replaces an earlier printout, but no other file.
 - The printout is 80 columns wide. If a table is wider, each name goes on a line above its figures.
+
+### Moving day
+- Every door keeps a height and a hall, but only those of the way in count. A piece that's changed
+  to a rug loses its height and its "comes apart". A rug is listed as "rolled up", and is never stuck.
+- A piece may start anywhere that it fits in the hall, facing any way, even if a wing of the room
+  closes the hall off. Which end to take in first is left to the user.
+- The wall over the doorway is in the way. So once a piece is tipped upright, it may swing back into
+  the doorway only if it's no taller than the door.
+- The floor for tipping is all inside the room, and can't reach through the doorway.
+- An exact fit is looked for at every 5 mm (quarter inch). That only matters beside a slanted wall.
+- Pieces that block each other aren't brought in. So they count in ordering the others, but not in
+  how those are carried, or by what route.
+- The limit for "not checked" is on work and not on time, so a plan gets the same answer on every
+  machine. It covers the whole arrangement, and no piece is then listed or called stuck.
