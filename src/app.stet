@@ -52,9 +52,12 @@ pub fn App.compare(edit self) {
 pub fn App.accept(edit self, form: Form) {
   match form {
     :room(draft) => {
-      room = draft.read(@editor.plan.room)
-      if not @has_room { return @start(Plan(draft.unit, room)) }
-      @editor.remeasure(plan => plan.replace_room(room))
+      (room, ceiling) = (draft.read(@editor.plan.room), draft.read_ceiling())
+      if not @has_room { return @start(Plan(draft.unit, room, ceiling)) }
+      @editor.remeasure(plan => {
+        plan.replace_room(room)
+        plan.ceiling = ceiling
+      })
     }
     :door(draft) => {
       (room, position) = (draft.read(@editor.plan), draft.position(@editor.plan))

@@ -1,7 +1,7 @@
 // Measuring the room again.
 import ./driver { Driver }
 import ./room { Door }
-import ./samples { at, entrance, my_room }
+import ./samples { at, entrance, my_room, sofa_room }
 
 fn Driver.type_walls(edit self, walls: Str) -> ignorable Text { @press("w\x15{walls}\r") }
 
@@ -48,4 +48,22 @@ test "a step in the middle of the doorway is refused" {
   expect user.type_walls("right 400, down 300, left 340, down 40, left 60, up 340")
     .contains("Door would have no wall.")
   expect user.plan() == my_room()
+}
+
+test "new walls keep the heights and the hall" {
+  plan = sofa_room(hall: 100)
+  var user = Driver(plan)
+  user.type_walls(each("410 x 310", "u 300, l 400, d 300, r 400"))
+  after = user.plan()
+  expect after.room.outline != plan.room.outline
+  expect after.ceiling == 240 and after.pieces == plan.pieces
+  expect after.room.doors[0].height == 200 and after.room.doors[0].hall == 100
+}
+
+test "a ceiling that's lower than a piece leaves it where it stands, and can be undone" {
+  var user = Driver(sofa_room(hall: 100))
+  user.press("w\t\x1560\r")
+  expect user.plan() == sofa_room(ceiling: 60, hall: 100)
+  user.press("u")
+  expect user.plan() == sofa_room(hall: 100)
 }

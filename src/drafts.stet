@@ -16,12 +16,15 @@ const walls_hint = """
 pub table Field | title: Str       | hint: Str {
   unit          | "Unit"           | "Left and Right choose. It can't be changed later."
   walls         | "Walls"          | walls_hint
+  ceiling       | "Ceiling"        | "Its height, for moving day. A blank limits nothing."
   called        | "Name"           | ""
   wall          | "Wall"           | "The wall's number on the plan."
   offset        | "From corner"    | "From the wall's left or top end on the plan to the opening."
   opening       | "Width"          | "The clear width of the opening."
   swing         | "Opens"          | "As seen from inside the room. The first three swing into it."
-  way_in        | "Way in"         | "Every walk starts from the way in."
+  headroom      | "Height"         | "The clear height of the opening. A blank limits nothing."
+  hall          | "Hall width"     | "From the door to the far wall outside. A blank limits nothing."
+  way_in        | "Way in"         | "Every walk starts from the way in, and all furniture comes by it."
   walker        | "Width"          | "About 60 cm (24 in) to walk, or 90 cm (36 in) for a wheelchair."
   width         | "Width"          | "Along its front. For a bed, that's the foot."
   depth         | "Depth"          | "From its front to its back."
@@ -31,6 +34,8 @@ pub table Field | title: Str       | hint: Str {
   left_space    | "Space at left"  | "On your left, as you face its front."
   right_space   | "Space at right" | "On your right, as you face its front."
   back_space    | "Space behind"   | "Such as for the chairs on a table's far side."
+  height        | "Height"         | "For moving day. With no height, it's only carried upright."
+  comes_apart   | "Comes apart"    | "If so, it's carried in last, in parts."
 }
 
 pub data BadField { field: Field, message: Text }
@@ -41,6 +46,12 @@ fn Field.read<T>(self, parse: fn() -> T fails BadInput) -> T {
 
 pub fn read_title(typed: Str) -> Name { Field.called.read(() => read_name(typed)) }
 
+fn Field.read_optional(self, typed: Str, unit: Unit) -> Length? {
+  if typed.is_blank() { none } else { @read(() => unit.read_length(typed)) }
+}
+
+fn write_optional(length: Length?, unit: Unit) -> Text { unit.number(length else return "") }
+
 table door_complaint(problem: DoorProblem) -> (Field, Str) {
   :no_such_wall     => (:wall, "would have no wall")
   :slanted_wall     => (:wall, "would be in a slanted wall")
@@ -48,11 +59,17 @@ table door_complaint(problem: DoorProblem) -> (Field, Str) {
   :overlaps_another => (:offset, "would overlap another door")
 }
 
-pub data RoomDraft { unit: Unit = :centimeters, walls: Text = "" }
+pub data RoomDraft { unit: Unit = :centimeters, walls: Text = "", ceiling: Text = "" }
 
 pub fn RoomDraft.of(plan: Plan) -> RoomDraft {
-  RoomDraft { unit: plan.unit, walls: write_outline(plan.room.outline, plan.unit) }
+  RoomDraft {
+    unit: plan.unit,
+    walls: write_outline(plan.room.outline, plan.unit),
+    ceiling: write_optional(plan.ceiling, plan.unit),
+  }
 }
+
+pub fn RoomDraft.read_ceiling(self) -> Length? { Field.ceiling.read_optional(@ceiling, @unit) }
 
 pub fn RoomDraft.outline(self) -> Outline { Field.walls.read(() => read_outline(@walls, @unit)) }
 
@@ -75,6 +92,8 @@ pub data DoorDraft {
   offset: Text = "",
   width: Text = "",
   swing: Swing = :left,
+  height: Text = "",
+  hall: Text = "",
   becomes_way_in: Bool = false,
 }
 
@@ -83,7 +102,7 @@ pub fn DoorDraft.next(plan: Plan) -> DoorDraft {
 }
 
 pub fn DoorDraft.of(plan: Plan, index: Size) -> DoorDraft {
-  Door { name, wall, offset, width, swing } = plan.room.doors[index]
+  Door { name, wall, offset, width, swing, height, hall } = plan.room.doors[index]
   DoorDraft {
     index,
     name,
@@ -91,6 +110,8 @@ pub fn DoorDraft.of(plan: Plan, index: Size) -> DoorDraft {
     offset: plan.unit.number(offset),
     width: plan.unit.number(width),
     swing,
+    height: write_optional(height, plan.unit),
+    hall: write_optional(hall, plan.unit),
   }
 }
 
@@ -110,9 +131,20 @@ pub fn DoorDraft.read(self, plan: Plan) -> Room {
 
   offset = Field.offset.read(() => plan.unit.read_distance(@offset))
   width = Field.opening.read(() => plan.unit.read_length(@width))
+  height = Field.headroom.read_optional(@height, plan.unit)
+  hall = Field.hall.read_optional(@hall, plan.unit)
   var doors = plan.room.doors
   if @index is some(index) { _ = doors.remove(index) }
-  doors.insert(@position(plan), Door { name, wall: number - 1, offset, width, swing: @swing })
+  doors.insert(@position(plan), Door {
+    name,
+    wall: number - 1,
+    offset,
+    width,
+    swing: @swing,
+    height,
+    hall,
+  })
+
   Room.of(plan.room.outline, doors) catch e {
     (field, complaint) = door_complaint(e.problem)
     fail BadField { field, message: "{name} {complaint}." }
@@ -135,10 +167,12 @@ pub data PieceDraft {
   left: Text = "",
   right: Text = "",
   back: Text = "",
+  height: Text = "",
+  comes_apart: Bool = false,
 }
 
 pub fn PieceDraft.of(plan: Plan, index: Size) -> PieceDraft {
-  Piece { name, width, depth, is_rug, space, access } = plan.pieces[index]
+  Piece { name, width, depth, is_rug, space, access, height, comes_apart } = plan.pieces[index]
   unit = plan.unit
   PieceDraft {
     index,
@@ -151,6 +185,8 @@ pub fn PieceDraft.of(plan: Plan, index: Size) -> PieceDraft {
     left: write_space(space.left, unit),
     right: write_space(space.right, unit),
     back: write_space(space.back, unit),
+    height: write_optional(height, unit),
+    comes_apart,
   }
 }
 
@@ -175,5 +211,6 @@ pub fn PieceDraft.read(self, unit: Unit) -> Piece {
     back: Field.back_space.read(() => read_space(@back, unit)),
   }
 
-  Piece { name, width, depth, space, access: @access }
+  height = Field.height.read_optional(@height, unit)
+  Piece { name, width, depth, space, access: @access, height, comes_apart: @comes_apart }
 }

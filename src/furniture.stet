@@ -42,7 +42,7 @@ pub fn WorkingSpace.at(self, side: Side) -> Distance {
   }
 }
 
-// The width is measured along the front. A rug has no use for `space` or `access`.
+// The width is measured along the front. A rug has no use for the fields after `is_rug`.
 pub data Piece {
   name: Name,
   width: Length,
@@ -50,6 +50,8 @@ pub data Piece {
   is_rug: Bool = false,
   space: WorkingSpace = WorkingSpace {},
   access: Access = :front,
+  height: Length? = none,
+  comes_apart: Bool = false,
 }
 
 // `corner` is the top left one on the plan, whichever way the piece's front is facing.

@@ -21,18 +21,19 @@ pub type Plan {
   pub readonly pieces: List<Piece>,
   pub readonly layout: Layout,
   pub readonly saved: List<Arrangement>,
+  pub ceiling: Length? = none,
 }
   claim is_sound(@room.outline, @pieces, @layout), "the furniture doesn't fit as it's placed"
   claim every each in @saved { is_sound(@room.outline, @pieces, each.layout) },
     "a saved arrangement doesn't fit"
 
-pub fn Plan.new(unit: Unit, take room: Room) -> Plan {
+pub fn Plan.new(unit: Unit, take room: Room, ceiling: Length? = none) -> Plan {
   walker: Length = match unit {
     :centimeters => 60
     :inches => 24 * unit.ticks
   }
 
-  Plan { unit, walker, room, pieces: [], layout: [], saved: [] }
+  Plan { unit, walker, room, pieces: [], layout: [], saved: [], ceiling }
 }
 
 pub spec fn has_same_names(first: [Arrangement], second: [Arrangement]) -> Bool {
@@ -205,6 +206,7 @@ pub data SavedPlan {
   pieces: List<Piece>,
   layout: Layout,
   saved: List<Arrangement>,
+  ceiling: Length? = none,
 }
 
 pub SavedPlan is Json
@@ -222,6 +224,7 @@ pub Plan is StandIn {
       pieces: @pieces,
       layout: @layout,
       saved: @saved,
+      ceiling: @ceiling,
     }
   }
 
@@ -233,7 +236,7 @@ pub Plan is StandIn {
           is_sound(old file.room.outline, old file.pieces, each.layout)
         })
 
-    var plan = Plan(file.unit, file.room)
+    var plan = Plan(file.unit, file.room, file.ceiling)
     plan.walker = file.walker
     for piece in file.pieces { plan.add_piece(piece) }
     for each in file.saved {

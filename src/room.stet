@@ -15,7 +15,16 @@ pub table Swing | title: Str {
 }
 
 // A closet is known by its door. `offset` is measured from the wall's left or top end on the plan.
-pub data Door { name: Name, wall: Size, offset: Distance, width: Length, swing: Swing }
+// `hall` is the width of the hall outside.
+pub data Door {
+  name: Name,
+  wall: Size,
+  offset: Distance,
+  width: Length,
+  swing: Swing,
+  height: Length? = none,
+  hall: Length? = none,
+}
 
 // The first door is the way in.
 pub type Room { pub readonly outline: Outline, pub readonly doors: List<Door> }

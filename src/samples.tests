@@ -39,6 +39,19 @@ pub fn my_room() -> Plan {
   plan
 }
 
+// "My room" in the ticket on moving day.
+pub fn sofa_room(
+  height: Length? = 70,
+  comes_apart: Bool = false,
+  ceiling: Length = 240,
+  door_height: Length = 200,
+  hall: Length? = none,
+) -> Plan {
+  door = Door { ..entrance, wall: 2, offset: 160, height: door_height, hall }
+  sofa = Piece { ..box("Sofa", 200, 90), height, comes_apart }
+  furnished(Plan(:centimeters, empty_room(doors: [door]).room, ceiling), [(sofa, at(100, 0))])
+}
+
 pub fn bedroom() -> Plan {
   doors = [
     Door { ..entrance, wall: 5, offset: 30, swing: :right },

@@ -1,6 +1,6 @@
 import sim
 import system { FakeDisk }
-import ./samples { bedroom, drawn_plan, file_moved_by }
+import ./samples { bedroom, drawn_plan, file_moved_by, sofa_room }
 
 with Fs, Disk, FileInfo, FileControl = FakeDisk.new()
 
@@ -22,6 +22,30 @@ test "a plan comes back as it was saved" {
   expect file.saved is none
   file.save("plan", wider())
   expect PlanFile.open("plan").saved == wider()
+}
+
+test "the heights, the hall and what comes apart are saved" {
+  var file = PlanFile.open("plan")
+  plan = sofa_room(comes_apart: each(false, true), hall: 100)
+  file.save("plan", plan)
+  expect PlanFile.open("plan").saved == plan
+}
+
+test "a file from before moving day opens with every new measurement blank" {
+  io.save(
+    "plan",
+    [
+      `{"unit":"centimeters","walker":60,"room":{"outline":{"corners":[{"x":0,"y":0},`,
+      `{"x":400,"y":0},{"x":400,"y":300},{"x":0,"y":300}]},"doors":[{"name":"Door","wall":2,`,
+      `"offset":160,"width":80,"swing":"left"}]},"pieces":[{"name":"Sofa","width":200,"depth":90,`,
+      `"is_rug":false,"space":{"front":0,"left":0,"back":0,"right":0},"access":"front"}],`,
+      `"layout":[{"corner":{"x":100,"y":0},"facing":"down"}],"saved":[]}`,
+    ].join(""),
+  )
+  plan = PlanFile.open("plan").saved else panic("the file is there")
+  (door, sofa) = (plan.room.doors[0], plan.pieces[0])
+  expect [plan.ceiling, door.height, door.hall, sofa.height].all(length => length is none)
+  expect not sofa.comes_apart and plan.layout == sofa_room().layout
 }
 
 test "any plan that was saved is there after a power cut" (seed: u64) {

@@ -99,6 +99,8 @@ fn Rows.room_fields(edit self, edit draft: RoomDraft, asks_unit: Bool) {
   if asks_unit {
     draft.unit = Unit.all[@choice(:unit, Unit.all.map(unit => unit.name), Int(draft.unit))]
   }
+
+  @input(:ceiling, edit draft.ceiling)
 }
 
 fn Rows.door_fields(edit self, edit draft: DoorDraft, plan: Plan) {
@@ -107,6 +109,8 @@ fn Rows.door_fields(edit self, edit draft: DoorDraft, plan: Plan) {
   @input(:offset, edit draft.offset)
   @input(:opening, edit draft.width)
   draft.swing = Swing.all[@choice(:swing, Swing.all.map(swing => swing.title), Int(draft.swing))]
+  @input(:headroom, edit draft.height)
+  @input(:hall, edit draft.hall)
   if (draft.index else plan.room.doors.size) > 0 {
     @toggle(:way_in, "no", "yes", edit draft.becomes_way_in)
   }
@@ -124,6 +128,8 @@ fn Rows.piece_fields(edit self, edit draft: PieceDraft) {
   @input(:left_space, edit draft.left)
   @input(:right_space, edit draft.right)
   @input(:back_space, edit draft.back)
+  @input(:height, edit draft.height)
+  @toggle(:comes_apart, "no", "yes", edit draft.comes_apart)
 }
 
 fn Rows.labeled(edit self, field: Field, control: fn()) {

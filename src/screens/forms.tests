@@ -82,7 +82,24 @@ test "deleting can be undone" {
 
 test "Up and Down move between the fields" {
   var user = Driver(empty_room())
-  user.press("aDesk{down}120{down}60{down.repeat(3)}70{up.repeat(6)}5\r")
+  user.press("aDesk{down}120{down}60{down.repeat(3)}70{up.repeat(8)}5\r")
   expect user.plan().pieces
     == [Piece { ..box("Desk", 120, 60), space: WorkingSpace { front: 70, back: 5 } }]
+}
+
+test "heights and a hall can be typed, and are kept when their forms are accepted again" {
+  var user = Driver(none)
+  user.press("12' x 10'\t{right}\t8'\r\t3\t6\t32\t\t6'8\t40.5\r")
+  user.press("aSofa\t80\t36{down.repeat(7)}28\t{right}\r")
+  plan = user.plan()
+  expect plan.ceiling == 192 and plan.room.doors[0].height == 160 and plan.room.doors[0].hall == 81
+  expect plan.pieces == [Piece { ..box("Sofa", 160, 72), height: 56, comes_apart: true }]
+  expect user.press("e\r\te\rw\r").contains("Person") and user.plan() == plan
+}
+
+test "a height or a hall may be blank, but not 0" {
+  keys = each("w\t", "e{up}{up}", "\x1b[Ze{up}{up}", "\x1b[Ze{up}{up}{up}")
+  var user = Driver(bedroom())
+  expect user.press("{keys}0\r").contains("It can't be 0.")
+  expect user.press("{clear} \r").contains("Person") and user.plan() == bedroom()
 }
