@@ -1,0 +1,115 @@
+// The hall and the room, as a piece that's carried in meets them.
+import ./geometry { Face, Length, Rect, Segment, max_length }
+import ./outline { Outline }
+import ./plan { Plan }
+import ./pose { Barrier, Base, Pose }
+import ./room { Door }
+
+// `fixed` has the room's walls, less the way in, and the pieces that are already there.
+pub data Course {
+  outline: Outline,
+  door: Door,
+  doorway: Face,
+  ceiling: Length?,
+  fixed: List<Barrier>,
+}
+
+pub fn in_half_ticks(rect: Rect) -> Rect {
+  Rect { left: 2 * rect.left, top: 2 * rect.top, right: 2 * rect.right, bottom: 2 * rect.bottom }
+}
+
+fn block(rect: Rect) -> Barrier { :block(in_half_ticks(rect)) }
+
+fn whole_wall(wall: Segment) -> Barrier {
+  if wall.from.x == wall.to.x or wall.from.y == wall.to.y {
+    block(wall.bounds())
+  } else {
+    :slant(wall)
+  }
+}
+
+pub fn Course.new(plan: Plan, already_in: [Size]) -> Course {
+  require plan.room.doors.size > 0
+
+  (door, doorway) = (plan.room.doors[0], plan.room.doorway(0))
+  gap = doorway.edge
+  var fixed = plan.solids().filter(solid => already_in.has(solid.0)).map(solid => block(solid.1))
+  for index, wall in plan.room.outline.walls() {
+    if index == door.wall {
+      fixed.push(block(Rect { ..wall.bounds(), right: gap.left, bottom: gap.top }))
+      fixed.push(block(Rect { ..wall.bounds(), left: gap.right, top: gap.bottom }))
+    } else {
+      fixed.push(whole_wall(wall))
+    }
+  }
+
+  Course { outline: plan.room.outline, door, doorway, ceiling: plan.ceiling, fixed }
+}
+
+// A blank limits nothing.
+pub fn fits_under(height: Length?, limit: Length?) -> Bool {
+  (some(tall), some(room)) = (height, limit) else return true
+  tall <= room
+}
+
+// What's in the way of something that has to stay inside the room.
+pub fn Course.with_door_shut(self) -> List<Barrier> { @fixed + [block(@doorway.edge)] }
+
+// What's in the way of something this tall, which may include the wall over the doorway.
+pub fn Course.barriers(self, height: Length?) -> List<Barrier> {
+  if fits_under(height, @door.height) {
+    @fixed + @far_wall().map(part => Barrier.block(part))
+  } else {
+    @with_door_shut()
+  }
+}
+
+// No piece that's in the room or near its door reaches this far, in half ticks.
+const endless = 10 * max_length
+
+// The parts of the hall's far wall that are outside the room, in half ticks. One that meets a
+// slanted wall stops at the last whole half tick, which leaves too small a gap for any move.
+pub fn Course.far_wall(self) -> List<Rect> {
+  hall = @door.hall else return []
+  Face { edge, facing } = @doorway
+  runs_across = facing.is_vertical()
+  line = if runs_across { edge.top - hall * facing.dy } else { edge.left - hall * facing.dx }
+
+  // Each place where it goes into the room or comes out, rounded down and up.
+  var crossings: List<(Int, Int)> = [(-endless, -endless), (endless, endless)]
+  for Segment { from, to } in @outline.walls() {
+    (x, y, to_x, to_y) = if runs_across {
+      (from.x, from.y, to.x, to.y)
+    } else {
+      (from.y, from.x, to.y, to.x)
+    }
+
+    if (y > line) == (to_y > line) { continue }
+    (run, rise) = (2 * (to_x - x) * (line - y).abs(), (to_y - y).abs())
+    crossings.push((2 * x + run.floor_div(rise), 2 * x + run.ceil_div(rise)))
+  }
+
+  crossings.sort()
+  var parts = List<Rect>()
+  for i in 0..crossings.size by 2 {
+    (start, end) = (crossings[i].1, crossings[i + 1].0)
+    if start > end { continue }
+    parts.push(
+      if runs_across {
+        Rect { left: start, top: 2 * line, right: end, bottom: 2 * line }
+      } else {
+        Rect { left: 2 * line, top: start, right: 2 * line, bottom: end }
+      }
+    )
+  }
+
+  parts
+}
+
+// Whether a piece that crosses no wall is wholly outside the way in, in the hall.
+pub fn Course.is_in_hall(self, base: Base, pose: Pose) -> Bool {
+  behind = -@doorway.distance_ahead(pose.center)
+  reach = base.reach(pose.heading, @doorway.facing.dx, @doorway.facing.dy)
+  if behind < reach or (@door.hall is some(hall) and behind + reach > 2 * hall) { return false }
+  not @outline.contains(pose.center)
+}
