@@ -106,6 +106,16 @@ pub fn Rect.grown(self, dx: Int, dy: Int) -> Rect {
   Rect { left: @left - dx, top: @top - dy, right: @right + dx, bottom: @bottom + dy }
 }
 
+// The smallest rectangle that holds both.
+pub fn Rect.joined(self, other: Rect) -> Rect {
+  Rect {
+    left: min(@left, other.left),
+    top: min(@top, other.top),
+    right: max(@right, other.right),
+    bottom: max(@bottom, other.bottom),
+  }
+}
+
 // A straight edge that looks one way, such as the front of a dresser or a doorway seen from inside.
 pub data Face { edge: Rect, facing: Direction }
   where if facing.is_vertical() { edge.top == edge.bottom } else { edge.left == edge.right }
