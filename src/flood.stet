@@ -84,7 +84,7 @@ pub type Flood {
   pub readonly area: Rect,
   // Where the piece is in the hall, if it can get there.
   pub readonly exit: Stop? = none,
-  base: Base,
+  pub readonly base: Base,
   facing: Direction,
   barriers: List<Barrier>,
   seeds: List<Lane>,

@@ -62,6 +62,14 @@ pub fn Base.bounds(self, pose: Pose) -> Rect {
   between(pose.center, pose.center).grown(@reach(pose.heading, 1, 0), @reach(pose.heading, 0, 1))
 }
 
+// How far a smaller base can slide across and down from the middle of this one, and stay inside it.
+pub fn Base.margin_around(self, inner: Base, heading: Heading) -> (Int, Int) {
+  (
+    @reach(heading, 1, 0) - inner.reach(heading, 1, 0),
+    @reach(heading, 0, 1) - inner.reach(heading, 0, 1),
+  )
+}
+
 pub fn between(a: Spot, b: Spot) -> Rect {
   Rect { left: min(a.x, b.x), top: min(a.y, b.y), right: max(a.x, b.x), bottom: max(a.y, b.y) }
 }
