@@ -52,6 +52,26 @@ pub fn sofa_room(
   furnished(Plan(:centimeters, empty_room(doors: [door]).room, ceiling), [(sofa, at(100, 0))])
 }
 
+// Neither piece can get past the other. The arguments are their distances from the top.
+pub fn corridor(chest: Coordinate, desk: Coordinate) -> Plan {
+  furnished(empty_room("100 x 400", [Door { ..entrance, wall: 2, offset: 10 }]), [
+    (box("Chest", 70, 50), at(15, chest)),
+    (box("Desk", 70, 50), at(15, desk)),
+    (Piece { ..box("Rug", 80, 200), is_rug: true }, at(10, 100)),
+  ])
+}
+
+// The sofa and the bed each need the other's floor to be tipped on. The stool only passes between
+// them on its back.
+pub fn jammed_room() -> Plan {
+  walls = "r 23, u 16, r 20, d 16, r 23, d 30, l 66"
+  furnished(empty_room(walls, [Door { ..entrance, wall: 6, offset: 23, width: 20 }]), [
+    (Piece { ..box("Sofa", 30, 30), height: 20 }, at(0, 16, :right)),
+    (Piece { ..box("Bed", 30, 30), height: 20 }, at(36, 16, :left)),
+    (Piece { ..box("Stool", 10, 10), height: 5 }, at(23, 0, :right)),
+  ])
+}
+
 pub fn bedroom() -> Plan {
   doors = [
     Door { ..entrance, wall: 5, offset: 30, swing: :right },

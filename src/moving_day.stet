@@ -1,0 +1,136 @@
+// The order in which an arrangement's pieces are brought in, and why any of them can't be.
+import ./course { Course, fits_under }
+import ./flood { Effort }
+import ./plan { Plan }
+import ./route { Posture, Route }
+import ./routing { find_route }
+
+pub type Method = rolled_up | whole(Route) | in_parts
+
+pub fn Method.title(self) -> Str {
+  match self {
+    :rolled_up => "rolled up"
+    :whole(route) => route.posture.title
+    :in_parts => "in parts"
+  }
+}
+
+pub data Step { piece: Size, method: Method }
+
+pub type Reason = doorway | ceiling | hall | walls
+
+// `deadlocked` has the pieces that block each other.
+pub data Schedule { steps: List<Step>, stuck: List<(Size, Reason)>, deadlocked: List<Size> }
+
+pub fn Schedule.stuck_count(self) -> Int { @stuck.size + @deadlocked.size }
+
+pub type MovingDay = no_door | too_large | checked(Schedule)
+
+const max_effort = 2_000_000_000
+
+pub fn check(plan: Plan, allowed_effort: Int = max_effort) -> MovingDay {
+  if plan.room.doors.is_empty() { return :no_door }
+  var effort = Effort { left: allowed_effort }
+  found = schedule(plan, edit effort) catch _ { return :too_large }
+  for position in 0..found.steps.size {
+    if not can_follow(plan, found.steps, position) { panic("a route that was found isn't safe") }
+  }
+
+  :checked(found)
+}
+
+// Whether a step can be taken once those before it have been.
+fn can_follow(plan: Plan, steps: [Step], position: Size) -> Bool {
+  Step { piece, method } = steps[position]
+  :whole(route) = method else return true
+  course = Course(plan, pieces_of(steps[..position]))
+  route.is_safe(course, plan.pieces[piece], plan.layout[piece] else return false)
+}
+
+pub fn pieces_of(steps: [Step]) -> List<Size> { steps.map(step => step.piece) }
+
+fn schedule(plan: Plan, edit effort: Effort) -> Schedule {
+  var rugs = List<Step>(), whole = List<Size>(), in_parts = List<Step>()
+  var stuck = List<(Size, Reason)>()
+  for index, piece in plan.pieces {
+    if plan.layout[index] is none { continue }
+    if piece.is_rug {
+      rugs.push(Step { piece: index, method: :rolled_up })
+    } else if why_stuck(plan, index, edit effort) is some(reason) {
+      stuck.push((index, reason))
+    } else if piece.comes_apart {
+      in_parts.push(Step { piece: index, method: :in_parts })
+    } else {
+      whole.push(index)
+    }
+  }
+
+  (carried, deadlocked) = order(plan, whole, edit effort)
+  Schedule { steps: rugs + carried + in_parts, stuck, deadlocked }
+}
+
+fn route_for(plan: Plan, index: Size, course: Course, edit effort: Effort) -> Route? {
+  place = plan.layout[index] else panic("a piece that's left out isn't carried")
+  find_route(course, plan.pieces[index], place, edit effort)
+}
+
+// Why a solid piece can't reach its place even in the empty room.
+fn why_stuck(plan: Plan, index: Size, edit effort: Effort) -> Reason? {
+  piece = plan.pieces[index]
+  if piece.comes_apart {
+    return if fits_under(piece.height, plan.ceiling) { none } else { :ceiling }
+  }
+
+  var course = Course(plan, [])
+  if not Posture.all.any(
+    each => each.load(piece) is some(load) and load.fits_through(course.door)
+  ) {
+    return :doorway
+  }
+
+  if route_for(plan, index, course, edit effort) is not none { return none }
+
+  // Each limit that's taken away stays blank.
+  if course.ceiling.take() is not none and route_for(plan, index, course, edit effort) is not none {
+    return :ceiling
+  }
+
+  if course.door.hall.take() is not none
+      and route_for(plan, index, course, edit effort) is not none {
+    return :hall
+  }
+
+  :walls
+}
+
+// Works backward from the last piece in. Returns the steps, and the pieces that block each other.
+fn order(plan: Plan, take remaining: List<Size>, edit effort: Effort) -> (List<Step>, List<Size>) {
+  var steps = List<Step>()
+  while last_in(plan, remaining, edit effort) is some(step) {
+    remaining.retain(index => index != step.piece)
+    steps.insert(0, step)
+  }
+
+  // Those that remain will never be there, so the others may have an easier way.
+  if not remaining.is_empty() {
+    pieces = pieces_of(steps)
+    for position, piece in pieces {
+      route = route_for(plan, piece, Course(plan, pieces[..position]), edit effort)
+      steps[position].method = :whole(route else panic("taking pieces away closes no route"))
+    }
+  }
+
+  (steps, remaining)
+}
+
+// The latest of these pieces that can get in with all the rest in place.
+fn last_in(plan: Plan, pieces: [Size], edit effort: Effort) -> Step? {
+  for piece in reverse pieces {
+    course = Course(plan, pieces.filter(other => other != piece))
+    if route_for(plan, piece, course, edit effort) is some(route) {
+      return Step { piece, method: :whole(route) }
+    }
+  }
+
+  none
+}

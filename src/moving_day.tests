@@ -1,0 +1,97 @@
+import ./furniture { Piece, Placement }
+import ./geometry { Length }
+import ./room { Door }
+import ./samples { at, box, corridor, empty_room, entrance, furnished, jammed_room, sofa_room }
+
+// The order, then each piece that's stuck, and then those that block each other.
+fn outcome(plan: Plan) -> Text {
+  :checked(found) = check(plan) else return "not checked"
+  steps = found.steps.map(step => "{plan.pieces[step.piece].name} {step.method.title()}")
+  stuck = found.stuck.map(((piece, reason)) => "{plan.pieces[piece].name}: {reason.name}")
+  (steps + stuck + found.deadlocked.map(piece => "{plan.pieces[piece].name}: blocked")).join(", ")
+}
+
+test "a sofa goes in on its back if it's no higher than the door is wide" {
+  expect outcome(sofa_room(height: each(70, 80))) == "Sofa on its back"
+  expect outcome(sofa_room(height: 81)) == "Sofa: doorway"
+  expect outcome(sofa_room(height: none)) == "Sofa: doorway"
+}
+
+test "a piece that comes apart is stuck only if it's taller than the ceiling" {
+  expect outcome(sofa_room(height: each(81, 240), comes_apart: true)) == "Sofa in parts"
+  expect outcome(sofa_room(height: none, comes_apart: true)) == "Sofa in parts"
+  expect outcome(sofa_room(height: 241, comes_apart: true)) == "Sofa: ceiling"
+}
+
+test "from a narrow hall, a sofa goes in on end if the door and the ceiling allow it" {
+  (ceiling, door_height, expected) = each(
+    (240, 200, "Sofa on end"),
+    (212, 200, "Sofa on end"),
+    (211, 200, "Sofa: ceiling"),
+    (60, 200, "Sofa: ceiling"),
+    (240, 199, "Sofa: hall"),
+    (60, 199, "Sofa: hall"),
+  )
+  expect outcome(sofa_room(ceiling: ceiling, door_height: door_height, hall: 100)) == expected
+}
+
+test "a bench swings through the doorway at a slant" {
+  (hall, expected) = each((110, "Bench upright"), (85, "Bench: hall"))
+  var plan = sofa_room(hall: hall)
+  plan.remove_piece(0)
+  expect outcome(furnished(plan, [(box("Bench", 180, 40), at(0, 0))])) == expected
+}
+
+test "rugs come first, and then the piece at the far end" {
+  expect outcome(corridor(chest: 200, desk: 0)) == "Rug rolled up, Desk upright, Chest upright"
+  expect outcome(corridor(chest: 0, desk: 200)) == "Rug rolled up, Chest upright, Desk upright"
+}
+
+test "a sideboard gets along a passage only on end" {
+  (height, expected) = each((none, "Sideboard: walls"), (Length.of(70), "Sideboard on end"))
+  walls = "right 420, down 350, left 330, down 250, left 90, up 600"
+  room = empty_room(walls, [Door { ..entrance, wall: 5, offset: 510, width: 76 }])
+  expect outcome(furnished(room, [(Piece { ..box("Sideboard", 150, 60), height }, at(270, 0))]))
+    == expected
+}
+
+test "an exact fit is enough for tipping" {
+  (walls, expected) = each(("160 x 120", "Armchair on its back"), ("159 x 120", "Armchair: walls"))
+  room = empty_room(walls, [Door { ..entrance, wall: 2, offset: 40 }])
+  armchair = Piece { ..box("Armchair", 100, 90), height: 70 }
+  expect outcome(furnished(room, [(armchair, at(0, 0, :right))])) == expected
+}
+
+test "pieces that are stuck, in parts or left out are in nobody's way" {
+  var plan = furnished(corridor(chest: 0, desk: 50), [
+    (Piece { ..box("Shelves", 100, 20), comes_apart: true }, at(0, 380)),
+    (box("Safe", 100, 81), at(0, 200)),
+    (Piece { ..box("Cot", 100, 20), comes_apart: true }, at(0, 100)),
+    (box("Crate", 100, 20), at(0, 150)),
+    (Piece { ..box("Mat", 100, 100), is_rug: true }, at(0, 0)),
+  ])
+  plan.take_out(6)
+  expect outcome(plan)
+    == "Rug rolled up, Mat rolled up, Chest upright, Desk upright, "
+      + "Shelves in parts, Cot in parts, Safe: doorway"
+}
+
+test "pieces that block each other are stuck, and so don't change how another is carried" {
+  expect outcome(jammed_room()) == "Stool upright, Sofa: blocked, Bed: blocked"
+}
+
+test "other doors stay shut" {
+  doors = [Door { ..entrance, width: 40 }, Door { ..entrance, wall: 2, width: 200 }]
+  expect outcome(furnished(empty_room(doors: doors), [(box("Desk", 50, 50), at(0, 0))]))
+    == "Desk: doorway"
+}
+
+test "the hall's far wall doesn't cut off a wing of the room" {
+  room = empty_room("r 300, d 300, l 100, u 200, l 200", [Door { ..entrance, wall: 4, hall: 90 }])
+  expect outcome(furnished(room, [(box("Desk", 50, 50), at(250, 250))])) == "Desk upright"
+}
+
+test "nothing is checked with no door, or if it's too much work" {
+  expect check(empty_room(doors: [])) is :no_door
+  expect check(sofa_room(), allowed_effort: 1000) is :too_large
+}
