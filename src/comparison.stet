@@ -1,14 +1,21 @@
 // The arrangements of a plan, each with its survey, to be set side by side.
 import ./geometry { Spot }
+import ./moving_day { MovingDay }
 import ./plan { Plan }
 import ./survey { Item, Survey }
 
 // `plan` has this arrangement as its layout.
-pub data Entry { name: Text, plan: Plan, survey: Survey, walkable_percent: Int? }
+pub data Entry { name: Text, plan: Plan, survey: Survey, walkable_percent: Int?, day: MovingDay }
 
 fn Entry.new(name: Str, plan: Plan) -> Entry {
   survey = Survey(plan)
-  Entry { name, plan, walkable_percent: walkable_percent(plan, survey), survey }
+  Entry {
+    name,
+    plan,
+    walkable_percent: walkable_percent(plan, survey),
+    survey,
+    day: moving_day.check(plan),
+  }
 }
 
 // The layout that's being worked on comes first, and then each saved one.
@@ -50,8 +57,8 @@ fn walkable_percent(plan: Plan, survey: Survey) -> Int? {
   (100 * walkable).checked_div(floor)
 }
 
-pub const headings: [Str; 6] = [
-  "Arrangement", "Walkable", "Cut off", "Doors blocked", "Pieces blocked", "Left out",
+pub const headings: [Str; 7] = [
+  "Arrangement", "Walkable", "Cut off", "Doors blocked", "Pieces blocked", "Left out", "Stuck",
 ]
 
 // One text for each of the headings.
@@ -70,5 +77,10 @@ pub fn Entry.figures(self) -> List<Text> {
     "{blocked.count(item => item is :door(_))}",
     "{blocked.count(item => item is :piece(_))}",
     "{@plan.layout.count(place => place is none)}",
+    match @day {
+      :no_door => "-"
+      :too_large => "not checked"
+      :checked(schedule) => "{schedule.stuck_count()}"
+    },
   ]
 }

@@ -1,4 +1,4 @@
-import ./samples { at, bedroom, box, empty_room, furnished }
+import ./samples { at, bedroom, box, empty_room, furnished, sofa_room }
 
 test "each arrangement has its own figures" {
   var plan = bedroom()
@@ -6,10 +6,19 @@ test "each arrangement has its own figures" {
   plan.take_out(3)
   plan.place(0, at(200, 0))
   plan.place(1, at(150, 280))
-  expect entries(plan).map(entry => entry.figures()[2..].join(" ")) == ["1 0 1 1", "1 1 0 0"]
+  expect entries(plan).map(entry => entry.figures()[2..].join(" ")) == ["1 0 1 1 1", "1 1 0 0 1"]
 }
 
 test "a wall of shelves across the middle leaves almost half of the floor" {
   plan = furnished(empty_room(), [(box("Shelves", 400, 30), at(0, 150))])
   expect entries(plan)[0].walkable_percent == 49
+}
+
+test "each arrangement has a count of what's stuck, unless there's no door" {
+  var plan = sofa_room(height: 81)
+  plan.save_arrangement("A")
+  plan.take_out(0)
+  expect headings[6] == "Stuck" and entries(plan).map(entry => entry.figures()[6]) == ["0", "1"]
+  plan.replace_room(plan.room.without_door(0))
+  expect entries(plan).map(entry => entry.figures()[6]) == ["-", "-"]
 }

@@ -20,7 +20,7 @@ pub fn pages(plan: Plan) -> Text {
 
   var rows: List<List<Text>> = [comparison.headings.map(title => Text(title))]
   for entry in entries { rows.push(entry.figures()) }
-  summary = named_rows(rows, [:left, :right, :right, :right, :right, :right])
+  summary = named_rows(rows, [:left, :right, :right, :right, :right, :right, :right])
   sheets = entries.map(entry => page(entry)).join("\x0c")
   "{heading}For a person {plan.unit.show(plan.walker)} wide\n\n{summary}\n{sheets}"
 }
@@ -29,7 +29,12 @@ fn page(entry: Entry) -> Text {
   var frame = Frame((page_columns, drawing_rows))
   draw_plan(edit frame, entry.plan, entry.survey)
   picture = frame.text().trim_chars("\n")
-  "{wrapped(entry.name)}\n{picture}\n\n{drawing.legend}\n\n{furniture_list(entry)}\n{findings(entry)}"
+  lists = "{furniture_list(entry)}\n{findings(entry)}\n{moving_list(entry)}"
+  "{wrapped(entry.name)}\n{picture}\n\n{drawing.legend}\n\n{lists}"
+}
+
+fn moving_list(entry: Entry) -> Text {
+  "Moving day\n" + wording.moving_list(entry.plan, entry.day).map(line => wrapped(line)).join("")
 }
 
 fn furniture_list(entry: Entry) -> Text {

@@ -1,6 +1,6 @@
 import random
 import ./geometry { Direction }
-import ./samples { at, bedroom, box, empty_room, furnished }
+import ./samples { at, bedroom, box, corridor, empty_room, furnished }
 import ./units { Unit }
 
 test "each arrangement has a page, with its places and its problems" {
@@ -11,12 +11,31 @@ test "each arrangement has a page, with its places and its problems" {
   [now, tight] =
     pages(plan).split('\x0c').map(part => Text(part)) else panic("there aren't two pages")
   expect now.contains("Bed      150 × 200 cm  reachable  230 from left, 0 from top, facing down")
-  expect now.contains("left out") and now.ends_with("Nothing is blocked.\n")
+  expect now.contains("left out")
+    and now.ends_with(
+      "Nothing is blocked.\n\nMoving day\n1. Rug, rolled up\n2. Dresser, upright\n"
+        + "Bed is stuck because of the doorway.\n"
+    )
   expect tight.starts_with("Tight\n") and tight.contains("◄45►")
   expect tight.ends_with(
     "Chest blocks Closet.\nBed's right side is cut off: only 45 cm between Bed and wall 2.\n"
+      + "\nMoving day\n1. Rug, rolled up\n2. Dresser, upright\n3. Chest, upright\n"
+      + "Bed is stuck because of the doorway.\n"
   )
   expect pages(plan).lines().all(line => tui.display_width(line) <= 80)
+}
+
+test "each page has its own order for moving day" {
+  var plan = corridor(chest: 200, desk: 0)
+  plan.save_arrangement("A")
+  plan.take_out(1)
+  plan.place(0, at(15, 0))
+  plan.place(1, at(15, 200))
+  plan.save_arrangement("B")
+  expect pages(plan).split('\x0c').map(sheet => Text(sheet.cut_text("Moving day\n").1 else "")) == [
+    "1. Rug, rolled up\n2. Desk, upright\n3. Chest, upright\nNothing is stuck.\n",
+    "1. Rug, rolled up\n2. Chest, upright\n3. Desk, upright\nNothing is stuck.\n",
+  ]
 }
 
 test "a layout that's been saved isn't printed twice" {
@@ -26,7 +45,9 @@ test "a layout that's been saved isn't printed twice" {
 }
 
 test "a room with no door isn't given the all clear" {
-  expect pages(empty_room(doors: [])).ends_with("no walkways were checked.\n")
+  expect pages(empty_room(doors: [])).ends_with(
+    "no walkways were checked.\n\nMoving day\nThe room has no door, so nothing was checked.\n"
+  )
 }
 
 test "long names don't push a piece's place or an arrangement's figures off the paper" {

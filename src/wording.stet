@@ -1,6 +1,7 @@
 // Findings in words, for the screen and for paper.
 import ./furniture { Piece, Placement, Side }
 import ./layout { Obstruction }
+import ./moving_day { MovingDay }
 import ./pinch { Pinch }
 import ./plan { Plan }
 import ./site { Owner }
@@ -103,4 +104,30 @@ pub fn describe_size(plan: Plan, piece: Piece) -> Text {
 pub fn describe_place(plan: Plan, place: Placement) -> Text {
   (x, y) = (plan.unit.number(place.corner.x), plan.unit.number(place.corner.y))
   "{x} from left, {y} from top, facing {place.facing.name}"
+}
+
+// A line for each step, in order, and then what's stuck and why.
+pub fn moving_list(plan: Plan, day: MovingDay) -> List<Text> {
+  schedule = match day {
+    :no_door => return ["The room has no door, so nothing was checked."]
+    :too_large => return ["This arrangement is too large, so it was not checked."]
+    :checked(found) => found
+  }
+
+  var lines = List<Text>()
+  for position, step in schedule.steps {
+    lines.push("{position + 1}. {plan.pieces[step.piece].name}, {step.method.title()}")
+  }
+
+  for (piece, reason) in schedule.stuck {
+    lines.push("{plan.pieces[piece].name} is stuck because of the {reason.name}.")
+  }
+
+  if not schedule.deadlocked.is_empty() {
+    names = schedule.deadlocked.map(piece => item_name(plan, :piece(piece)))
+    lines.push("{subject(names)} stuck because they block each other.")
+  }
+
+  if schedule.stuck_count() == 0 { lines.push("Nothing is stuck.") }
+  lines
 }
