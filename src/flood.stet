@@ -30,12 +30,26 @@ const effort_per_barrier = 200
 const max_rows = 16_000_000
 const max_nodes = 2_000_000
 
-// Where in `area` a piece's center may be, at one heading. Each zone is the bands of one barrier.
-pub type Clearance { area: Rect, zones: List<List<Band>> }
+// The centers that one barrier rules out: those in all of the bands from `first` up to `end`.
+data Zone { rows: Span, columns: Span, first: Size, end: Size }
+
+// Where in `area` a piece's center may be, at one heading.
+pub type Clearance { area: Rect, zones: List<Zone>, bands: List<Band> }
 
 pub fn Clearance.new(base: Base, heading: Heading, barriers: [Barrier], area: Rect) -> Clearance {
-  Clearance { area, zones: barriers.map(barrier => barrier.bands(base, heading)) }
+  var zones = List<Zone>(), bands = List<Band>()
+  for barrier in barriers {
+    (found, first) = (barrier.bands(base, heading), bands.size)
+    bands.extend(found[2..])
+    zones.push(Zone { rows: within(found[0]), columns: within(found[1]), first, end: bands.size })
+  }
+
+  // This leaves each row's spans almost sorted.
+  zones.sort_by(zone => zone.columns.start)
+  Clearance { area, zones, bands }
 }
+
+fn within(band: Band) -> Span { Span { start: band.low + 1, end: band.high } }
 
 fn span_in_row(band: Band, y: Int) -> Span {
   (low, high) = (band.low - band.b * y, band.high - band.b * y)
@@ -46,10 +60,11 @@ fn span_in_row(band: Band, y: Int) -> Span {
 pub fn Clearance.free_spans(self, y: Int, edit effort: Effort) -> List<Span> {
   row = Span { start: @area.left, end: @area.right + 1 }
   var blocked = List<Span>()
-  for bands in @zones {
-    if not bands[0].low < y < bands[0].high { continue }
-    var span = row
-    for band in bands[1..] { span = span.shared_with(span_in_row(band, y)) }
+  blocked.reserve(16)
+  for zone in @zones {
+    if not zone.rows.start <= y < zone.rows.end { continue }
+    var span = row.shared_with(zone.columns)
+    for band in @bands[zone.first..zone.end] { span = span.shared_with(span_in_row(band, y)) }
     if not span.is_empty() { blocked.push(span) }
   }
 
@@ -86,6 +101,8 @@ pub type Flood {
   pub readonly exit: Stop? = none,
   pub readonly base: Base,
   facing: Direction,
+  // A spot that's straight out from the doorway.
+  goal: Spot,
   barriers: List<Barrier>,
   seeds: List<Lane>,
   layers: List<Layer?>,
@@ -93,10 +110,11 @@ pub type Flood {
   nodes: List<Node> = [],
   // The nodes of the square layers that were reached, nearest first.
   square: List<Size> = [],
-  slanted: Deque<Size> = Deque(),
+  // The other nodes that are still to be spread from, each with its distance from `goal`.
+  slanted: Heap<(Int, Size)> = Heap(),
 }
 
-// Square slides are tried first, and then turns, so that a route is about as simple as it can be.
+// Square slides are tried first, so that a piece isn't turned unless it has to be.
 pub fn Flood.new(course: Course, load: Load, seeds: [Lane], edit effort: Effort) -> Flood {
   base = load.base
   margin = (base.width + base.depth) / 2 + 3
@@ -105,6 +123,7 @@ pub fn Flood.new(course: Course, load: Load, seeds: [Lane], edit effort: Effort)
     area,
     base,
     facing: course.doorway.facing,
+    goal: course.doorway.edge.beside(course.doorway.facing.turned(2), 2 * margin).middle(),
     barriers: course.barriers(load.height),
     seeds,
     layers: List.filled(2 * base.steps_per_quarter(), none),
@@ -122,7 +141,7 @@ pub fn Flood.new(course: Course, load: Load, seeds: [Lane], edit effort: Effort)
 fn Flood.spread(edit self, course: Course, edit effort: Effort) -> Stop? {
   var squares_done = 0
   loop {
-    index = @square.get(squares_done) else try @slanted.pop_front()
+    index = @square.get(squares_done) else (try @slanted.pop((a, b) => a < b)).1
     if squares_done < @square.size { squares_done += 1 }
     if @way_out(course, index) is some(stop) { return stop }
 
@@ -170,11 +189,9 @@ fn Flood.enter(edit self, wanted: Node, edit effort: Effort) {
     @nodes[index].source = wanted.source
     if is_square(wanted.angle) {
       @square.push(index)
-    } else if wanted.source is :node(from) and (@nodes[from].angle - wanted.angle).abs() == 2 {
-      // A turn that has begun goes on for as long as it can.
-      @slanted.push_front(index)
     } else {
-      @slanted.push_back(index)
+      distance = (nearest_in(node.span, @goal.x) - @goal.x).abs() + (node.y - @goal.y).abs()
+      @slanted.push((distance, index), (a, b) => a < b)
     }
   }
 }

@@ -108,7 +108,7 @@ fn Band.misses(self, rect: Rect) -> Bool {
 }
 
 // The piece overlaps the barrier just if its center is in all of these, since convex shapes that
-// are apart have a gap along a side of one of them. The first is a band of rows.
+// are apart have a gap along a side of one of them. The first two are of rows and of columns.
 pub fn Barrier.bands(self, base: Base, heading: Heading) -> List<Band> {
   var axes: List<(Int, Int)> = [(0, 1), (1, 0)]
   if not heading.is_square() {
