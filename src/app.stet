@@ -2,6 +2,7 @@
 import ./comparison { Entry }
 import ./drafts { DoorDraft, PieceDraft, RoomDraft, read_title, read_walker }
 import ./editor { Editor }
+import ./moving_day { MovingDay }
 import ./outline { Outline }
 import ./plan { Plan }
 import ./room { Room }
@@ -16,7 +17,10 @@ pub type Form =
 // `pinned` is the entry that's drawn on the left, and `selected` the one on the right.
 pub data Comparison { entries: Frozen<List<Entry>>, pinned: Size, selected: Size }
 
-pub type Screen = arranging | help | form(Form) | comparing(Comparison)
+// `selected` is a line of the list.
+pub data Moving { day: Frozen<MovingDay>, selected: Size = 0 }
+
+pub type Screen = arranging | help | form(Form) | comparing(Comparison) | moving(Moving)
 
 // Until the user has entered a room, the editor holds a placeholder that's never shown or saved.
 pub data App { editor: Editor, has_room: Bool, screen: Screen }
@@ -46,6 +50,11 @@ pub fn App.compare(edit self) {
   @editor.put_back()
   entries = Frozen.of(comparison.entries(@editor.plan))
   @screen = :comparing(Comparison { entries, pinned: 0, selected: @editor.plan.saved.size })
+}
+
+pub fn App.open_moving_day(edit self) {
+  @editor.put_back()
+  @screen = :moving(Moving { day: Frozen.of(moving_day.check(@editor.plan)) })
 }
 
 // If this fails, nothing has changed and the form is still open.

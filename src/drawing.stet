@@ -1,10 +1,16 @@
 // The floor plan in characters. Color only adds emphasis, so the same drawing can be printed.
+part drawing_route
+
 import extra/tui { Color, Frame, Style }
+import ./course { Course }
 import ./furniture { Piece, Placement }
 import ./geometry { Direction, Face, Rect, Spot }
 import ./grid { Grid, wall_columns, wall_rows }
+import ./moving_day { Step }
 import ./pinch { Pinch }
 import ./plan { Plan }
+import ./pose { Base, Heading, Pose, between }
+import ./route { Route }
 import ./survey { Item, Survey }
 
 pub const legend = "░ walkable  ═ usable side  • working space  ◦ door swing  × blocked  ◄► pinch"
@@ -189,10 +195,13 @@ fn draw_door(
     )
   }
 
-  doorway = plan.room.doorway(index)
-  (cells, name_style) = (behind(grid, doorway), Style { ..style, reverse: is_selected })
-  fill_all(edit frame, cells, " ", name_style)
-  label(edit frame, cells, plan.room.doors[index].name, name_style)
+  draw_doorway(edit frame, grid, plan, index, Style { ..style, reverse: is_selected })
+}
+
+fn draw_doorway(edit frame: Frame, grid: Grid, plan: Plan, index: Size, style: Style) {
+  cells = behind(grid, plan.room.doorway(index))
+  fill_all(edit frame, cells, " ", style)
+  label(edit frame, cells, plan.room.doors[index].name, style)
 }
 
 fn piece_style(index: Size) -> Style { Style { color: piece_colors[index % piece_colors.size] } }
@@ -213,11 +222,15 @@ fn draw_working_space(edit frame: Frame, grid: Grid, plan: Plan, survey: Survey)
 
 fn draw_pieces(edit frame: Frame, grid: Grid, plan: Plan, selected: Item?, are_rugs: Bool) {
   for index, piece in plan.pieces {
-    if piece.is_rug == are_rugs and plan.layout[index] is some(place) {
-      style = Style { ..piece_style(index), reverse: selected == :piece(index) }
-      draw_piece(edit frame, grid, piece, place, style)
+    if piece.is_rug == are_rugs {
+      draw_placed(edit frame, grid, plan, index, is_selected: selected == :piece(index))
     }
   }
+}
+
+fn draw_placed(edit frame: Frame, grid: Grid, plan: Plan, index: Size, is_selected: Bool) {
+  style = Style { ..piece_style(index), reverse: is_selected }
+  draw_piece(edit frame, grid, plan.pieces[index], plan.layout[index] else return, style)
 }
 
 table edge_mark(is_rug: Bool, is_usable: Bool, side: Direction) -> Str {

@@ -60,6 +60,9 @@ pub spec fn Survey.has_paths_to_use(
   }
 }
 
+// For drawing a room with no findings on it.
+pub fn Survey.blank() -> Survey { Survey { reach: none, walks: [], blockages: [] } }
+
 pub fn Survey.new(plan: Plan) -> Survey {
   claim every i, piece in plan.pieces {
     if result.reaches(:piece(i)) {

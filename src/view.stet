@@ -5,6 +5,7 @@ import ./screens/arranging
 import ./screens/comparing
 import ./screens/forms
 import ./screens/help
+import ./screens/moving
 
 // This runs again after every key or timer, so the state may change only inside a handler.
 pub fn show(edit app: App) {
@@ -18,6 +19,7 @@ pub fn show(edit app: App) {
     :arranging => arranging.show(edit app)
     :form(form) => forms.show(edit app, form)
     :comparing(state) => comparing.show(edit app, state)
+    :moving(state) => moving.show(edit app, state)
     :help => help.show(edit app)
   }
 }

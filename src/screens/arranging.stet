@@ -1,6 +1,6 @@
 // The main screen: the floor plan, a list of what's on it, and what that blocks.
 import extra/term_ui as ui
-import extra/tui { Key, Style }
+import extra/tui { Key, Run, Style }
 import /src/app { App }
 import /src/drafts { DoorDraft, PieceDraft, RoomDraft }
 import /src/drawing { draw_plan }
@@ -27,7 +27,7 @@ pub fn show(edit app: App) {
   })
 
   status_line(app.editor)
-  ui.label(key_hints(app.editor), style: Style { dim: true })
+  key_hints(app.editor)
   moving_keys(edit app.editor)
   other_keys(edit app)
 }
@@ -132,12 +132,19 @@ fn status_line(editor: Editor) {
   })
 }
 
-fn key_hints(editor: Editor) -> Str {
-  if editor.lift is none {
-    "←↑↓→ slide  r turn  Tab next  a add  e edit  s save  c compare  ? help  q quit"
-  } else {
-    "Lifted:  ←↑↓→ carry  r turn  Space put down  Esc put back"
+// There's room for only one space between hints, so the keys are brighter than their words.
+const hints = "←↑↓→ slide r turn Tab next a add e edit s save c compare m moving ? help q quit"
+
+fn key_hints(editor: Editor) {
+  if editor.lift is not none {
+    lifted = "Lifted:  ←↑↓→ carry  r turn  Space put down  Esc put back"
+    return ui.label(lifted, style: Style { dim: true })
   }
+
+  words = hints.words().list()
+  runs =
+    List.filled_by(words.size, i => Run { text: "{words[i]} ", style: Style { dim: i % 2 == 1 } })
+  ui.styled_text(runs, wraps: false)
 }
 
 table Steer | arrow: Key | letter: Char | capital: Char | way: Direction {
@@ -182,6 +189,7 @@ fn other_keys(edit app: App) {
   if ui.is_pressed(:char('x')) { app.editor.delete_selected() }
   if ui.is_pressed(:char('s')) { app.open(:arrangement("")) }
   if ui.is_pressed(:char('c')) { app.compare() }
+  if ui.is_pressed(:char('m')) { app.open_moving_day() }
   if ui.is_pressed(:char('?')) { app.screen = :help }
   if ui.is_pressed(:char('q')) { ui.quit() }
 }

@@ -62,8 +62,7 @@ fn preview(app: App, form: Form) {
 }
 
 fn bare_room(room: Room) {
-  unsurveyed = Survey { reach: none, walks: [], blockages: [] }
-  ui.canvas((edit frame) => draw_plan(edit frame, Plan(:centimeters, room), unsurveyed))
+  ui.canvas((edit frame) => draw_plan(edit frame, Plan(:centimeters, room), Survey.blank()))
 }
 
 fn advice(app: App) {

@@ -18,6 +18,7 @@ const keys: List<(Text, Text)> = [
   ("PgUp, PgDn", "scroll the list of problems"),
   ("s", "save this arrangement under a name"),
   ("c", "compare, open or delete saved arrangements"),
+  ("m", "moving day: how each piece gets in, and in what order"),
   ("p", "write all the arrangements to a text file, to print"),
   ("u", "undo"),
   ("q", "quit; the file is saved as you go"),

@@ -1,0 +1,109 @@
+// One step of moving day, drawn on the floor plan.
+part of drawing
+
+pub const route_legend =
+  "▒ start  ←↑↓→ route of its middle  ↻↺ turn  T tip upright, on the floor marked ░"
+
+// Draws the pieces that are in by the end of this step, and its route. Past the last step, it's the
+// room as the day leaves it.
+pub fn draw_step(edit frame: Frame, plan: Plan, steps: [Step], position: Size) {
+  // The scale stays the same from step to step.
+  var bounds = plan.room.outline.bounds()
+  for step in steps {
+    if step.method is :whole(route) {
+      (base, pose) = start_of(route, plan.pieces[step.piece])
+      bounds = bounds.joined(in_ticks(base.bounds(pose)))
+    }
+  }
+
+  grid = Grid(bounds, frame.columns, frame.rows)
+  if not plan.room.doors.is_empty() { draw_hall(edit frame, grid, Course(plan, [])) }
+  draw_walls(edit frame, grid, plan)
+  for index in 0..plan.room.doors.size {
+    draw_doorway(edit frame, grid, plan, index, Style { bold: true })
+  }
+
+  for step in steps.first_items(position) {
+    draw_placed(edit frame, grid, plan, step.piece, is_selected: false)
+  }
+
+  Step { piece, method } = steps.get(position) else return
+  :whole(route) = method else return draw_placed(edit frame, grid, plan, piece, is_selected: true)
+
+  style = piece_style(piece)
+  tipping = route.tipping_floor(plan.pieces[piece]).map(floor => in_ticks(floor))
+  draw_start(edit frame, grid, route, plan.pieces[piece], style)
+  if tipping is some(floor) { fill_all(edit frame, grid.cells(floor), "░", style) }
+  for path in [route.lying[..], route.upright[..]] { draw_slides(edit frame, grid, path) }
+  draw_placed(edit frame, grid, plan, piece, is_selected: true)
+  for path in [route.lying[..], route.upright[..]] { draw_turns(edit frame, grid, path) }
+  if tipping is some(floor) {
+    (column, row) = grid.cell_at(floor.middle())
+    frame.put(column, row, "T", Style { bold: true, reverse: true })
+  }
+}
+
+fn in_ticks(rect: Rect) -> Rect {
+  Rect { left: rect.left / 2, top: rect.top / 2, right: rect.right / 2, bottom: rect.bottom / 2 }
+}
+
+fn start_of(route: Route, piece: Piece) -> (Base, Pose) {
+  load = route.posture.load(piece) else panic("a route's posture suits its piece")
+  (load.base, route.lying.first() else route.upright[0])
+}
+
+fn draw_start(edit frame: Frame, grid: Grid, route: Route, piece: Piece, style: Style) {
+  (base, pose) = start_of(route, piece)
+  fill(edit frame, grid.cells(in_ticks(base.bounds(pose))), "▒", style, (column, row) => {
+    spot = grid.middle_of(column, row)
+    not base.can_move(pose, pose, :block(between(spot, spot)))
+  })
+}
+
+fn draw_hall(edit frame: Frame, grid: Grid, course: Course) {
+  for part in course.far_wall() {
+    face = Face { edge: in_ticks(part), facing: course.doorway.facing }
+    fill_all(edit frame, behind(grid, face), "█", wall_style)
+  }
+}
+
+fn draw_slides(edit frame: Frame, grid: Grid, path: [Pose]) {
+  for i in 1..path.size {
+    (from, to) = (path[i - 1].center, path[i].center)
+    (column, row) = grid.cell_at(from)
+    (to_column, to_row) = grid.cell_at(to)
+    (dx, dy) = ((to.x - from.x).sign(), (to.y - from.y).sign())
+    for n in 0..(to_column - column).abs() + (to_row - row).abs() {
+      frame.put(column + n * dx, row + n * dy, arrow(dx, dy), Style { bold: true })
+    }
+  }
+}
+
+// A turn is marked where it's of 5 degrees or more in one cell.
+fn draw_turns(edit frame: Frame, grid: Grid, path: [Pose]) {
+  var turns = Map<(Int, Int), F64>()
+  for i in 1..path.size {
+    turns.get_or_insert(grid.cell_at(path[i].center), 0.0) += radians(
+      path[i - 1].heading,
+      path[i].heading,
+    )
+  }
+
+  for (column, row), turn in turns {
+    if turn.abs() >= F64(5).to_radians() {
+      frame.put(column, row, if turn > 0.0 { "↻" } else { "↺" }, Style { bold: true })
+    }
+  }
+}
+
+table arrow(dx: Int, dy: Int) -> Str {
+  -1 | _  => "←"
+  1  | _  => "→"
+  _  | -1 => "↑"
+  _  | _  => "↓"
+}
+
+// The size of a small turn, clockwise.
+fn radians(from: Heading, to: Heading) -> F64 {
+  (F64(from.dx * to.dy - from.dy * to.dx) / F64(from.dx * to.dx + from.dy * to.dy)).atan()
+}

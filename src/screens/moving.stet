@@ -1,0 +1,35 @@
+// Moving day: the order of the pieces and what's stuck, beside the route of the one that's chosen.
+import extra/term_ui as ui
+import extra/tui { Style }
+import /src/app { App, Moving }
+import /src/drawing { draw_step, route_legend }
+import /src/moving_day { Step }
+import /src/wording
+
+const list_columns = 30
+
+pub fn show(edit app: App, take state: Moving) {
+  plan = app.editor.plan
+  lines = wording.moving_list(plan, state.day)
+  var steps = List<Step>(), stuck_count = 0
+  if state.day is :checked(schedule) {
+    (steps, stuck_count) = (schedule.steps, schedule.stuck_count())
+  }
+
+  chosen = state.selected
+  ui.row(height: :fill, gap: 1, () => {
+    ui.canvas((edit frame) => draw_step(edit frame, plan, steps, chosen))
+    ui.column(width: :fixed(list_columns), () => {
+      ui.label("Moving day", style: Style { bold: true })
+      state.selected = ui.list("steps", lines.size, chosen, row => {
+        color: tui.Color = if row >= steps.size and stuck_count > 0 { :red } else { :usual }
+        ui.text(lines[row], style: Style { color })
+      })
+    })
+  })
+
+  ui.label(route_legend)
+  ui.label("↑↓ choose a piece  Esc back", style: Style { dim: true })
+  app.screen = :moving(state)
+  if ui.is_pressed(:escape) or ui.is_pressed(:char('q')) { app.screen = :arranging }
+}

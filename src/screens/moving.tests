@@ -1,0 +1,95 @@
+import /src/driver { Driver, down, escape }
+import /src/samples { at, box, corridor, empty_room, furnished, jammed_room, sofa_room }
+
+test "m is in the hints and the help, and Esc goes back with nothing changed" {
+  var user = Driver(sofa_room())
+  expect user.press("").contains("c compare m moving ? help q quit")
+  expect user.press("?").contains("m               moving day")
+  expect user.press("qm").contains("Moving day")
+  expect user.press(escape).contains("Person") and user.plan() == sofa_room()
+}
+
+test "a route is drawn from the hall, with the floor where the piece is tipped" {
+  var user = Driver(sofa_room(hall: 100))
+  expect user.press("m").trim_end() == """
+      ████████████████████████████████████████████    Moving day
+      ██          ┌──────────────────┐          ██    1. Sofa, on end
+      ██          │                  │          ██    Nothing is stuck.
+      ██          │       Sofa       │←         ██
+      ██          │                  │↑         ██
+      ██          └══════════════════┘↑         ██
+      ██                              ↑         ██
+      ██                              ↑         ██
+      ██                              ↑         ██
+      ██                              ↑         ██
+      ██                              ↑         ██
+      ██                              ↑         ██
+      ██             ░░░░░░░░░░░░░░░░░↑░░░░░░░░░██
+      ██             ░░░░←←←←░░░░░T░░░↑░░░░░░░░░██
+      ██             ░░░░░░░↑░░░░░░░░░░░░░░░░░░░██
+      ██             ░░░░░░░↑░░░░░░░░░░░░░░░░░░░██
+      ██████████████████ ▒▒▒↑▒▒▒██████████████████
+                         ▒▒▒↑▒▒▒
+                         ▒▒▒↑▒▒▒
+                         ▒▒▒▒▒▒▒
+                         ▒▒▒▒▒▒▒
+    █████████████████████████████████████████████████
+    ▒ start  ←↑↓→ route of its middle  ↻↺ turn  T tip upright, on the floor marked ░
+    ↑↓ choose a piece  Esc back
+    """
+}
+
+fn picture(screen: Str) -> Text {
+  screen.lines()[..22]
+    .map(line => line.char_list().first_items(49).map(c => "{c}").join(""))
+    .join("\n")
+}
+
+test "a piece is drawn among just those that are already in" {
+  var user = Driver(furnished(empty_room(), [
+    (box("Desk", 150, 60), at(250, 240)),
+    (box("Chest", 80, 60), at(0, 240)),
+    (box("Safe", 90, 90), at(300, 0)),
+  ]))
+  first = picture(user.press("m"))
+  expect first.contains("Desk") and not first.contains("Chest")
+  expect first.contains("↻") or first.contains("↺")
+  second = picture(user.press(down))
+  expect second.contains("Desk") and second.contains("Chest") and second.contains("↓")
+  expect not second.contains("↻") and not second.contains("↺") and not second.contains("T")
+  last = user.press(down)
+  expect last.contains("Safe is stuck because of the") and picture(last).contains("Chest")
+  expect not picture(last).contains("Safe") and not picture(last).contains("↓")
+}
+
+test "the list is for the plan as it is now, with a lifted piece put back" {
+  var user = Driver(corridor(chest: 200, desk: 0))
+  expect user.press(" kkkkkkkkkkkkkkkkkkkkm").contains("3. Chest, upright")
+  expect user.app.editor.lift is none
+  expect not user.press("qom").contains("Chest")
+}
+
+test "pieces that block each other are named together" {
+  var user = Driver(jammed_room())
+  screen = user.press("m")
+  expect screen.lines()[2..5].map(line => line.char_list()[50..].map(c => "{c}").join("")).join(" ")
+    == "Sofa and Bed are stuck because they block each other."
+}
+
+test "a long list scrolls to what's stuck" {
+  stools = List.filled_by(30, i => (box("Stool {i}", 10, 10), at(10 * i, 290)))
+  var user = Driver(furnished(empty_room(), stools + [(box("Safe", 90, 90), at(300, 0))]))
+  expect not user.press("m").contains("Safe")
+  expect user.press("\x1b[F").contains("Safe is stuck")
+}
+
+test "with the door deleted, nothing was checked" {
+  var user = Driver(sofa_room())
+  expect user.press("\txm").contains("nothing was checked.")
+}
+
+test "moving day can be drawn on a screen of any size" {
+  var user = Driver(jammed_room(), each(0, 1, 33, 250), each(0, 1, 4, 80))
+  user.press("m{down}q")
+  expect user.app.screen is :arranging
+}
