@@ -23,7 +23,13 @@ pub data Moving { day: Frozen<MovingDay>, selected: Size = 0 }
 pub type Screen = arranging | help | form(Form) | comparing(Comparison) | moving(Moving)
 
 // Until the user has entered a room, the editor holds a placeholder that's never shown or saved.
-pub data App { editor: Editor, has_room: Bool, screen: Screen }
+// `compared` has the entries of the last comparison, to speed up the next.
+pub data App {
+  editor: Editor,
+  has_room: Bool,
+  screen: Screen,
+  compared: Frozen<List<Entry>> = Frozen.of([]),
+}
 
 pub fn App.new(saved: Plan?) -> App {
   if saved is some(plan) {
@@ -48,7 +54,8 @@ pub fn App.edit_selected(edit self) {
 
 pub fn App.compare(edit self) {
   @editor.put_back()
-  entries = Frozen.of(comparison.entries(@editor.plan))
+  entries = Frozen.of(comparison.entries(@editor.plan, @compared))
+  @compared = entries
   @screen = :comparing(Comparison { entries, pinned: 0, selected: @editor.plan.saved.size })
 }
 

@@ -1,4 +1,5 @@
 // The arrangements of a plan, each with its survey, to be set side by side.
+import parallel
 import ./geometry { Spot }
 import ./moving_day { MovingDay }
 import ./plan { Plan }
@@ -7,28 +8,39 @@ import ./survey { Item, Survey }
 // `plan` has this arrangement as its layout.
 pub data Entry { name: Text, plan: Plan, survey: Survey, walkable_percent: Int?, day: MovingDay }
 
-fn Entry.new(name: Str, plan: Plan) -> Entry {
+fn Entry.new(name: Str, plan: Plan, day: MovingDay) -> Entry {
   survey = Survey(plan)
-  Entry {
-    name,
-    plan,
-    walkable_percent: walkable_percent(plan, survey),
-    survey,
-    day: moving_day.check(plan),
-  }
+  Entry { name, plan, walkable_percent: walkable_percent(plan, survey), survey, day }
+}
+
+// Checking takes seconds, so an earlier entry's answer is used if nothing that it rests on differs.
+fn day_for(plan: Plan, earlier: [Entry]) -> MovingDay {
+  same = earlier.first_where(
+    entry => entry.plan.layout == plan.layout
+      and entry.plan.pieces == plan.pieces
+      and entry.plan.room == plan.room
+      and entry.plan.ceiling == plan.ceiling
+  )
+  same?.day else moving_day.check(plan)
 }
 
 // The layout that's being worked on comes first, and then each saved one.
-pub fn entries(plan: Plan) -> List<Entry> {
+pub fn entries(plan: Plan, earlier: [Entry] = []) -> List<Entry> {
   claim result.size == plan.saved.size + 1 and result[0].plan.layout == plan.layout
   claim every i, each in plan.saved {
     result[i + 1].name == each.name and result[i + 1].plan.layout == each.layout
   }
 
-  var found: List<Entry> = [Entry("(now)", plan)], opened = copy plan
+  days = parallel.filled_by(plan.saved.size + 1, row => {
+    var shown = copy plan
+    if row > 0 { shown.open_arrangement(row - 1) }
+    day_for(shown, earlier)
+  })
+
+  var found: List<Entry> = [Entry("(now)", plan, days[0])], opened = copy plan
   for index, arrangement in plan.saved {
     opened.open_arrangement(index)
-    found.push(Entry(arrangement.name, opened))
+    found.push(Entry(arrangement.name, opened, days[index + 1]))
   }
 
   found
@@ -61,6 +73,8 @@ pub const headings: [Str; 7] = [
   "Arrangement", "Walkable", "Cut off", "Doors blocked", "Pieces blocked", "Left out", "Stuck",
 ]
 
+pub const not_checked = "not checked"
+
 // One text for each of the headings.
 pub fn Entry.figures(self) -> List<Text> {
   cut_off = Set.of(@survey.walks.filter_map(((goal, outcome)) => if outcome is :cut_off(_) {
@@ -79,7 +93,7 @@ pub fn Entry.figures(self) -> List<Text> {
     "{@plan.layout.count(place => place is none)}",
     match @day {
       :no_door => "-"
-      :too_large => "not checked"
+      :too_large => not_checked
       :checked(schedule) => "{schedule.stuck_count()}"
     },
   ]

@@ -22,3 +22,18 @@ test "each arrangement has a count of what's stuck, unless there's no door" {
   plan.replace_room(plan.room.without_door(0))
   expect entries(plan).map(entry => entry.figures()[6]) == ["-", "-"]
 }
+
+test "an earlier comparison doesn't leave a count out of date" {
+  earlier = entries(sofa_room(hall: 100))
+  var emptied = sofa_room(hall: 100)
+  emptied.take_out(0)
+  for plan in [
+    sofa_room(hall: 100),
+    sofa_room(hall: 60),
+    sofa_room(ceiling: 60, hall: 100),
+    sofa_room(height: 81, hall: 100),
+    emptied,
+  ] {
+    expect entries(plan, earlier)[0].day == moving_day.check(plan)
+  }
+}

@@ -26,7 +26,8 @@ pub fn Schedule.stuck_count(self) -> Int { @stuck.size + @deadlocked.size }
 
 pub type MovingDay = no_door | too_large | checked(Schedule)
 
-const max_effort = 2_000_000_000
+// This takes about ten seconds. It's several times what a hard 6 by 5 m room with 15 pieces needs.
+const max_effort = 3_000_000_000
 
 pub fn check(plan: Plan, allowed_effort: Int = max_effort) -> MovingDay {
   if plan.room.doors.is_empty() { return :no_door }

@@ -2,7 +2,7 @@
 import extra/term_ui as ui
 import extra/tui { Style }
 import /src/app { App, Comparison }
-import /src/comparison { Entry, headings }
+import /src/comparison { Entry, headings, not_checked }
 import /src/drawing { draw_plan }
 
 const max_table_rows = 6
@@ -56,8 +56,12 @@ fn picture(entry: Entry, columns: Size) {
 
 fn figures(entries: [Entry], selected: Size) -> Size {
   var columns =
-    headings.map(title => ui.TableColumn { title, width: :fixed(title.size + 1), align: :right })
+    headings.map(title => ui.TableColumn { title, width: :fixed(title.size), align: :right })
   columns[0] = ui.TableColumn { title: headings[0] }
+  if entries.any(entry => entry.day is :too_large) {
+    columns[columns.size - 1].width = :fixed(not_checked.size)
+  }
+
   ui.table_list(
     "arrangements",
     columns,

@@ -1,5 +1,6 @@
 import /src/driver { Driver, escape, up }
-import /src/samples { at, bedroom }
+import /src/room { Door }
+import /src/samples { at, bedroom, box, empty_room, entrance, furnished, sofa_room }
 
 fn with_two_saved() -> Driver {
   var user = Driver(bedroom())
@@ -40,4 +41,17 @@ test "the working layout can't be deleted" {
   var user = Driver(bedroom())
   expect user.press("cx").contains("Nothing is saved yet")
   expect user.press(escape).contains("Person") and user.plan() == bedroom()
+}
+
+test "the last column counts what's stuck" {
+  var user = Driver(sofa_room(height: 81))
+  rows = user.press("sA\roc").lines()[20..23].map(line => line.words().map(word => Text(word)))
+  expect rows.map(row => "{row[0]} {row[row.size - 1]}") == ["Arrangement Stuck", "(now) 0", "A 1"]
+}
+
+test "a plan that's too large is said to be not checked" {
+  room = empty_room("10000 x 10000", [Door { ..entrance, width: 4000, hall: 4000 }])
+  var user = Driver(furnished(room, [(box("Stage", 9000, 3000), at(0, 7000))]))
+  expect user.press("c").contains("0 not checked")
+  expect user.press("qm").contains("it was not checked.")
 }
