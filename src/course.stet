@@ -28,13 +28,62 @@ fn whole_wall(wall: Segment) -> Barrier {
   }
 }
 
+// Whether the barrier is all of a wall, the part on one side of the way in, or a solid piece that's
+// already in.
+pub spec fn is_in_the_way(plan: Plan, already_in: [Size], gap: Rect, barrier: Barrier) -> Bool {
+  (any piece in already_in {
+    plan.solid_floor(piece) is some(floor) and is_block(barrier, floor)
+  })
+    or any i, wall in plan.room.outline.walls() {
+      is_part_of(barrier, wall, if i == plan.room.doors[0].wall { gap } else { none })
+    }
+}
+
+spec fn is_block(barrier: Barrier, rect: Rect) -> Bool {
+  barrier is :block(Rect { left, top, right, bottom })
+    and (left, top, right, bottom) == (2 * rect.left, 2 * rect.top, 2 * rect.right, 2 * rect.bottom)
+}
+
+spec fn is_part_of(barrier: Barrier, wall: Segment, opening: Rect?) -> Bool {
+  if opening is some(gap) {
+    is_block(barrier, Rect { ..wall.bounds(), right: gap.left, bottom: gap.top })
+      or is_block(barrier, Rect { ..wall.bounds(), left: gap.right, top: gap.bottom })
+  } else if wall.from.x == wall.to.x or wall.from.y == wall.to.y {
+    is_block(barrier, wall.bounds())
+  } else {
+    barrier == :slant(wall)
+  }
+}
+
 pub fn Course.new(plan: Plan, already_in: [Size]) -> Course {
   require plan.room.doors.size > 0
+  claim result.door == plan.room.doors[0] and result.ceiling == plan.ceiling
+  claim every barrier: Barrier {
+    if is_in_the_way(plan, already_in, plan.room.doorway(0).edge, barrier) {
+      result.fixed.has(barrier)
+    }
+  }
 
   (door, doorway) = (plan.room.doors[0], plan.room.doorway(0))
   gap = doorway.edge
   var fixed = plan.solids().filter(solid => already_in.has(solid.0)).map(solid => block(solid.1))
   for index, wall in plan.room.outline.walls() {
+    invariant every piece in already_in {
+      if plan.solid_floor(piece) is some(floor) { fixed.has(block(floor)) }
+    }
+
+    invariant every i in 0..index {
+      every barrier: Barrier {
+        if is_part_of(
+          barrier,
+          plan.room.outline.walls()[i],
+          if i == door.wall { gap } else { none },
+        ) {
+          fixed.has(barrier)
+        }
+      }
+    }
+
     if index == door.wall {
       fixed.push(block(Rect { ..wall.bounds(), right: gap.left, bottom: gap.top }))
       fixed.push(block(Rect { ..wall.bounds(), left: gap.right, top: gap.bottom }))

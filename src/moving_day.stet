@@ -1,8 +1,9 @@
 // The order in which an arrangement's pieces are brought in, and why any of them can't be.
-import ./course { Course, fits_under }
+import ./course { Course, fits_under, is_in_the_way }
 import ./flood { Effort }
 import ./plan { Plan }
-import ./route { Posture, Route }
+import ./pose { Barrier }
+import ./route { Posture, Route, final_pose }
 import ./routing { find_route }
 
 pub type Method = rolled_up | whole(Route) | in_parts
@@ -29,7 +30,28 @@ pub type MovingDay = no_door | too_large | checked(Schedule)
 // This takes about ten seconds. It's several times what a hard 6 by 5 m room with 15 pieces needs.
 const max_effort = 3_000_000_000
 
+// Whether a piece that's carried whole ends at its place, and meets no wall, ceiling or earlier
+// piece.
+spec fn does_no_harm(plan: Plan, step: Step, earlier: [Size]) -> Bool {
+  :whole(route) = step.method else return true
+  (some(piece), some(some(place))) =
+    (plan.pieces.get(step.piece), plan.layout.get(step.piece)) else return false
+  door = plan.room.doors.first() else return false
+  route.upright.last() == final_pose(piece, place)
+    and route.has_headroom(piece, door.height, plan.ceiling)
+    and every barrier: Barrier {
+      if is_in_the_way(plan, earlier, plan.room.doorway(0).edge, barrier) {
+        route.stays_clear_of(piece, barrier)
+      }
+    }
+}
+
 pub fn check(plan: Plan, allowed_effort: Int = max_effort) -> MovingDay {
+  claim (result is :no_door) == plan.room.doors.is_empty()
+  claim if result is :checked(Schedule { steps, .. }) {
+    every i, step in steps { does_no_harm(plan, step, pieces_of(steps[..i])) }
+  }
+
   if plan.room.doors.is_empty() { return :no_door }
   var effort = Effort { left: allowed_effort }
   found = schedule(plan, edit effort) catch _ { return :too_large }
@@ -42,6 +64,10 @@ pub fn check(plan: Plan, allowed_effort: Int = max_effort) -> MovingDay {
 
 // Whether a step can be taken once those before it have been.
 fn can_follow(plan: Plan, steps: [Step], position: Size) -> Bool {
+  claim if result {
+    does_no_harm(plan, steps[position], pieces_of(steps[..position]))
+  }
+
   Step { piece, method } = steps[position]
   :whole(route) = method else return true
   course = Course(plan, pieces_of(steps[..position]))

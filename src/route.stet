@@ -60,7 +60,38 @@ pub fn Route.tipping_floor(self, piece: Piece) -> Rect? {
   before.joined(standing(piece).base.bounds(try @upright.first()))
 }
 
+spec fn stays_clear(path: [Pose], base: Base, barrier: Barrier) -> Bool {
+  every i, to in path { base.passes(path[max(0, i - 1)], to, barrier) }
+}
+
+// Whether the piece never overlaps the barrier, as it's carried or after it has been stood up.
+pub spec fn Route.stays_clear_of(self, piece: Piece, barrier: Barrier) -> Bool {
+  Piece { width, depth, height, .. } = piece
+  stays_clear(@upright, Base { width, depth }, barrier) and match @posture {
+    :upright => @lying.is_empty()
+    :on_back => height is some(tall) and stays_clear(@lying, Base { width, depth: tall }, barrier)
+    :on_end => height is some(tall) and stays_clear(@lying, Base { width: tall, depth }, barrier)
+  }
+}
+
+// Whether the piece is low enough as it's carried in, and for all of the tipping.
+pub spec fn Route.has_headroom(self, piece: Piece, door: Length?, ceiling: Length?) -> Bool {
+  height = piece.height else return @posture is :upright
+  (carried, other_side) = match @posture {
+    :upright => (height, 0)
+    :on_back => (piece.depth, Int(height))
+    :on_end => (piece.width, Int(height))
+  }
+
+  (if door is some(limit) { carried <= limit })
+    and if ceiling is some(limit) { carried * carried + other_side * other_side <= limit * limit }
+}
+
 fn is_open(path: [Pose], base: Base, barriers: [Barrier]) -> Bool {
+  claim if result {
+    every barrier in barriers { stays_clear(path, base, barrier) }
+  }
+
   for i, to in path {
     from = path[max(0, i - 1)]
     if not barriers.all(barrier => base.can_move(from, to, barrier)) { return false }
@@ -86,6 +117,13 @@ fn Route.can_tip(self, course: Course, piece: Piece) -> Bool {
 
 // Whether the route takes the piece from the hall to this place, by every rule of carrying.
 pub fn Route.is_safe(self, course: Course, piece: Piece, place: Placement) -> Bool {
+  claim if result {
+    every barrier in course.fixed { @stays_clear_of(piece, barrier) }
+  }
+
+  claim if result { @has_headroom(piece, course.door.height, course.ceiling) }
+  claim if result { @upright.last() == final_pose(piece, place) }
+
   load = @posture.load(piece) else return false
   start = @lying.first() else @upright.first() else return false
   load.fits_through(course.door)
