@@ -1,5 +1,5 @@
 // All the state of the interface, and what happens when a form is accepted.
-import ./comparison { Entry }
+import ./comparison { Answer, Entry }
 import ./drafts { DoorDraft, PieceDraft, RoomDraft, read_title, read_walker }
 import ./editor { Editor }
 import ./moving_day { MovingDay }
@@ -23,12 +23,12 @@ pub data Moving { day: Frozen<MovingDay>, selected: Size = 0 }
 pub type Screen = arranging | help | form(Form) | comparing(Comparison) | moving(Moving)
 
 // Until the user has entered a room, the editor holds a placeholder that's never shown or saved.
-// `compared` has the entries of the last comparison, to speed up the next.
+// `compared` has the answers of the last comparison, to speed up the next.
 pub data App {
   editor: Editor,
   has_room: Bool,
   screen: Screen,
-  compared: Frozen<List<Entry>> = Frozen.of([]),
+  compared: Frozen<List<Answer>> = Frozen.of([]),
 }
 
 pub fn App.new(saved: Plan?) -> App {
@@ -55,7 +55,7 @@ pub fn App.edit_selected(edit self) {
 pub fn App.compare(edit self) {
   @editor.put_back()
   entries = Frozen.of(comparison.entries(@editor.plan, @compared))
-  @compared = entries
+  @compared = Frozen.of(entries.map(entry => entry.answer()))
   @screen = :comparing(Comparison { entries, pinned: 0, selected: @editor.plan.saved.size })
 }
 

@@ -13,19 +13,24 @@ fn Entry.new(name: Str, plan: Plan, day: MovingDay) -> Entry {
   Entry { name, plan, walkable_percent: walkable_percent(plan, survey), survey, day }
 }
 
-// Checking takes seconds, so an earlier entry's answer is used if nothing that it rests on differs.
-fn day_for(plan: Plan, earlier: [Entry]) -> MovingDay {
+// The part of an entry that's worth keeping. Its survey is large, and quick to make again.
+pub data Answer { plan: Plan, day: MovingDay }
+
+pub fn Entry.answer(self) -> Answer { Answer { plan: @plan, day: @day } }
+
+// Checking takes seconds, so an earlier answer is used if nothing that it rests on differs.
+fn day_for(plan: Plan, earlier: [Answer]) -> MovingDay {
   same = earlier.first_where(
-    entry => entry.plan.layout == plan.layout
-      and entry.plan.pieces == plan.pieces
-      and entry.plan.room == plan.room
-      and entry.plan.ceiling == plan.ceiling
+    answer => answer.plan.layout == plan.layout
+      and answer.plan.pieces == plan.pieces
+      and answer.plan.room == plan.room
+      and answer.plan.ceiling == plan.ceiling
   )
   same?.day else moving_day.check(plan)
 }
 
 // The layout that's being worked on comes first, and then each saved one.
-pub fn entries(plan: Plan, earlier: [Entry] = []) -> List<Entry> {
+pub fn entries(plan: Plan, earlier: [Answer] = []) -> List<Entry> {
   claim result.size == plan.saved.size + 1 and result[0].plan.layout == plan.layout
   claim every i, each in plan.saved {
     result[i + 1].name == each.name and result[i + 1].plan.layout == each.layout

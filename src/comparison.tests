@@ -24,7 +24,7 @@ test "each arrangement has a count of what's stuck, unless there's no door" {
 }
 
 test "an earlier comparison doesn't leave a count out of date" {
-  earlier = entries(sofa_room(hall: 100))
+  earlier = entries(sofa_room(hall: 100)).map(entry => entry.answer())
   var emptied = sofa_room(hall: 100)
   emptied.take_out(0)
   for plan in [
