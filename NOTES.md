@@ -73,3 +73,4 @@
   how those are carried, or by what route.
 - The limit for "not checked" is on work and not on time, so a plan gets the same answer on every
   machine. It covers the whole arrangement, and no piece is then listed or called stuck.
+- A printed page ends with its list, so with many pieces it may run onto a second sheet.

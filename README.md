@@ -43,7 +43,38 @@ the walls: `right 400, down 250, left 50 down 50, left 350`. It then asks for th
 | Space, `o` | Lift a piece over the others or put it down, leave it out |
 | `+`, `-`, `W` | Change the person's width |
 | `s`, `c`, `p` | Save this arrangement, compare the saved ones, write them to a file to print |
+| `m` | Moving day: how each piece gets in, and in what order |
 | `u`, `?`, `q` | Undo, help, quit |
+
+## Moving day
+
+"Nothing is blocked" is about living in the room. `m` says whether each piece can be carried to its
+place: the order, how each is carried, and what's stuck and why. Up and Down choose a piece, and draw
+its route among those already in, with a `T` where it's tipped. Each arrangement's printed page has
+the same list, and the comparison counts what's stuck.
+
+Give a piece's height or mark it "comes apart" with `e`, the ceiling with `w`, and the door's height
+and the width of its hall with `e` on the door. A blank limits nothing, but a piece with no height
+is only carried upright. None of these ever refuses a piece a place.
+- A piece is a box that starts in the hall, outside the way in. It slides and turns, and may touch
+  the walls and the solid pieces that are already in. Other doors stay shut.
+- It goes upright, or failing that on its back, or failing that on end. It's then tipped upright
+  once, square to the plan. That takes clear floor for both footprints, edge to edge, and a ceiling
+  as high as the diagonal that it turns through.
+- Rugs go first, and pieces that come apart go last, in parts. Of the rest, the last in is the latest
+  in the furniture list that can get in with all the others in place, and so on backward. If none
+  can, those that remain block each other.
+- A piece that can't get in even when the room is empty is stuck because of the doorway, the ceiling,
+  the hall or the walls, whichever applies first. It's in nobody's way.
+
+**Its limits.** Walls have no thickness, the carriers take no room, and nothing is carried tilted.
+The hall is straight and endless, so stairs and other doors on the way aren't checked. An exact fit
+is enough for tipping, or for sliding squarely across or down. Any other way may be missed if it has
+under 2 cm (1 in) to spare all around. The route that's drawn works, but may not be the roomiest.
+
+A 6 × 5 m room with 15 pieces usually takes a second or two, and a hard one about four. The keys
+wait meanwhile. `c` and `p` check every arrangement, several at a time. A much larger plan says "not
+checked", after up to about 15 seconds for each arrangement.
 
 ## Measuring the room again
 
@@ -110,6 +141,12 @@ make one change at a time, and look at the plan afterward.
   room on the same side. Every door keeps its name, width, hinges and place in the list, and faces
   the same way. Where any other door goes, and when walls are refused, is only tested.
 
+**Moving day**
+- Each route is checked on every call, before it's shown. What's proved is that a route which passes
+  never overlaps one of the room's walls or an earlier piece, at any moment of a slide or a turn. The
+  piece is no taller than the door or the ceiling as it's carried in, and the ceiling is high enough
+  to tip it. That the search finds a route, and the right order, is only tested.
+
 The proofs don't rule out a panic. If a key causes one, that key is undone and the work is kept.
 
 ## What's only tested
@@ -130,6 +167,12 @@ with trying every place, in drawn rooms with walls at any angle.
 What new walls do to the doors and the pieces, what you're told and undoing it are compared with a
 slow model of the rule, on drawn changes to drawn rooms.
 
+Moving day is compared with a slow model that has its own geometry, on drawn plans.
+- Every route is followed in small steps, from the hall, through its tipping, to its place.
+- No way of square slides, tipping and roomy turns is missed, in choosing the order, how a piece is
+  carried, or why it's stuck.
+- Ways at a slant with 2 cm to spare are found around drawn corners and between drawn posts.
+
 These have examples, and some have drawn plans or key presses too.
 - That each key and form makes the right change to the plan, and tells of pieces that it left out.
 - The words of each finding, the drawing, the comparison's figures, the printout and undo.
@@ -142,3 +185,6 @@ These have examples, and some have drawn plans or key presses too.
 
 - When a file is read, its walls mustn't cross, its doors have to fit them, and each piece is placed
   again. A file that fails is refused.
+- The check of each route also has it start wholly in the hall, clear the hall's far wall and the
+  wall over the door, have clear floor in the room to be tipped on, and end at its place. Those parts
+  of the check are tested, and not proved.

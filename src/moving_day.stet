@@ -27,7 +27,7 @@ pub fn Schedule.stuck_count(self) -> Int { @stuck.size + @deadlocked.size }
 
 pub type MovingDay = no_door | too_large | checked(Schedule)
 
-// This takes about ten seconds. It's several times what a hard 6 by 5 m room with 15 pieces needs.
+// This takes about ten seconds. It's three times what a hard 6 by 5 m room with 15 pieces needs.
 const max_effort = 3_000_000_000
 
 // Whether a piece that's carried whole ends at its place, and meets no wall, ceiling or earlier
