@@ -81,7 +81,6 @@ proof fn a_gap_is_no_contact(
     within_range_on(centers, contact.center(), -a, -b)
     gap = barrier.least(a, b) + least_on(centers, -a, -b)
     within_reach(base, heading, contact.offset(), a, b, gap)
-    prove contact.point.scale * gap <= a * contact.offset().x + b * contact.offset().y
   }
 }
 
@@ -110,6 +109,8 @@ proof fn padding_covers(base: Base, padded: Heading, turned: Heading, offset: Ex
 
   if base.covers(turned, offset) {
     both = padded.length * turned.length
+
+    // The cosine and the sine of the turn are the sides of a right triangle.
     turning_keeps_products(turned, padded.dx, padded.dy, padded.dx, padded.dy)
     a_side_is_no_longer(
       turned.along(padded.dx, padded.dy),
@@ -136,7 +137,6 @@ proof fn within_reach(
   claim (a * offset.x + b * offset.y).abs() < offset.scale * limit
 
   inside_its_corners(base, heading, offset, a, b)
-  cancel((a * offset.x + b * offset.y).abs(), offset.scale * limit, heading.length)
 }
 
 proof fn padding_covers_a_turn(
@@ -150,7 +150,6 @@ proof fn padding_covers_a_turn(
   require base.is_near(from, to), now.is_as_near(from, to)
   claim barrier.is_hit(base.padded(), from, centers) or not barrier.is_hit(base, now, centers)
 
-  prove base.is_near(from, now)
   prove every contact: Contact {
     if barrier.is_hit_at(base, now, centers, contact) {
       barrier.is_hit_at(base.padded(), from, centers, contact)
