@@ -1,5 +1,11 @@
 # Notes
 
+## Open questions
+- If wings of the room close the hall off on both sides of the way in, may a piece still start
+  between them? For now it may, wherever it fits.
+- Do pieces that block each other count as "already in" for the rest? For now they count in finding
+  the order, but not in how the others are carried or by what route, since they never arrive.
+
 ## Rules that must always hold
 1. Two solid pieces never overlap, in any arrangement.
 2. No piece sticks through a wall.
@@ -63,14 +69,11 @@
 ### Moving day
 - Every door keeps a height and a hall, but only those of the way in count. A piece that's changed
   to a rug loses its height and its "comes apart". A rug is listed as "rolled up", and is never stuck.
-- A piece may start anywhere that it fits in the hall, facing any way, even if a wing of the room
-  closes the hall off. Which end to take in first is left to the user.
+- A piece may start in the hall facing any way. Which end to take in first is left to the user.
 - The wall over the doorway is in the way. So once a piece is tipped upright, it may swing back into
   the doorway only if it's no taller than the door.
 - The floor for tipping is all inside the room, and can't reach through the doorway.
 - An exact fit is looked for at every 5 mm (quarter inch). That only matters beside a slanted wall.
-- Pieces that block each other aren't brought in. So they count in ordering the others, but not in
-  how those are carried, or by what route.
 - The limit for "not checked" is on work and not on time, so a plan gets the same answer on every
   machine. It covers the whole arrangement, and no piece is then listed or called stuck.
 - A printed page ends with its list, so with many pieces it may run onto a second sheet.
