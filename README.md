@@ -73,8 +73,9 @@ is enough for tipping, or for sliding squarely across or down. Any other way may
 under 2 cm (1 in) to spare all around. The route that's drawn works, but may not be the roomiest.
 
 A 6 × 5 m room with 15 pieces usually takes a second or two, and a hard one about four. The keys
-wait meanwhile. `c` and `p` check every arrangement, several at a time. A much larger plan says "not
-checked", after up to about 15 seconds for each arrangement.
+wait meanwhile. `c` and `p` take that long for each arrangement, though `c` remembers its last
+answers, and `--print` uses every core. A much larger plan says "not checked", after up to about 15
+seconds for each arrangement.
 
 ## Measuring the room again
 

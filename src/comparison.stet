@@ -36,6 +36,7 @@ pub fn entries(plan: Plan, earlier: [Answer] = []) -> List<Entry> {
     result[i + 1].name == each.name and result[i + 1].plan.layout == each.layout
   }
 
+  // Only --print gets several cores here. A key is handled on one.
   days = parallel.filled_by(plan.saved.size + 1, row => {
     var shown = copy plan
     if row > 0 { shown.open_arrangement(row - 1) }
