@@ -1,10 +1,10 @@
 # Notes
 
 ## Open questions
-- If wings of the room close the hall off on both sides of the way in, may a piece still start
-  between them? For now it may, wherever it fits.
-- Do pieces that block each other count as "already in" for the rest? For now they count in finding
-  the order, but not in how the others are carried or by what route, since they never arrive.
+- What if a piece that's marked "Goes in first" would shut another out? The ticket's order would then
+  break rule 10 or 11, so for now the order gives way, and the list says so. The unmarked pieces
+  change places among themselves if that's enough. If it isn't, just those that have to go in ahead
+  of a marked piece do. Would you rather keep the mark, and be told that the other piece is stuck?
 
 ## Rules that must always hold
 1. Two solid pieces never overlap, in any arrangement.
@@ -20,6 +20,7 @@
 10. If I follow the moving day list, each piece that's carried whole reaches its place without ever
     passing through a wall, the ceiling or an earlier piece.
 11. No piece is called stuck if the rules for carrying get everything in, with 2 cm (1 in) to spare.
+12. Marking a piece to go in first never moves anything on the plan, in any arrangement.
 
 ## Other rules
 - Lengths are whole centimeters or half inches. Anything finer is refused rather than rounded. The
@@ -68,12 +69,21 @@
 
 ### Moving day
 - Every door keeps a height and a hall, but only those of the way in count. A piece that's changed
-  to a rug loses its height and its "comes apart". A rug is listed as "rolled up", and is never stuck.
+  to a rug loses its height, its "comes apart" and its "goes in first", once the form is accepted. A
+  rug is listed as "rolled up", and is never stuck.
 - A piece may start in the hall facing any way. Which end to take in first is left to the user.
+- If wings of the room close the hall off on both sides of the way in, a piece may still start
+  between them, wherever it fits.
+- Pieces that block each other count as "already in" in finding the order of the rest, but not in
+  how those are carried or by what route, since they never arrive.
+- Marks change the order, but never what's stuck or why, even for pieces that block each other. How
+  each piece is carried, and its route, are worked out for the new order.
+- A marked piece that has to wait for another holds up the marked pieces that come after it.
 - The wall over the doorway is in the way. So once a piece is tipped upright, it may swing back into
   the doorway only if it's no taller than the door.
 - The floor for tipping is all inside the room, and can't reach through the doorway.
 - An exact fit is looked for at every 5 mm (quarter inch). That only matters beside a slanted wall.
 - The limit for "not checked" is on work and not on time, so a plan gets the same answer on every
-  machine. It covers the whole arrangement, and no piece is then listed or called stuck.
+  machine. It covers the whole arrangement, and no piece is then listed or called stuck. Bringing
+  marked pieces forward is allowed as much work again.
 - A printed page ends with its list, so with many pieces it may run onto a second sheet.
