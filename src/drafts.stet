@@ -35,7 +35,8 @@ pub table Field | title: Str       | hint: Str {
   right_space   | "Space at right" | "On your right, as you face its front."
   back_space    | "Space behind"   | "Such as for the chairs on a table's far side."
   height        | "Height"         | "For moving day. With no height, it's only carried upright."
-  comes_apart   | "Comes apart"    | "If so, it's carried in last, in parts."
+  comes_apart   | "Comes apart"    | "If so, it's carried in parts, and last unless it goes in first."
+  goes_first    | "Goes in first"  | "If so, it follows the rugs, unless it would shut a piece out."
 }
 
 pub data BadField { field: Field, message: Text }
@@ -169,10 +170,12 @@ pub data PieceDraft {
   back: Text = "",
   height: Text = "",
   comes_apart: Bool = false,
+  goes_first: Bool = false,
 }
 
 pub fn PieceDraft.of(plan: Plan, index: Size) -> PieceDraft {
-  Piece { name, width, depth, is_rug, space, access, height, comes_apart } = plan.pieces[index]
+  Piece { name, width, depth, is_rug, space, access, height, comes_apart, goes_first } =
+    plan.pieces[index]
   unit = plan.unit
   PieceDraft {
     index,
@@ -187,6 +190,7 @@ pub fn PieceDraft.of(plan: Plan, index: Size) -> PieceDraft {
     back: write_space(space.back, unit),
     height: write_optional(height, unit),
     comes_apart,
+    goes_first,
   }
 }
 
@@ -212,5 +216,14 @@ pub fn PieceDraft.read(self, unit: Unit) -> Piece {
   }
 
   height = Field.height.read_optional(@height, unit)
-  Piece { name, width, depth, space, access: @access, height, comes_apart: @comes_apart }
+  Piece {
+    name,
+    width,
+    depth,
+    space,
+    access: @access,
+    height,
+    comes_apart: @comes_apart,
+    goes_first: @goes_first,
+  }
 }

@@ -52,6 +52,7 @@ pub data Piece {
   access: Access = :front,
   height: Length? = none,
   comes_apart: Bool = false,
+  goes_first: Bool = false,
 }
 
 // `corner` is the top left one on the plan, whichever way the piece's front is facing.

@@ -52,6 +52,26 @@ pub fn sofa_room(
   furnished(Plan(:centimeters, empty_room(doors: [door]).room, ceiling), [(sofa, at(100, 0))])
 }
 
+// "My room" in the ticket on what goes in first.
+pub fn study() -> Plan {
+  furnished(empty_room("500 x 400", [Door { ..entrance, wall: 2, offset: 210 }]), [
+    (box("Desk", 120, 60), at(0, 0)),
+    (box("Chest", 80, 50), at(420, 0)),
+    (Piece { ..box("Bed", 140, 200), comes_apart: true }, at(180, 0)),
+    (Piece { ..box("Rug", 100, 100), is_rug: true }, at(200, 220)),
+  ])
+}
+
+// Marks the pieces of these names to go in first.
+pub fn marked(take start: Plan, names: [Str]) -> Plan {
+  for name in names {
+    index = start.pieces.find_where(piece => piece.name == name) else panic("there's no such piece")
+    start.replace_piece(index, Piece { ..start.pieces[index], goes_first: true })
+  }
+
+  start
+}
+
 // Neither piece can get past the other. The arguments are their distances from the top.
 pub fn corridor(chest: Coordinate, desk: Coordinate) -> Plan {
   furnished(empty_room("100 x 400", [Door { ..entrance, wall: 2, offset: 10 }]), [

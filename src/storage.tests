@@ -1,6 +1,6 @@
 import sim
 import system { FakeDisk }
-import ./samples { bedroom, drawn_plan, file_moved_by, sofa_room }
+import ./samples { bedroom, drawn_plan, file_moved_by, marked, sofa_room, study }
 
 with Fs, Disk, FileInfo, FileControl = FakeDisk.new()
 
@@ -46,6 +46,16 @@ test "a file from before moving day opens with every new measurement blank" {
   (door, sofa) = (plan.room.doors[0], plan.pieces[0])
   expect [plan.ceiling, door.height, door.hall, sofa.height].all(length => length is none)
   expect not sofa.comes_apart and plan.layout == sofa_room().layout
+}
+
+test "a mark is saved, and a file from before marks opens with none" {
+  var file = PlanFile.open("plan")
+  file.save("plan", marked(study(), ["Chest"]))
+  expect PlanFile.open("plan").saved == marked(study(), ["Chest"])
+
+  older = json.encode(study()).replace(`,"goes_first":false`, "")
+  io.save("plan", older)
+  expect not older.contains("first") and PlanFile.open("plan").saved == study()
 }
 
 test "any plan that was saved is there after a power cut" (seed: u64) {

@@ -129,6 +129,7 @@ fn Rows.piece_fields(edit self, edit draft: PieceDraft) {
   @input(:back_space, edit draft.back)
   @input(:height, edit draft.height)
   @toggle(:comes_apart, "no", "yes", edit draft.comes_apart)
+  @toggle(:goes_first, "no", "yes", edit draft.goes_first)
 }
 
 fn Rows.labeled(edit self, field: Field, control: fn()) {

@@ -1,8 +1,8 @@
-import /src/driver { Driver, down, escape, right, up }
+import /src/driver { Driver, down, escape, left, right, up }
 import /src/furniture { Piece, WorkingSpace }
 import /src/outline { Outline }
 import /src/room { Door }
-import /src/samples { at, bedroom, box, empty_room, furnished }
+import /src/samples { at, bedroom, box, drawn_plan, empty_room, furnished, marked, study }
 
 const clear = "\x15"
 
@@ -82,7 +82,7 @@ test "deleting can be undone" {
 
 test "Up and Down move between the fields" {
   var user = Driver(empty_room())
-  user.press("aDesk{down}120{down}60{down.repeat(3)}70{up.repeat(8)}5\r")
+  user.press("aDesk{down}120{down}60{down.repeat(3)}70{up.repeat(9)}5\r")
   expect user.plan().pieces
     == [Piece { ..box("Desk", 120, 60), space: WorkingSpace { front: 70, back: 5 } }]
 }
@@ -98,8 +98,41 @@ test "heights and a hall can be typed, and are kept when their forms are accepte
 }
 
 test "a height or a hall may be blank, but not 0" {
-  keys = each("w\t", "e{up}{up}", "\x1b[Ze{up}{up}", "\x1b[Ze{up}{up}{up}")
+  keys = each("w\t", "e{up}{up}{up}", "\x1b[Ze{up}{up}", "\x1b[Ze{up}{up}{up}")
   var user = Driver(bedroom())
   expect user.press("{keys}0\r").contains("It can't be 0.")
   expect user.press("{clear} \r").contains("Person") and user.plan() == bedroom()
+}
+
+test "a piece's form ends with the mark, which starts as no, and fits 80 by 24" {
+  var user = Driver(study())
+  rows = user.press("aPiano\t150\t60{up.repeat(3)}").lines()
+  expect rows[6].contains("█") and rows[7].contains("A piece of furniture")
+  expect rows[18].contains("Comes apart") and rows[19].contains("Goes in first")
+  expect rows[21].contains("it follows the rugs") and rows[23].contains("Enter accept")
+  user.press("\raHarp\t50\t60{up.repeat(3)}{right}\r")
+  expect user.plan().pieces[4..].map(piece => piece.goes_first) == [false, true]
+}
+
+test "a mark is kept when its form is accepted again, and lost by a change to a rug" {
+  var user = Driver(study())
+  user.press("\te{up}{right}\re\r")
+  expect user.plan() == marked(study(), ["Chest"])
+  user.press("e{down.repeat(3)}{right}\r")
+  expect user.plan().pieces[1] == Piece { ..box("Chest", 80, 50), is_rug: true }
+  user.press("e{down.repeat(3)}{left}\r")
+  expect user.plan() == study()
+}
+
+test "marking a piece moves nothing in any arrangement, and u undoes it" (seed: u64) {
+  var plan = drawn_plan(seed)
+  plan.save_arrangement("A")
+  plan.take_out(0)
+  index = plan.pieces.find_where(piece => not piece.is_rug) else return
+  var user = Driver(plan)
+  user.press("{"\t".repeat(index)}e{up}{right}\r")
+  expect user.plan().pieces[index] == Piece { ..plan.pieces[index], goes_first: true }
+  expect user.plan().layout == plan.layout and user.plan().saved == plan.saved
+  user.press("u")
+  expect user.plan() == plan
 }
