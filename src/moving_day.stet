@@ -53,8 +53,11 @@ pub fn check(plan: Plan, allowed_effort: Int = max_effort) -> MovingDay {
   }
 
   if plan.room.doors.is_empty() { return :no_door }
-  var effort = Effort { left: allowed_effort }
-  found = schedule(plan, edit effort) catch _ { return :too_large }
+
+  // Marks have an allowance of their own, so that they don't use up what the usual order needs.
+  var effort = Effort { left: allowed_effort }, effort_for_marks = Effort { left: allowed_effort }
+  usual = schedule(plan, edit effort) catch _ { return :too_large }
+  found = with_marks(plan, usual, edit effort_for_marks) catch _ { return :too_large }
   for position in 0..found.steps.size {
     if not can_follow(plan, found.steps, position) { panic("a route that was found isn't safe") }
   }
@@ -76,6 +79,7 @@ fn can_follow(plan: Plan, steps: [Step], position: Size) -> Bool {
 
 pub fn pieces_of(steps: [Step]) -> List<Size> { steps.map(step => step.piece) }
 
+// The schedule as it would be with nothing marked to go in first.
 fn schedule(plan: Plan, edit effort: Effort) -> Schedule {
   var rugs = List<Step>(), whole = List<Size>(), in_parts = List<Step>()
   var stuck = List<(Size, Reason)>()
@@ -94,6 +98,24 @@ fn schedule(plan: Plan, edit effort: Effort) -> Schedule {
 
   (carried, deadlocked) = order(plan, whole, edit effort)
   Schedule { steps: rugs + carried + in_parts, stuck, deadlocked }
+}
+
+// Brings the marked pieces forward, as far as still lets everything in. What's stuck stays stuck.
+fn with_marks(plan: Plan, take usual: Schedule, edit effort: Effort) -> Schedule {
+  solids = pieces_of(usual.steps).filter(index => not plan.pieces[index].is_rug)
+  if not solids.any(index => plan.pieces[index].goes_first) { return usual }
+
+  // The marked pieces are ordered as if they were the only furniture.
+  marked = (solids + usual.deadlocked).filter(index => plan.pieces[index].goes_first).sorted()
+  (carried, _) =
+    order(plan, marked.filter(index => not plan.pieces[index].comes_apart), edit effort)
+  wanted = pieces_of(carried).filter(index => solids.has(index))
+    + marked.filter(index => plan.pieces[index].comes_apart)
+    + solids.filter(index => not plan.pieces[index].goes_first)
+
+  (steps, shut_out) = order(plan, wanted, edit effort)
+  if not shut_out.is_empty() { panic("these pieces all get in, in the usual order") }
+  Schedule { ..usual, steps: usual.steps.filter(step => step.method is :rolled_up) + steps }
 }
 
 fn route_for(plan: Plan, index: Size, course: Course, edit effort: Effort) -> Route? {
@@ -130,7 +152,8 @@ fn why_stuck(plan: Plan, index: Size, edit effort: Effort) -> Reason? {
   :walls
 }
 
-// Works backward from the last piece in. Returns the steps, and the pieces that block each other.
+// Works backward from the last piece in, so the order that's given is kept if it works. Returns the
+// steps, and the pieces that block each other.
 fn order(plan: Plan, take remaining: List<Size>, edit effort: Effort) -> (List<Step>, List<Size>) {
   var steps = List<Step>()
   while last_in(plan, remaining, edit effort) is some(step) {
@@ -153,6 +176,7 @@ fn order(plan: Plan, take remaining: List<Size>, edit effort: Effort) -> (List<S
 // The latest of these pieces that can get in with all the rest in place.
 fn last_in(plan: Plan, pieces: [Size], edit effort: Effort) -> Step? {
   for piece in reverse pieces {
+    if plan.pieces[piece].comes_apart { return Step { piece, method: :in_parts } }
     course = Course(plan, pieces.filter(other => other != piece))
     if route_for(plan, piece, course, edit effort) is some(route) {
       return Step { piece, method: :whole(route) }

@@ -1,7 +1,9 @@
 import ./furniture { Piece, Placement }
 import ./geometry { Length }
 import ./room { Door }
-import ./samples { at, box, corridor, empty_room, entrance, furnished, jammed_room, sofa_room }
+import ./samples {
+  at, box, corridor, empty_room, entrance, furnished, jammed_room, marked, sofa_room, study,
+}
 
 // The order, then each piece that's stuck, and then those that block each other.
 fn outcome(plan: Plan) -> Text {
@@ -94,4 +96,64 @@ test "the hall's far wall doesn't cut off a wing of the room" {
 test "nothing is checked with no door, or if it's too much work" {
   expect check(empty_room(doors: [])) is :no_door
   expect check(sofa_room(), allowed_effort: 1000) is :too_large
+}
+
+test "marked pieces follow the rugs, ordered by the usual rules, and the others keep their order" {
+  expect outcome(study()) == "Rug rolled up, Desk upright, Chest upright, Bed in parts"
+  expect outcome(marked(study(), ["Chest"]))
+    == "Rug rolled up, Chest upright, Desk upright, Bed in parts"
+  expect outcome(marked(study(), ["Bed"]))
+    == "Rug rolled up, Bed in parts, Desk upright, Chest upright"
+  expect outcome(marked(study(), ["Bed", "Chest"]))
+    == "Rug rolled up, Chest upright, Bed in parts, Desk upright"
+  expect outcome(marked(corridor(chest: 200, desk: 0), ["Chest", "Desk"]))
+    == "Rug rolled up, Desk upright, Chest upright"
+}
+
+test "a marked sofa goes first only if it isn't stuck" {
+  (height, expected) = each(
+    (none, "Rug rolled up, Desk upright, Chest upright, Bed in parts, Sofa: doorway"),
+    (Length.of(70), "Rug rolled up, Sofa on its back, Desk upright, Chest upright, Bed in parts"),
+  )
+  sofa = Piece { ..box("Sofa", 200, 90), height, goes_first: true }
+  expect outcome(furnished(study(), [(sofa, at(0, 310))])) == expected
+}
+
+test "marked pieces that block each other stay stuck" {
+  var plan = marked(jammed_room(), ["Sofa", each("Sofa", "Bed")])
+  if each(false, true) { plan = marked(plan, ["Stool"]) }
+  expect outcome(plan) == "Stool upright, Sofa: blocked, Bed: blocked"
+}
+
+test "a mark on a rug, in a file that was edited by hand, changes nothing" {
+  expect check(marked(study(), ["Rug"])) == check(study())
+}
+
+test "a marked piece waits for just those that it would shut out" {
+  (comes_apart, method) = each((false, "upright"), (true, "in parts"))
+  plan = furnished(corridor(chest: 300, desk: 0), [
+    (Piece { ..box("Piano", 70, 50), comes_apart, goes_first: true }, at(15, 150)),
+  ])
+  expect outcome(plan) == "Rug rolled up, Desk upright, Piano {method}, Chest upright"
+}
+
+// The stool's place is behind the cot and the desk, and it can come by either's floor.
+fn two_ways_in(cot_width: Length) -> Plan {
+  furnished(empty_room("100 x 200", [Door { ..entrance, wall: 2, offset: 10 }]), [
+    (box("Desk", 50, 40), at(50, 60)),
+    (Piece { ..box("Stool", 30, 30), height: 10 }, at(0, 0)),
+    (Piece { ..box("Cot", cot_width, 40), comes_apart: true }, at(0, 60)),
+  ])
+}
+
+test "a piece is carried another way if it has to be, to pass one that's been built" {
+  expect outcome(two_ways_in(cot_width: 40)) == "Desk upright, Stool upright, Cot in parts"
+  expect outcome(marked(two_ways_in(cot_width: 40), ["Cot"]))
+    == "Cot in parts, Desk upright, Stool on its back"
+}
+
+test "the others change places, if that lets a marked piece go first" {
+  expect outcome(two_ways_in(cot_width: 50)) == "Desk upright, Stool upright, Cot in parts"
+  expect outcome(marked(two_ways_in(cot_width: 50), ["Cot"]))
+    == "Cot in parts, Stool upright, Desk upright"
 }
