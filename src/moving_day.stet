@@ -25,6 +25,13 @@ pub data Schedule { steps: List<Step>, stuck: List<(Size, Reason)>, deadlocked: 
 
 pub fn Schedule.stuck_count(self) -> Int { @stuck.size + @deadlocked.size }
 
+// The unmarked solid pieces that have to go in ahead of a marked one.
+pub fn Schedule.ahead_of_marks(self, plan: Plan) -> List<Size> {
+  solids = pieces_of(@steps).filter(index => not plan.pieces[index].is_rug)
+  last_marked = solids.find_last_where(index => plan.pieces[index].goes_first) else return []
+  solids[..last_marked].filter(index => not plan.pieces[index].goes_first)
+}
+
 pub type MovingDay = no_door | too_large | checked(Schedule)
 
 // This takes about ten seconds. It's three times what a hard 6 by 5 m room with 15 pieces needs.

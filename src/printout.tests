@@ -1,6 +1,6 @@
 import random
 import ./geometry { Direction }
-import ./samples { at, bedroom, box, corridor, empty_room, furnished }
+import ./samples { at, bedroom, box, corridor, empty_room, furnished, marked, study }
 import ./units { Unit }
 
 test "each arrangement has a page, with its places and its problems" {
@@ -36,6 +36,19 @@ test "each page has its own order for moving day" {
     "1. Rug, rolled up\n2. Desk, upright\n3. Chest, upright\nNothing is stuck.\n",
     "1. Rug, rolled up\n2. Chest, upright\n3. Desk, upright\nNothing is stuck.\n",
   ]
+}
+
+test "a mark counts on the page of each arrangement that has the piece" {
+  var plan = study()
+  plan.save_arrangement("A")
+  plan.take_out(1)
+  plan.save_arrangement("B")
+  plan = marked(plan, ["Chest"])
+  expect pages(plan).split('\x0c').map(sheet => Text(sheet.cut_text("Moving day\n").1 else "")) == [
+    "1. Rug, rolled up\n2. Chest, upright\n3. Desk, upright\n4. Bed, in parts\nNothing is stuck.\n",
+    "1. Rug, rolled up\n2. Desk, upright\n3. Bed, in parts\nNothing is stuck.\n",
+  ]
+  expect comparison.entries(plan)[1..].map(entry => entry.figures()[6]) == ["0", "0"]
 }
 
 test "a layout that's been saved isn't printed twice" {

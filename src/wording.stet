@@ -106,7 +106,7 @@ pub fn describe_place(plan: Plan, place: Placement) -> Text {
   "{x} from left, {y} from top, facing {place.facing.name}"
 }
 
-// A line for each step, in order, and then what's stuck and why.
+// A line for each step, in order, then any pieces that a mark waits for, and what's stuck and why.
 pub fn moving_list(plan: Plan, day: MovingDay) -> List<Text> {
   schedule = match day {
     :no_door => return ["The room has no door, so nothing was checked."]
@@ -117,6 +117,11 @@ pub fn moving_list(plan: Plan, day: MovingDay) -> List<Text> {
   var lines = List<Text>()
   for position, step in schedule.steps {
     lines.push("{position + 1}. {plan.pieces[step.piece].name}, {step.method.title()}")
+  }
+
+  early = schedule.ahead_of_marks(plan).map(piece => item_name(plan, :piece(piece)))
+  if not early.is_empty() {
+    lines.push("{subject(early)} brought in early, or a marked piece would block the way.")
   }
 
   for (piece, reason) in schedule.stuck {

@@ -1,5 +1,7 @@
-import /src/driver { Driver, down, escape }
-import /src/samples { at, box, corridor, empty_room, furnished, jammed_room, sofa_room }
+import /src/driver { Driver, down, escape, right, up }
+import /src/samples {
+  at, box, corridor, empty_room, furnished, jammed_room, marked, sofa_room, study,
+}
 
 test "m is in the hints and the help, and Esc goes back with nothing changed" {
   var user = Driver(sofa_room())
@@ -74,6 +76,36 @@ test "pieces that block each other are named together" {
   screen = user.press("m")
   expect screen.lines()[2..5].map(line => line.char_list()[50..].map(c => "{c}").join("")).join(" ")
     == "Sofa and Bed are stuck because they block each other."
+}
+
+// The list beside the picture, as one line.
+fn listed(screen: Str) -> Text {
+  rows = screen.lines()[1..22].filter(line => line.char_count() > 50)
+  rows.map(line => line.char_list()[50..].map(c => "{c}").join("")).join(" ")
+}
+
+test "marking a piece changes the list, and one u brings back the first" {
+  usual = "1. Rug, rolled up 2. Desk, upright 3. Chest, upright 4. Bed, in parts Nothing is stuck."
+  var user = Driver(study())
+  expect listed(user.press("m")) == usual
+  expect listed(user.press("q\te{up}{right}\rm"))
+    == "1. Rug, rolled up 2. Chest, upright 3. Desk, upright 4. Bed, in parts Nothing is stuck."
+  expect listed(user.press("qum")) == usual
+}
+
+test "a marked bed is built before the next piece comes in" {
+  var user = Driver(marked(study(), ["Bed"]))
+  expect listed(user.press("m"))
+    == "1. Rug, rolled up 2. Bed, in parts 3. Desk, upright 4. Chest, upright Nothing is stuck."
+  shown = picture(user.press(down.repeat(2)))
+  expect shown.contains("Bed") and shown.contains("Desk") and not shown.contains("Chest")
+}
+
+test "the list says why a marked piece isn't first" {
+  var user = Driver(marked(corridor(chest: 200, desk: 0), ["Chest"]))
+  expect listed(user.press("m"))
+    == "1. Rug, rolled up 2. Desk, upright 3. Chest, upright "
+      + "Desk is brought in early, or a marked piece would block the way. Nothing is stuck."
 }
 
 test "a long list scrolls to what's stuck" {
