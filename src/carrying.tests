@@ -275,6 +275,78 @@ test "no plain way is missed in choosing the order, how each is carried, or why 
   }
 }
 
+// Larger pieces than most drawn plans have, behind a wide door, so that they often shut others out.
+fn crowded_move(seed: u64) -> Plan {
+  var rng = random.new(seed)
+  var plan = empty_room("12 x 22", [Door { ..entrance, offset: 2, width: 8 }])
+  for index in 0..8 {
+    piece = Piece {
+      ..box("Piece {index}", rng.between(3, 9), rng.between(2, 6)),
+      height: perhaps(edit rng, 1, 6),
+      comes_apart: rng.below(5) == 0,
+    }
+
+    plan.add_piece(piece)
+    for _ in 0..3 {
+      plan.place(index, at(rng.below(10), rng.below(20))) catch _ {}
+    }
+  }
+
+  plan
+}
+
+// The order that the ticket asks for, from two plans that have nothing marked.
+fn wanted_order(plan: Plan, marks: [Size]) -> List<Size> {
+  var alone = plan
+  for index in 0..plan.pieces.size {
+    if not marks.has(index) { alone.take_out(index) }
+  }
+
+  usual = pieces_of(schedule_of(plan).steps)
+  usual.filter(index => plan.pieces[index].is_rug)
+    + pieces_of(schedule_of(alone).steps).filter(index => usual.has(index))
+    + usual.filter(index => not plan.pieces[index].is_rug and not marks.has(index))
+}
+
+test "marks leave no more stuck, do no harm, and give way only where they have to" (seed: u64) {
+  unmarked = if seed == 0 {
+    jammed_room()
+  } else if seed % 2 == 0 {
+    drawn_move(seed)
+  } else {
+    crowded_move(seed)
+  }
+
+  var rng = random.new(seed +% 2), plan = copy unmarked, marks = List<Size>()
+  for index, piece in unmarked.pieces {
+    if piece.is_rug or rng.below(2) == 0 { continue }
+    plan.replace_piece(index, Piece { ..piece, goes_first: true })
+    marks.push(index)
+  }
+
+  (usual, found, wanted) = (schedule_of(unmarked), schedule_of(plan), wanted_order(unmarked, marks))
+  order = pieces_of(found.steps)
+  expect found.stuck == usual.stuck and found.deadlocked == usual.deadlocked
+  expect order.sorted() == pieces_of(usual.steps).sorted()
+  for i, step in found.steps {
+    piece = plan.pieces[step.piece]
+    expect (step.method is :rolled_up) == piece.is_rug
+    expect (step.method is :in_parts) == (piece.comes_apart and not piece.is_rug)
+    if step.method is :whole(route) {
+      replay(plan, step.piece, order[..i], route)
+      easier = Posture.all[..Int(route.posture)]
+      expect easier.is_empty() or not has_plain_way(plan, step.piece, order[..i], easier)
+    }
+
+    // A piece that was wanted later than this one is earlier only if it can't get in after it.
+    position = wanted.find(step.piece) else panic("the same pieces are listed")
+    for early in wanted[position + 1..].filter(later => order[..i].has(later)) {
+      expect not plan.pieces[early].is_rug and not plan.pieces[early].comes_apart
+      expect not has_plain_way(plan, early, order[..i + 1])
+    }
+  }
+}
+
 // How far the nearest corner of a 1 cm post is from the piece, or the piece's from the post.
 fn Held.distance_to_post(self, x: Int, y: Int) -> F64 {
   (cos, sin) = (@angle.cos(), @angle.sin())

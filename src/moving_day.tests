@@ -125,6 +125,19 @@ test "marked pieces that block each other stay stuck" {
   expect outcome(plan) == "Stool upright, Sofa: blocked, Bed: blocked"
 }
 
+test "pieces that block each other count in ordering the marked ones only if they're marked too" {
+  var plan = jammed_room()
+  stool = plan.pieces[2]
+  plan.remove_piece(2)
+
+  // The post plugs the gap between the sofa and the bed.
+  plan = furnished(plan, [(box("Post", 6, 6), at(30, 20)), (stool, at(23, 0, :right))])
+  expect outcome(marked(plan, ["Post", "Stool"]))
+    == "Post upright, Stool on its back, Sofa: blocked, Bed: blocked"
+  expect outcome(marked(plan, ["Post", "Stool", "Sofa", "Bed"]))
+    == "Stool upright, Post upright, Sofa: blocked, Bed: blocked"
+}
+
 test "a mark on a rug, in a file that was edited by hand, changes nothing" {
   expect check(marked(study(), ["Rug"])) == check(study())
 }
