@@ -130,6 +130,11 @@ pub fn Plan.replace_piece(edit self, index: Size, take piece: Piece) {
     is_refitted(@room.outline, @pieces, index, each.layout, @saved[i].layout)
   }
 
+  // Marking a piece to go in first, or unmarking it, moves nothing.
+  claim if old piece == Piece { ..old @pieces[index], goes_first: old piece.goes_first } {
+    @layout == old @layout and @saved == old @saved
+  }
+
   @pieces[index] = piece
   @layout = refitted(@room.outline, @pieces, @layout, index)
   for edit each in @saved {
