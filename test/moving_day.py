@@ -5,7 +5,7 @@ import os
 import subprocess
 
 
-def moving_list(corners, door, items):
+def moving_list(corners, door, items, marked=()):
     plan = {
         "unit": "centimeters",
         "walker": 60,
@@ -14,6 +14,8 @@ def moving_list(corners, door, items):
         "layout": [{"corner": {"x": x, "y": y}} for *_, x, y in items],
         "saved": [],
     }
+    for piece in plan["pieces"]:
+        piece["goes_first"] = any(item[0] == piece["name"] for item in marked)
     with open("room.json", "w") as file:
         json.dump(plan, file)
     command = [os.environ["PROGRAM"], "room.json", "--print"]
@@ -30,6 +32,13 @@ panels = [(f"Panel {i}", 280, 5, 80, 300 * (i % 2), 5 * (i // 2)) for i in range
 expected = [f"{n}. {item[0]}, upright" for n, item in enumerate(panels + boards[::-1], 1)]
 found = moving_list(corners, door, boards + panels)
 assert found == expected + ["Nothing is stuck."], found
+
+# With every piece marked, all of that is done twice. With just the boards, they have to wait.
+found = moving_list(corners, door, boards + panels, marked=boards + panels)
+assert found == expected + ["Nothing is stuck."], found
+found = moving_list(corners, door, boards + panels, marked=boards)
+assert found[:15] == expected and found[-1] == "Nothing is stuck.", found
+assert "Panel 6 and Panel 7 are brought in early" in " ".join(found), found
 
 corners = [(0, 0), (10000, 0), (10000, 10000), (0, 10000)]
 sofas = [(f"Sofa {i}", 200, 90, 70, 900 * (i % 10), 900 * (i // 10)) for i in range(100)]
