@@ -67,6 +67,16 @@ is only carried upright. None of these ever refuses a piece a place.
 - A piece that can't get in even when the room is empty is stuck because of the doorway, the ceiling,
   the hall or the walls, whichever applies first. It's in nobody's way.
 
+**To say what goes in first,** set a solid piece's "Goes in first" to yes with `e`. The mark counts in
+every arrangement, and moves nothing on the plan.
+- Marked pieces come straight after the rugs, ordered by the rules above as if they were the only
+  furniture. The others follow in their usual order.
+- A marked piece that comes apart is built at its place before the next piece comes in, so those
+  after it have to get around it.
+- A mark never changes what's stuck. If its order would shut a piece out, the unmarked pieces change
+  places. If that isn't enough, those that have to go in ahead of a marked piece do, and the list
+  names them.
+
 **Its limits.** Walls have no thickness, the carriers take no room, and nothing is carried tilted.
 The hall is straight and endless, so stairs and other doors on the way aren't checked. An exact fit
 is enough for tipping, or for sliding squarely across or down. Any other way may be missed if it has
@@ -75,7 +85,7 @@ under 2 cm (1 in) to spare all around. The route that's drawn works, but may not
 A 6 × 5 m room with 15 pieces usually takes a second or two, and a hard one about four. The keys
 wait meanwhile. `c` and `p` take that long for each arrangement, though `c` remembers its last
 answers, and `--print` uses every core. A much larger plan says "not checked", after up to about 15
-seconds for each arrangement.
+seconds for each arrangement. With pieces marked, any of these may take about twice as long.
 
 ## Measuring the room again
 
@@ -132,6 +142,8 @@ make one change at a time, and look at the plan afterward.
   them all.
 - Adding or deleting a piece moves no other piece in any arrangement. After a piece is measured
   again, it's left out just where it no longer fits, and the others keep their positions.
+- Changing only a piece's "Goes in first" moves nothing in any arrangement. That the form changes
+  only that is tested.
 - The record that's written to the file rebuilds the very same plan.
 
 **New walls**
@@ -146,7 +158,8 @@ make one change at a time, and look at the plan afterward.
 - Each route is checked on every call, before it's shown. What's proved is that a route which passes
   never overlaps one of the room's walls or an earlier piece, at any moment of a slide or a turn. The
   piece is no taller than the door or the ceiling as it's carried in, and the ceiling is high enough
-  to tip it. That the search finds a route, and the right order, is only tested.
+  to tip it. A marked piece that was built from parts counts as an earlier piece. That the search
+  finds a route, and the right order, is only tested.
 
 The proofs don't rule out a panic. If a key causes one, that key is undone and the work is kept.
 
@@ -172,6 +185,8 @@ Moving day is compared with a slow model that has its own geometry, on drawn pla
 - Every route is followed in small steps, from the hall, through its tipping, to its place.
 - No way of square slides, tipping and roomy turns is missed, in choosing the order, how a piece is
   carried, or why it's stuck.
+- With pieces marked, the same ones are stuck, and the order departs from the marks' only where no
+  such way would let a piece in later.
 - Ways at a slant with 2 cm to spare are found around drawn corners and between drawn posts.
 
 These have examples, and some have drawn plans or key presses too.
