@@ -124,16 +124,19 @@ make one change at a time, and look at the plan afterward.
 - A piece is called reachable only if each side that it needs has a path to it from the doorway:
   both sides of a bed for two, for instance. The same goes for a closet or another door. At every
   step of that path (5 mm or a quarter inch), a circle of the full width is clear of every wall and
-  every solid piece, and it ends touching the side, to within a step.
+  every solid piece, and it ends within a step of touching some part of the side. The rest of that
+  side may be covered.
 - Each side lies along the correct edge of its piece, and each doorway is where it was measured.
+- That the path stays in the room, and that nothing is wrongly called cut off, is only tested.
 
 **What's blocked**
 - A piece is reported as blocking a door exactly if it's solid, and is under the door's swing or
   right against its opening.
 - A working space is reported as blocked by just those solid pieces that stand in it, and by a wall
   exactly if part of it is outside the room.
-- Each of these, and each thing that's cut off, is in one of the findings. While no piece is
-  lifted, those on the screen were worked out from the plan as it is now.
+- Each of these, and each thing that's cut off, is in the list of problems. While no piece is
+  lifted, that list is for the plan as it is now. Its wording, and which pinch it blames, are only
+  tested.
 
 **What's kept**
 - Sliding, turning, lifting or leaving out a piece, changing the person's width, and opening an
@@ -144,22 +147,29 @@ make one change at a time, and look at the plan afterward.
   again, it's left out just where it no longer fits, and the others keep their positions.
 - Changing only a piece's "Goes in first" moves nothing in any arrangement. That the form changes
   only that is tested.
-- The record that's written to the file rebuilds the very same plan.
+- What's saved is enough to bring back the very same plan. Writing it to the file and reading it
+  back are only tested.
 
 **New walls**
 - Walls that have changed are lined up with the old by the rule above: no other way is better.
 - In every arrangement, each piece then keeps its spot of floor and faces the same way. It's left
-  out exactly if part of that spot is outside the new walls. That you're told is only tested.
+  out exactly if part of that spot is outside the new walls. That you're told is only tested, and a
+  notice that's longer than the screen is cut off (see REVIEWS.md).
 - If the walls are accepted, a door doesn't move if one of them holds its whole opening, with the
   room on the same side. Every door keeps its name, width, hinges and place in the list, and faces
   the same way. Where any other door goes, and when walls are refused, is only tested.
 
 **Moving day**
-- Each route is checked on every call, before it's shown. What's proved is that a route which passes
-  never overlaps one of the room's walls or an earlier piece, at any moment of a slide or a turn. The
-  piece is no taller than the door or the ceiling as it's carried in, and the ceiling is high enough
-  to tip it. A marked piece that was built from parts counts as an earlier piece. That the search
-  finds a route, and the right order, is only tested.
+- Each time the list is worked out, the route of every piece that's carried whole is checked before
+  it's shown. The next two rules are proved of any route that passes that check.
+- The piece never overlaps one of the room's walls or an earlier solid piece, at any moment of a
+  slide or a turn. A marked piece that was built from parts counts as an earlier piece.
+- If the piece has a height, it's no taller than the door or the ceiling as it's carried in, and the
+  ceiling is high enough for any tipping.
+- The rest of the check is only tested: that the route starts in the hall and fits in it, has clear
+  floor for tipping, and ends at the piece's place.
+- "Nothing is stuck" isn't proved. That each piece in the room is listed, which are stuck and why,
+  and the order, with marks or without, are only tested.
 
 The proofs don't rule out a panic. If a key causes one, that key is undone and the work is kept.
 
