@@ -66,3 +66,64 @@ just outside the door, a hall closed off by wings, and which wall moves when a r
 - Ctrl-C, signals and a closed terminal straight after a change. A file that's empty, cut short,
   doubled, replaced while open, or deleted behind a link, and a printout piped back in as a plan.
   No work was lost, and no other file was overwritten.
+
+## 2027-01-06, a second review, at cd73763
+
+Two more bugs were found. Lengths and places are written as above.
+
+### Bug: closing the terminal during a long comparison loses an arrangement that was just saved
+
+**Input:**
+1. Start a plan of `600 x 500`, with a door 80 wide in wall 3, 260 from the corner.
+2. Add six sofas, each 240 × 90 and 70 high, and leave them where they land.
+3. Save 20 arrangements, so that `c` takes about 14 s. The screen doesn't change while it works.
+4. Save one more, "Best". At `Saved as "Best". Press c to compare.`, press `c` at once.
+5. Two seconds later, close the terminal, as if the program had hung.
+
+**Right answer:** "Best" is in the file. I was told that it was saved, the help says "the file is
+saved as you go", and rule 7 in NOTES.md says "My plan comes back as I left it".
+
+**What it did:** the program ended 5 s later, and "Best" wasn't in the file. With `c` pressed 0.4 s
+after Enter, that happened in 6 tries of 10. It was also lost with `p` in place of `c`, and with
+SIGTERM in place of closing, which printed "stopped: the grace period after a signal ran out". It
+was kept when I waited 1.2 s before `c`, or used Ctrl-C, which waits for the comparison to end.
+
+### Bug: wall numbers run together in the door's form, so the door's wall can't be read
+
+**Input,** in an 80 × 24 terminal: start a plan with a chimney breast and a recess for the door,
+`right 130, down 30, right 120, up 30, right 150, down 400, left 300, down 20, left 80, up 20, left 20`.
+The door's form opens, and asks for "The wall's number on the plan."
+
+**Right answer:** I can read that the back of the recess, which is 80 long, is wall 9.
+
+**What it did:** the bottom of the plan is `█1119██8█████7█████████`, so that wall reads as "1119",
+and there's no 10. Counting the walls gets around it, and so does Esc, for the larger drawing.
+
+### For the owner to decide
+
+Each of these follows a written rule, so none is counted as a bug.
+1. **An ordinary bookcase is called stuck.** In `400 x 300`, with a ceiling of 240 and a door 80 wide
+   and 200 high in wall 3, 160 from the corner, a Bookcase of 120 × 30 and 210 high is at 0, 0. It's
+   "stuck because of the ceiling", since it goes in on end, and tipping from there takes 242. Laid
+   on its back once it's inside, it would need only 213. Should a piece be allowed to roll over?
+2. **A piece that blocks nothing is named among those that block each other.** In `200 x 400`, with
+   a door 80 wide in wall 3, 60 from the corner, A and B are each 100 × 60, at 0, 340 and 100, 340.
+   A Stool of 30 × 30 is at 0, 0. It says "Stool, A and B are stuck because they block each other",
+   though the Stool could go in first. Should only A and B be named?
+3. **A piece behind a wall "blocks" a door.** The room is `right 400, down 300, left 400, up 70,
+   right 150, up 5, left 150`, with a door 90 wide, hinged left, in wall 3, 20 from the corner. A
+   Desk of 120 × 60 is at 0, 165, facing up, on the far side of the partition. It says "Desk blocks
+   Door", though the door meets the partition and can never touch it. Should a swing stop at a wall?
+
+### What else was tried, on the built program
+- 1,500 drawn plans in six shapes of room, each printed twice more, mirrored, turned, with its walls
+  in another order, or in inches. What's reachable, cut off or blocked never changed. Moving day
+  differed in 13, as the 2 cm allowance permits. In the three where a piece was stuck alone one way
+  round and not the other, it was stuck once it was 1 cm larger. I didn't measure the other ten.
+- 833 boxes whose answer was worked out by formula, around a corner or from a hall through a door.
+  None with 2 cm to spare was called stuck, and none that's too long for its corner got in.
+- 60 plans with 40 random changes each. Undoing them all brought back the same file, accepting each
+  form untouched changed nothing, and `p` wrote just what `--print` does, even after comparing.
+- Feet and inches in the forms, pasting, long lists of problems and of arrangements, odd file names,
+  a missing folder, and Ctrl-Z followed by closing the terminal. No work was lost. A pasted name
+  with a tab in it is refused with the puzzling words "Give it a name."
