@@ -52,6 +52,17 @@ test "a change is saved if the terminal is closed" with scenarios {
   })
 }
 
+test "an arrangement that was just saved is in the file by the end of c, p or m" with scenarios {
+  (key, answer) = each(("c", "Walkable"), ("p", "ready to print"), ("m", "Moving day"))
+  with_bedroom(() => {
+    process = open_bedroom()
+    process.type_text("sBest\r{key}")
+    expect shows(process, answer)
+    process.signal(:kill)
+    expect file_has("room.json", "Best")
+  })
+}
+
 test "of two copies that change one file, the later is warned and hands its plan back"
     with scenarios {
   with_bedroom(() => {
