@@ -8,6 +8,8 @@ import terminal
 import extra/term_ui as ui
 import extra/tui { Style }
 import ./app { App }
+import ./comparison
+import ./moving_day
 import ./printout
 import ./storage { PlanFile }
 import ./view
@@ -55,13 +57,24 @@ fn print_on_request(edit app: App, source: cli.File) {
   }
 }
 
+// All that's done for a key or a timer is done here.
+fn run_pass(edit state: State, source: cli.File) {
+  // No timer fires while a key is being handled. So no key checks moving day, which can take
+  // minutes, until it has tried to save the plan.
+  claim before comparison.entries(_, _) { State.save called }
+  claim before App.open_moving_day(_) { State.save called }
+  claim never uses moving_day.check except [comparison.entries, App.open_moving_day]
+
+  view.show(edit state.app)
+  print_on_request(edit state.app, source)
+  autosave(edit state, source.path())
+}
+
 fn run_on_screen(edit state: State, source: cli.File) -> ui.Ending {
   options = ui.Options { uses_mouse: false, uses_alt: false }
   (ending, received) = terminal.full_screen(time_to_stop, screen => with ScreenIo = screen.io() {
     ui.run(edit state, options, (edit draft, edit provider) => with ui.View = edit provider {
-      view.show(edit draft.app)
-      print_on_request(edit draft.app, source)
-      autosave(edit draft, source.path())
+      run_pass(edit draft, source)
     })
   })
 

@@ -4,6 +4,7 @@ import extra/tui
 import server/scenarios {
   HostProcess, becomes_true, read_file, run_command, start_command, write_file,
 }
+import ./driver { Driver }
 import ./samples { bedroom, file_moved_by, my_room }
 
 fn with_bedroom(scene: fn()) {
@@ -60,6 +61,26 @@ test "an arrangement that was just saved is in the file by the end of c, p or m"
     expect shows(process, answer)
     process.signal(:kill)
     expect file_has("room.json", "Best")
+  })
+}
+
+test "the whole plan is in the file at any wait, and as soon as I'm told that it's saved"
+    with scenarios {
+  keys = if each(false, true) {
+    "+sBest\r"
+  } else {
+    "sBest\r{each("+", "o", " j")}{each("c", "p", "m", "cx", "cu", "cp")}"
+  }
+
+  var user = Driver(bedroom())
+  user.press(keys)
+  expected = storage.encode(user.plan())
+  with_bedroom(() => {
+    process = open_bedroom()
+    process.type_text(keys)
+    _ = tasks.sleep(save_interval / 10)
+    process.signal(:kill)
+    expect read_file("room.json") == expected
   })
 }
 
