@@ -22,6 +22,10 @@ pub data Moving { day: Frozen<MovingDay>, selected: Size = 0 }
 
 pub type Screen = arranging | help | form(Form) | comparing(Comparison) | moving(Moving)
 
+// What a key leaves for main to do. Each begins with saving the plan, since the last three can keep
+// the user waiting.
+pub type Request = save | compare | moving_day | print
+
 // Until the user has entered a room, the editor holds a placeholder that's never shown or saved.
 // `compared` has the answers of the last comparison, to speed up the next.
 pub data App {
@@ -29,6 +33,7 @@ pub data App {
   has_room: Bool,
   screen: Screen,
   compared: Frozen<List<Answer>> = Frozen.of([]),
+  request: Request? = none,
 }
 
 pub fn App.new(saved: Plan?) -> App {
@@ -52,15 +57,18 @@ pub fn App.edit_selected(edit self) {
   }
 }
 
-pub fn App.compare(edit self) {
+pub fn App.ask_for(edit self, request: Request) {
   @editor.put_back()
+  @request = request
+}
+
+pub fn App.compare(edit self) {
   entries = Frozen.of(comparison.entries(@editor.plan, @compared))
   @compared = Frozen.of(entries.map(entry => entry.answer()))
   @screen = :comparing(Comparison { entries, pinned: 0, selected: @editor.plan.saved.size })
 }
 
 pub fn App.open_moving_day(edit self) {
-  @editor.put_back()
   @screen = :moving(Moving { day: Frozen.of(moving_day.check(@editor.plan)) })
 }
 
@@ -87,7 +95,10 @@ pub fn App.accept(edit self, form: Form) {
         none => @editor.add(piece)
       }
     }
-    :arrangement(typed) => @editor.save_arrangement(read_title(typed))
+    :arrangement(typed) => {
+      @editor.save_arrangement(read_title(typed))
+      @ask_for(:save)
+    }
     :walker(typed) => @editor.set_walker(read_walker(typed, @editor.plan.unit))
   }
 

@@ -19,7 +19,18 @@ pub fn Driver.new(saved: Plan?, columns: Int = 80, rows: Int = 24) -> Driver {
 // Returns the text on the screen after these keys.
 pub fn Driver.press(edit self, keys: Str) -> ignorable Text {
   @session.send_keys(keys, uses_alt: false)
-  @session.render((edit provider) => with ui.View = edit provider { view.show(edit @app) }).text()
+  @session
+    .render((edit provider) => with ui.View = edit provider {
+      view.show(edit @app)
+
+      // This stands in for main, and writes no files.
+      match @app.request.take() {
+        some(:compare) => @app.compare()
+        some(:moving_day) => @app.open_moving_day()
+        some(:save | :print) | none => {}
+      }
+    })
+    .text()
 }
 
 pub fn Driver.plan(self) -> Plan { @app.editor.plan }

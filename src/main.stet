@@ -2,11 +2,12 @@
 //
 // Arranges furniture on a floor plan in the terminal. The plan is saved in FILE as it changes.
 import cli
+import cores
 import io
 import screen_io { ScreenIo }
 import terminal
 import extra/term_ui as ui
-import extra/tui { Style }
+import extra/tui { Run, Style }
 import ./app { App }
 import ./comparison
 import ./moving_day
@@ -27,33 +28,62 @@ const save_interval = 1s
 // How long the program has to finish after a signal such as SIGTERM.
 const time_to_stop = 5s
 
-type State { app: App, file: PlanFile, save_failure: Text? = none }
+const warning_style = Style { color: :red, reverse: true }
 
-fn State.save(edit self, path: Path) {
-  if @app.has_room { @file.save(path, @app.editor.plan) }
+type State { app: App, save_failure: Text? = none }
+
+// After a panic, State is put back as it was before that key. A save can't be taken back, so what's
+// known of the file is kept here.
+shared port KnownFile = FileSlot { get, set }
+
+type FileSlot { file: PlanFile }
+
+fn FileSlot.get(self) -> PlanFile { @file }
+fn FileSlot.set(edit self, take file: PlanFile) { @file = file }
+
+fn State.save(self, path: Path) {
+  if not @app.has_room { return }
+  var file = KnownFile.get()
+  file.save(path, @app.editor.plan) catch e {
+    KnownFile.set(file)
+    fail e
+  }
+
+  KnownFile.set(file)
 }
 
 // Work goes on after a save fails, under a warning that stays until one succeeds.
-fn autosave(edit state: State, path: Path) {
-  if ui.every("save", save_interval) {
-    state.save_failure = none
-    state.save(path) catch e { state.save_failure = "Not saved: {e}" }
-  }
+fn State.save_or_warn(edit self, path: Path) {
+  @save_failure = none
+  @save(path) catch e { @save_failure = "Not saved: {e}" }
+}
 
-  if state.save_failure is some(message) {
-    ui.text(message, style: Style { color: :red, reverse: true })
-  }
+// No frame is painted until a key has been handled, so this writes on the last row itself. Returns
+// none if a signal stops the work.
+fn State.wait_for<R: Copy + Owned>(self, work: pure fn() -> R) -> R? {
+  var runs: List<Run> = [Run { text: "Working… ", style: Style { color: :yellow, bold: true } }]
+  if @save_failure is some(text) { runs.push(Run { text, style: warning_style }) }
+  (_, rows) = ScreenIo.size()
+  _ = ScreenIo.draw("\x1b[{rows};1H\x1b[2K{tui.format_runs(runs, ScreenIo.palette())}")
+  ui.repaint()
+  cores.compute(work)
+}
+
+fn State.wait_for_app(edit self, work: pure fn(edit App)) {
+  @app = @wait_for(() => {
+    var changed = @app
+    work(edit changed)
+    changed
+  }) else return
 }
 
 // The printout goes in the working folder, and is named after the plan.
-fn print_on_request(edit app: App, source: cli.File) {
-  if app.screen is :arranging | :comparing(_) and ui.is_pressed(:char('p')) {
-    name = "{source.text().cut_last('/').1 else source.text()}.txt"
-    app.editor.put_back()
-    app.editor.notice = "Wrote {name}, ready to print."
-    storage.save_printout("./{name}", app.editor.plan) catch e {
-      app.editor.notice = "Can't write the printout: {e}"
-    }
+fn State.print(edit self, source: cli.File) {
+  name = "{source.text().cut_last('/').1 else source.text()}.txt"
+  pages = @wait_for(() => printout.pages(@app.editor.plan)) else return
+  @app.editor.notice = "Wrote {name}, ready to print."
+  storage.save_printout("./{name}", pages) catch e {
+    @app.editor.notice = "Can't write the printout: {e}"
   }
 }
 
@@ -66,8 +96,18 @@ fn run_pass(edit state: State, source: cli.File) {
   claim never uses moving_day.check except [comparison.entries, App.open_moving_day]
 
   view.show(edit state.app)
-  print_on_request(edit state.app, source)
-  autosave(edit state, source.path())
+  if state.app.request.take() is some(request) {
+    state.save_or_warn(source.path())
+    match request {
+      :save => {}
+      :compare => state.wait_for_app(app => app.compare())
+      :moving_day => state.wait_for_app(app => app.open_moving_day())
+      :print => state.print(source)
+    }
+  }
+
+  if ui.every("save", save_interval) { state.save_or_warn(source.path()) }
+  if state.save_failure is some(message) { ui.text(message, style: warning_style) }
 }
 
 fn run_on_screen(edit state: State, source: cli.File) -> ui.Ending {
@@ -83,8 +123,8 @@ fn run_on_screen(edit state: State, source: cli.File) -> ui.Ending {
   ending
 }
 
-fn arrange(take file: PlanFile, source: cli.File) -> u8 {
-  var state = State { app: App(file.saved), file }
+fn arrange(source: cli.File) -> u8 {
+  var state = State { app: App(KnownFile.get().saved) }
   code: u8 = match run_on_screen(edit state, source) {
     :quit => 0
     :interrupted => 130  // as a shell reports Ctrl-C
@@ -104,7 +144,9 @@ fn main() -> u8 {
   options = cli.read<Options>("sofa") catch e { return cli.report(e) }
   path = options.file.path()
   file = PlanFile.open(path) catch e { return io.report(1, "sofa: can't read the plan: {e}") }
-  if not options.print { return arrange(file, options.file) }
+  if not options.print {
+    with KnownFile = FileSlot { file } { return arrange(options.file) }
+  }
 
   plan = file.saved else return io.report(1, "sofa: {io.error(path, :missing)}")
   io.write_stdout(printout.pages(plan)) catch e { return io.report(1, "sofa: can't print: {e}") }

@@ -84,6 +84,21 @@ test "the whole plan is in the file at any wait, and as soon as I'm told that it
   })
 }
 
+test "a wait is announced, with any warning, and the keys that were typed during it still count"
+    with scenarios {
+  (key, is_overwritten) = (each("c", "p", "m"), each(false, true))
+  with_bedroom(() => {
+    process = open_bedroom()
+    if is_overwritten { write_file("room.json", "milk") }
+    process.type_text("{key}{if key == "p" { "" } else { "q" }}+")
+    expect shows(process, "65 cm") and not shows(process, "Working")
+    output = process.terminal_output()
+    said = output.cut_text("Working…").1 else panic("it didn't say so")
+    expect said.first_bytes(40).contains("Not saved") == is_overwritten
+    expect shows(process, "Not saved") == is_overwritten
+  })
+}
+
 test "of two copies that change one file, the later is warned and hands its plan back"
     with scenarios {
   with_bedroom(() => {

@@ -53,8 +53,8 @@ pub fn PlanFile.save(edit self, path: Path, plan: Plan) {
 }
 
 // This replaces an earlier printout, but no other file.
-pub fn save_printout(path: Path, plan: Plan) {
-  bytes = printout.pages(plan).into_bytes()
+pub fn save_printout(path: Path, take pages: Text) {
+  bytes = pages.into_bytes()
   io.update(path, wait: 1s, contents => {
     if contents is some(found) and not found.starts_with(printout.heading) {
       fail io.error(path, :exists)

@@ -188,8 +188,9 @@ fn other_keys(edit app: App) {
   if ui.is_pressed(:char('e')) { app.edit_selected() }
   if ui.is_pressed(:char('x')) { app.editor.delete_selected() }
   if ui.is_pressed(:char('s')) { app.open(:arrangement("")) }
-  if ui.is_pressed(:char('c')) { app.compare() }
-  if ui.is_pressed(:char('m')) { app.open_moving_day() }
+  if ui.is_pressed(:char('c')) { app.ask_for(:compare) }
+  if ui.is_pressed(:char('m')) { app.ask_for(:moving_day) }
+  if ui.is_pressed(:char('p')) { app.ask_for(:print) }
   if ui.is_pressed(:char('?')) { app.screen = :help }
   if ui.is_pressed(:char('q')) { ui.quit() }
 }

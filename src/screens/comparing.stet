@@ -38,12 +38,13 @@ pub fn show(edit app: App, take state: Comparison) {
 
   if saved is some(index) and ui.is_pressed(:char('x')) {
     app.editor.delete_arrangement(index)
-    app.compare()
+    app.ask_for(:compare)
   }
 
+  if ui.is_pressed(:char('p')) { app.ask_for(:print) }
   if ui.is_pressed(:char('u')) {
     app.editor.undo()
-    app.compare()
+    app.ask_for(:compare)
   }
 }
 
