@@ -2,7 +2,8 @@ import ./furniture { Piece, Placement }
 import ./geometry { Length }
 import ./room { Door }
 import ./samples {
-  at, box, corridor, empty_room, entrance, furnished, jammed_room, marked, sofa_room, study,
+  at, bookcase_room, box, corridor, empty_room, entrance, furnished, jammed_room, marked, sofa_room,
+  study,
 }
 
 // The order, then each piece that's stuck, and then those that block each other.
@@ -35,6 +36,23 @@ test "from a narrow hall, a sofa goes in on end if the door and the ceiling allo
     (60, 199, "Sofa: hall"),
   )
   expect outcome(sofa_room(ceiling: ceiling, door_height: door_height, hall: 100)) == expected
+}
+
+test "a bookcase is rolled onto its back if the ceiling is too low to tip it from its end" {
+  expect outcome(bookcase_room(each(213, 240, 241))) == "Bookcase on end, then on its back"
+  expect outcome(bookcase_room(242)) == "Bookcase on end"
+  expect outcome(bookcase_room(212)) == "Bookcase: ceiling"
+}
+
+test "a wardrobe that's just taller than the door is rolled too" {
+  var plan = bookcase_room()
+  plan.replace_piece(0, Piece { ..box("Wardrobe", 150, 58), height: 201 })
+  expect outcome(plan) == "Wardrobe on end, then on its back"
+}
+
+test "an exact fit is enough for rolling" {
+  expect outcome(bookcase_room(240, "150 x 400", 35)) == "Bookcase on end, then on its back"
+  expect outcome(bookcase_room(240, "149 x 400", 35)) == "Bookcase: ceiling"
 }
 
 test "a bench swings through the doorway at a slant" {
