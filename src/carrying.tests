@@ -130,6 +130,26 @@ fn World.lying_places(self, piece: Piece, posture: Posture, upright: Held) -> Li
   })
 }
 
+// Where the piece may have stood on end, if it was rolled onto its back here.
+fn World.places_on_end(self, piece: Piece, on_back: Held) -> List<Held> {
+  (width, depth) = (F64(piece.width), F64(piece.depth))
+  if (width * width + depth * depth).sqrt() > F64(@plan.ceiling else 10_000) { return [] }
+
+  [-0.5, 0.5].filter_map(half => {
+    Held { x, y, angle, .. } = on_back
+    (dx, dy) = (half * angle.cos().round(), half * angle.sin().round())
+    floor = Held {
+      ..on_back,
+      x: x + dx * depth,
+      y: y + dy * depth,
+      width: piece.width + piece.depth,
+    }
+
+    if not @allows(floor) or floor.meets(@gap) or not @is_indoors(floor.x, floor.y) { return none }
+    held(piece, :on_end, x + dx * (width + depth), y + dy * (width + depth), pi / 2.0 - angle)
+  })
+}
+
 fn at_home(plan: Plan, index: Size) -> Held {
   place = plan.layout[index] else panic("it's in the room")
   middle = plan.pieces[index].footprint(place).middle()
@@ -137,13 +157,10 @@ fn at_home(plan: Plan, index: Size) -> Held {
   held(plan.pieces[index], :upright, F64(middle.x) / 2.0, F64(middle.y) / 2.0, angle)
 }
 
-// Whether there's a way of just square slides, tipping, and turns on the spot with room to spare.
-fn has_plain_way(
-  plan: Plan,
-  index: Size,
-  others: [Size],
-  postures: [Posture] = Posture.all,
-) -> Bool {
+// Whether there's a way of just square slides, rolling, tipping, and turns on the spot with room to
+// spare. It tries the first few of these ways: upright, on its back, on end, and rolled.
+fn has_plain_way(plan: Plan, index: Size, others: [Size], ways: Size = 4) -> Bool {
+  if ways == 0 { return false }
   world = World(plan, others.filter(other => other != index))
   var seen = Set<Text>(), waiting: List<(Held, Posture)> = [(at_home(plan, index), :upright)]
   while waiting.pop() is some((now, posture)) {
@@ -164,7 +181,11 @@ fn has_plain_way(
       waiting.push((Held { ..now, angle: pi / 2.0 - now.angle }, posture))
     }
 
-    for other in postures.filter(_ => posture is :upright) {
+    if posture is :on_back and ways == 4 {
+      for on_end in world.places_on_end(plan.pieces[index], now) { waiting.push((on_end, :on_end)) }
+    }
+
+    for other in Posture.all[..min(ways, 3)].filter(_ => posture is :upright) {
       for lying in world.lying_places(plan.pieces[index], other, now) {
         waiting.push((lying, other))
       }
@@ -226,6 +247,23 @@ fn drawn_move(seed: u64) -> Plan {
   plan
 }
 
+// Pieces that are taller than the door, and mostly too wide to be tipped up from an end.
+fn tall_move(seed: u64) -> Plan {
+  var rng = random.new(seed +% 3)
+  room = drawn_plan(seed).room
+  door = Door { ..room.doors[0], height: rng.between(6, 8), hall: perhaps(edit rng, 6, 14) }
+  var plan = Plan(:centimeters, Room.of(room.outline, [door]), rng.between(9, 10))
+  for index in 0..4 {
+    piece = box("Piece {index}", rng.between(4, 8), rng.between(1, 4))
+    plan.add_piece(Piece { ..piece, height: rng.between(8, 9) })
+    for _ in 0..3 {
+      plan.place(index, at(rng.below(22), rng.below(18), Direction.all[rng.below(4)])) catch _ {}
+    }
+  }
+
+  plan
+}
+
 fn schedule_of(plan: Plan) -> Schedule {
   :checked(schedule) = moving_day.check(plan) else panic("a small plan is always checked")
   schedule
@@ -234,7 +272,7 @@ fn schedule_of(plan: Plan) -> Schedule {
 test "following the list takes no piece through a wall, the ceiling or an earlier piece" (
   seed: u64,
 ) {
-  plan = drawn_move(seed)
+  plan = each(drawn_move(seed), tall_move(seed))
   steps = schedule_of(plan).steps
   for i, step in steps {
     if step.method is :whole(route) { replay(plan, step.piece, pieces_of(steps[..i]), route) }
@@ -245,7 +283,7 @@ test "no plain way is missed in choosing the order, how each is carried, or why 
   seed: u64,
 ) {
   // Drawn pieces hardly ever block each other.
-  plan = if seed == 0 { jammed_room() } else { drawn_move(seed) }
+  plan = if seed == 0 { jammed_room() } else { each(drawn_move(seed), tall_move(seed)) }
   Schedule { steps, stuck, deadlocked } = schedule_of(plan)
   expect (pieces_of(steps) + stuck.map(each => each.0) + deadlocked).sorted()
     == List.filled_by(plan.pieces.size, i => i).filter(i => plan.layout[i] is not none)
@@ -253,8 +291,7 @@ test "no plain way is missed in choosing the order, how each is carried, or why 
   for piece in deadlocked { expect not has_plain_way(plan, piece, deadlocked) }
   for i, step in steps {
     :whole(route) = step.method else continue
-    easier = Posture.all[..Int(route.posture)]
-    expect easier.is_empty() or not has_plain_way(plan, step.piece, pieces_of(steps[..i]), easier)
+    expect not has_plain_way(plan, step.piece, pieces_of(steps[..i]), ways: Int(route.posture))
     rest = pieces_of(steps[..i + 1].filter(each => each.method is :whole(_))) + deadlocked
     expect not rest.any(later => later > step.piece and has_plain_way(plan, later, rest))
   }
@@ -312,7 +349,7 @@ test "marks leave no more stuck, do no harm, and give way only where they have t
   unmarked = if seed == 0 {
     jammed_room()
   } else if seed % 2 == 0 {
-    drawn_move(seed)
+    each(drawn_move(seed), tall_move(seed))
   } else {
     crowded_move(seed)
   }
@@ -334,8 +371,7 @@ test "marks leave no more stuck, do no harm, and give way only where they have t
     expect (step.method is :in_parts) == (piece.comes_apart and not piece.is_rug)
     if step.method is :whole(route) {
       replay(plan, step.piece, order[..i], route)
-      easier = Posture.all[..Int(route.posture)]
-      expect easier.is_empty() or not has_plain_way(plan, step.piece, order[..i], easier)
+      expect not has_plain_way(plan, step.piece, order[..i], ways: Int(route.posture))
     }
 
     // A piece that was wanted later than this one is earlier only if it can't get in after it.
