@@ -222,6 +222,11 @@ fn replay(plan: Plan, index: Size, already_in: [Size], route: Route) {
   expect end == at_home(plan, index)
   if route.posture is :upright {
     expect world.is_in_hall(stood)
+  } else if route.posture is :rolled {
+    (start, on_end) = world.follow(piece, :on_end, route.lying)
+    (rolled, lay) = world.follow(piece, :on_back, route.rolled)
+    expect world.is_in_hall(start) and world.places_on_end(piece, rolled).has(on_end)
+    expect world.lying_places(piece, :on_back, stood).has(lay)
   } else {
     (start, lay) = world.follow(piece, route.posture, route.lying)
     expect world.is_in_hall(start) and world.lying_places(piece, route.posture, stood).has(lay)

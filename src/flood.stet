@@ -97,14 +97,12 @@ pub data Stop { node: Size, x: Int }
 
 pub type Flood {
   pub readonly area: Rect,
-  // Where the piece is in the hall, if it can get there.
-  pub readonly exit: Stop? = none,
   pub readonly base: Base,
   facing: Direction,
   // A spot that's straight out from the doorway.
   goal: Spot,
   barriers: List<Barrier>,
-  seeds: List<Lane>,
+  seeds: List<Lane> = [],
   layers: List<Layer?>,
   row_count: Int = 0,
   nodes: List<Node> = [],
@@ -114,32 +112,31 @@ pub type Flood {
   slanted: Heap<(Int, Size)> = Heap(),
 }
 
-// Square slides are tried first, so that a piece isn't turned unless it has to be.
-pub fn Flood.new(course: Course, load: Load, seeds: [Lane], edit effort: Effort) -> Flood {
+pub fn Flood.new(course: Course, load: Load) -> Flood {
   base = load.base
   margin = (base.width + base.depth) / 2 + 3
   area = in_half_ticks(course.outline.bounds().joined(course.doorway.edge.grown(margin, margin)))
-  var flood = Flood {
+  Flood {
     area,
     base,
     facing: course.doorway.facing,
     goal: course.doorway.edge.beside(course.doorway.facing.turned(2), 2 * margin).middle(),
     barriers: course.barriers(load.height),
-    seeds,
     layers: List.filled(2 * base.steps_per_quarter(), none),
   }
-
-  for i, seed in seeds {
-    angle = if seed.heading == across { 0 } else { base.steps_per_quarter() }
-    flood.enter(Node { angle, y: seed.y, span: seed.span, source: :seed(u32(i)) }, edit effort)
-  }
-
-  flood.exit = flood.spread(course, edit effort)
-  flood
 }
 
-fn Flood.spread(edit self, course: Course, edit effort: Effort) -> Stop? {
-  var squares_done = 0
+// Returns where the piece is in the hall, if it can get there. If it can't, this may be called
+// again with more seeds, and searches only what's new. Square slides are tried first, so that a
+// piece isn't turned unless it has to be.
+pub fn Flood.spread(edit self, course: Course, seeds: [Lane], edit effort: Effort) -> Stop? {
+  var squares_done = @square.size
+  for seed in seeds {
+    angle = if seed.heading == across { 0 } else { @base.steps_per_quarter() }
+    @enter(Node { angle, y: seed.y, span: seed.span, source: :seed(u32(@seeds.size)) }, edit effort)
+    @seeds.push(seed)
+  }
+
   loop {
     index = @square.get(squares_done) else (try @slanted.pop((a, b) => a < b)).1
     if squares_done < @square.size { squares_done += 1 }

@@ -11,8 +11,9 @@ fn gets_in(plan: Plan) -> Bool {
   Pose { center, heading } = final_pose(piece, place)
   seed = Lane { heading, y: center.y, span: Span { start: center.x, end: center.x + 1 } }
   var effort = Effort { left: Int.max_value() }
-  flood = Flood(course, standing(piece), [seed], edit effort)
-  upright = flood.path_from(flood.exit else return false).0
+  var flood = Flood(course, standing(piece))
+  exit = flood.spread(course, [seed], edit effort) else return false
+  upright = flood.path_from(exit).0
   expect Route { posture: :upright, lying: [], upright }.is_safe(course, piece, place)
   true
 }

@@ -34,6 +34,11 @@ pub fn Heading.after(steps: Size, per_quarter: Size) -> Heading {
 
 pub fn Heading.is_square(self) -> Bool { @dx == 0 or @dy == 0 }
 
+// The other of the two square headings.
+pub fn Heading.crossed(self) -> Heading {
+  if @dy == 0 { down } else { across }
+}
+
 // These are distances in the heading's own frame, times its length.
 spec fn Heading.along(self, x: Int, y: Int) -> Int { x * @dx + y * @dy }
 spec fn Heading.aside(self, x: Int, y: Int) -> Int { y * @dx - x * @dy }

@@ -2,7 +2,7 @@
 import ./course { Course, fits_under, in_half_ticks }
 import ./furniture { Piece, Placement }
 import ./geometry { Length, Rect, Spot }
-import ./pose { Barrier, Base, Pose, across, down }
+import ./pose { Barrier, Base, Heading, Pose, across, down }
 import ./room { Door }
 
 // Each is used only if those above it fail.
@@ -10,18 +10,19 @@ pub table Posture | title: Str {
   upright         | "upright"
   on_back         | "on its back"
   on_end          | "on end"
+  rolled          | "on end, then on its back"
 }
 
 // A piece as it's held.
 pub data Load { base: Base, height: Length? }
 
-// A piece with no height is only carried upright.
+// This is how it comes in. A piece with no height is only carried upright.
 pub fn Posture.load(self, piece: Piece) -> Load? {
   Piece { width, depth, height, .. } = piece
   match self {
     :upright => standing(piece)
     :on_back => Load { base: Base { width, depth: try height }, height: depth }
-    :on_end => Load { base: Base { width: try height, depth }, height: width }
+    :on_end | :rolled => Load { base: Base { width: try height, depth }, height: width }
   }
 }
 
@@ -38,12 +39,24 @@ pub fn Posture.floor_to_tip(self, piece: Piece, ceiling: Length?) -> Base? {
   (width, depth, height) = (piece.width, piece.depth, try piece.height)
   (floor, side) = match self {
     :upright => return none
-    :on_back => (Base { width, depth: height + depth }, depth)
+    :on_back | :rolled => (Base { width, depth: height + depth }, depth)
     :on_end => (Base { width: height + width, depth }, width)
   }
 
-  if ceiling is some(limit) and limit * limit < height * height + side * side { return none }
-  floor
+  if is_high_enough(ceiling, height, side) { floor } else { none }
+}
+
+// The floor that it takes to roll the piece from its end, headed as the piece is once it's on its
+// back. It's none if the ceiling is too low for that.
+pub fn floor_to_roll(piece: Piece, ceiling: Length?) -> Base? {
+  floor = Base { width: piece.width + piece.depth, depth: try piece.height }
+  if is_high_enough(ceiling, piece.width, piece.depth) { floor } else { none }
+}
+
+// Whether there's room for the diagonal of two sides.
+fn is_high_enough(ceiling: Length?, a: Length, b: Length) -> Bool {
+  limit = ceiling else return true
+  a * a + b * b <= limit * limit
 }
 
 pub fn final_pose(piece: Piece, place: Placement) -> Pose {
@@ -52,12 +65,25 @@ pub fn final_pose(piece: Piece, place: Placement) -> Pose {
 }
 
 // A piece goes through the poses of `lying`, if it has any, is tipped, and goes through `upright`.
-pub data Route { posture: Posture, lying: List<Pose>, upright: List<Pose> }
+// One that's rolled goes through `rolled`, on its back, just before it's tipped.
+pub data Route { posture: Posture, lying: List<Pose>, rolled: List<Pose> = [], upright: List<Pose> }
+
+// How the piece is held just before it's tipped, and where.
+fn Route.before_tipping(self) -> (Posture, Pose)? {
+  if @posture is :rolled { (:on_back, try @rolled.last()) } else { (@posture, try @lying.last()) }
+}
 
 // This is in half ticks.
 pub fn Route.tipping_floor(self, piece: Piece) -> Rect? {
-  before = (try @posture.load(piece)).base.bounds(try @lying.last())
+  (posture, pose) = try @before_tipping()
+  before = (try posture.load(piece)).base.bounds(pose)
   before.joined(standing(piece).base.bounds(try @upright.first()))
+}
+
+// This is in half ticks.
+pub fn Route.rolling_floor(self, piece: Piece) -> Rect? {
+  before = (try Posture.on_end.load(piece)).base.bounds(try @lying.last())
+  before.joined((try Posture.on_back.load(piece)).base.bounds(try @rolled.first()))
 }
 
 spec fn stays_clear(path: [Pose], base: Base, barrier: Barrier) -> Bool {
@@ -71,20 +97,27 @@ pub spec fn Route.stays_clear_of(self, piece: Piece, barrier: Barrier) -> Bool {
     :upright => @lying.is_empty()
     :on_back => height is some(tall) and stays_clear(@lying, Base { width, depth: tall }, barrier)
     :on_end => height is some(tall) and stays_clear(@lying, Base { width: tall, depth }, barrier)
+    :rolled => height is some(tall)
+      and stays_clear(@lying, Base { width: tall, depth }, barrier)
+      and stays_clear(@rolled, Base { width, depth: tall }, barrier)
   }
 }
 
-// Whether the piece is low enough as it's carried in, and for all of the tipping.
+// Whether the piece is low enough as it's carried in, and for all of the rolling and tipping.
 pub spec fn Route.has_headroom(self, piece: Piece, door: Length?, ceiling: Length?) -> Bool {
   height = piece.height else return @posture is :upright
   (carried, other_side) = match @posture {
     :upright => (height, 0)
     :on_back => (piece.depth, Int(height))
     :on_end => (piece.width, Int(height))
+    :rolled => (piece.width, Int(piece.depth))
   }
 
   (if door is some(limit) { carried <= limit })
-    and if ceiling is some(limit) { carried * carried + other_side * other_side <= limit * limit }
+    and (if ceiling is some(limit) { carried * carried + other_side * other_side <= limit * limit })
+    and if @posture is :rolled and ceiling is some(limit) {
+      piece.depth * piece.depth + height * height <= limit * limit
+    }
 }
 
 fn is_open(path: [Pose], base: Base, barriers: [Barrier]) -> Bool {
@@ -101,18 +134,31 @@ fn is_open(path: [Pose], base: Base, barriers: [Barrier]) -> Bool {
 }
 
 fn Route.can_tip(self, course: Course, piece: Piece) -> Bool {
-  (some(before), some(after)) = (@lying.last(), @upright.first()) else return false
+  (some((_, before)), some(after)) = (@before_tipping(), @upright.first()) else return false
   needed = @posture.floor_to_tip(piece, course.ceiling) else return false
   floor = @tipping_floor(piece) else return false
-  center = Spot { x: (floor.left + floor.right) / 2, y: (floor.top + floor.bottom) / 2 }
+  before.heading == after.heading and is_clear_floor(course, floor, needed, after.heading)
+}
 
-  // Together, the footprints are this size only if they're edge to edge.
-  before.heading == after.heading
-    and after.heading.is_square()
-    and floor.width() == 2 * needed.reach(after.heading, 1, 0)
-    and floor.height() == 2 * needed.reach(after.heading, 0, 1)
+// On end, a piece's heading runs along its height. On its back, it runs along its width.
+fn Route.can_roll(self, course: Course, piece: Piece) -> Bool {
+  (some(before), some(after)) = (@lying.last(), @rolled.first()) else return false
+  needed = floor_to_roll(piece, course.ceiling) else return false
+  floor = @rolling_floor(piece) else return false
+  on_back = Posture.on_back.load(piece) else return false
+  before.heading == after.heading.crossed()
+    and is_clear_floor(course, floor, needed, after.heading)
+    and is_open(@rolled, on_back.base, course.barriers(on_back.height))
+}
+
+// `floor` is around two footprints. It's the size that's needed only if they're edge to edge.
+fn is_clear_floor(course: Course, floor: Rect, needed: Base, heading: Heading) -> Bool {
+  center = Spot { x: (floor.left + floor.right) / 2, y: (floor.top + floor.bottom) / 2 }
+  heading.is_square()
+    and floor.width() == 2 * needed.reach(heading, 1, 0)
+    and floor.height() == 2 * needed.reach(heading, 0, 1)
     and course.outline.contains(center)
-    and is_open([Pose { ..after, center }], needed, course.with_door_shut())
+    and is_open([Pose { center, heading }], needed, course.with_door_shut())
 }
 
 // Whether the route takes the piece from the hall to this place, by every rule of carrying.
@@ -130,6 +176,7 @@ pub fn Route.is_safe(self, course: Course, piece: Piece, place: Placement) -> Bo
     and fits_under(load.height, course.ceiling)
     and course.is_in_hall(load.base, start)
     and is_open(@lying, load.base, course.barriers(load.height))
+    and (if @posture is :rolled { @can_roll(course, piece) } else { @rolled.is_empty() })
     and (if @posture is :upright { @lying.is_empty() } else { @can_tip(course, piece) })
     and is_open(@upright, standing(piece).base, course.barriers(piece.height))
     and @upright.last() == final_pose(piece, place)

@@ -1,10 +1,10 @@
 import ./geometry { Spot }
 import ./plan { Plan }
-import ./samples { at, box, furnished, sofa_room }
+import ./samples { at, bookcase_room, box, furnished, sofa_room }
 
 // These centers are in ticks.
-fn path(centers: [(Int, Int)]) -> List<Pose> {
-  centers.map(((x, y)) => Pose { center: Spot { x: 2 * x, y: 2 * y }, heading: across })
+fn path(centers: [(Int, Int)], heading: Heading = across) -> List<Pose> {
+  centers.map(((x, y)) => Pose { center: Spot { x: 2 * x, y: 2 * y }, heading })
 }
 
 // The sofa comes up from the hall, and is tipped to the left.
@@ -60,6 +60,58 @@ test "a route can't start inside, end elsewhere, go through a wall or jump as it
       Route { ..good, upright: [] },
       Route { ..good, posture: :upright },
       Route { ..good, lying: path([(200, 345), (200, 45)]), upright: path([(200, 45)]) },
+    )
+  )
+}
+
+// The bookcase comes up from the hall, is rolled to the left, and is tipped up against the top
+// wall.
+fn rolled() -> Route {
+  Route {
+    posture: :rolled,
+    lying: path([(200, 405), (200, 150)], down),
+    rolled: path([(125, 150), (60, 150), (60, 135)]),
+    upright: path([(60, 15)]),
+  }
+}
+
+fn brings_bookcase(route: Route, plan: Plan = bookcase_room()) -> Bool {
+  route.is_safe(Course(plan, [1]), plan.pieces[0], at(0, 0))
+}
+
+test "a piece is rolled on the floor of its two footprints, which may touch things" {
+  plan = furnished(bookcase_room(213), [(box("Lamp", 5, 5), at(215, 100))])
+  expect brings_bookcase(rolled(), plan) and not brings_bookcase(rolled(), bookcase_room(212))
+  expect rolled().rolling_floor(plan.pieces[0])
+    == in_half_ticks(Rect { left: 65, top: 45, right: 215, bottom: 255 })
+}
+
+test "the ceiling has to be as high as the diagonal that a piece is rolled through" {
+  piece = Piece { name: "Chest", width: 120, depth: 50, height: 40 }
+  expect floor_to_roll(piece, 130) == Base { width: 170, depth: 40 }
+  expect floor_to_roll(piece, 129) is none
+}
+
+test "an earlier piece may be in the way before the rolling, at it, or after it" {
+  lamp = each(at(214, 280), at(214, 41), at(0, 254))
+  expect not brings_bookcase(rolled(), furnished(bookcase_room(), [(box("Lamp", 5, 5), lamp)]))
+}
+
+test "a piece can't jump as it's rolled, be rolled in the doorway, or skip the rolling" {
+  good = rolled()
+  expect not brings_bookcase(
+    each(
+      Route { ..good, rolled: path([(124, 150), (60, 150), (60, 135)]) },
+      Route { ..good, rolled: path([(126, 150), (60, 150), (60, 135)]) },
+      Route { ..good, rolled: path([(125, 151), (60, 151), (60, 135)]) },
+      Route { ..good, rolled: path([(125, 150), (60, 150), (60, 136)]) },
+      Route {
+        ..good,
+        lying: path([(200, 405), (200, 196)], down),
+        rolled: path([(125, 196), (125, 135), (60, 135)]),
+      },
+      Route { ..good, rolled: [] },
+      Route { ..good, posture: :on_end },
     )
   )
 }

@@ -3,7 +3,7 @@ import ./course { Course, fits_under }
 import ./flood { Clearance, Effort, Flood, Lane, Stop }
 import ./furniture { Piece, Placement }
 import ./pose { Base, Pose, across, down }
-import ./route { Load, Posture, Route, final_pose, standing }
+import ./route { Posture, Route, final_pose, floor_to_roll, standing }
 import ./shape { Span }
 
 // Whether the door and the ceiling let the piece be carried like this, and then stood up.
@@ -12,6 +12,7 @@ fn is_allowed(posture: Posture, course: Course, piece: Piece) -> Bool {
   load.fits_through(course.door)
     and fits_under(load.height, course.ceiling)
     and (posture is :upright or posture.floor_to_tip(piece, course.ceiling) is not none)
+    and (posture is not :rolled or floor_to_roll(piece, course.ceiling) is not none)
 }
 
 pub fn find_route(course: Course, piece: Piece, place: Placement, edit effort: Effort) -> Route? {
@@ -20,44 +21,97 @@ pub fn find_route(course: Course, piece: Piece, place: Placement, edit effort: E
 
   Pose { center, heading } = final_pose(piece, place)
   home = Lane { heading, y: center.y, span: Span { start: center.x, end: center.x + 1 } }
-  upright = Flood(course, standing(piece), [home], edit effort)
-  if upright.exit is some(exit) {
+  var upright = Flood(course, standing(piece))
+  if upright.spread(course, [home], edit effort) is some(exit) {
     return Route { posture: :upright, lying: [], upright: upright.path_from(exit).0 }
   }
 
-  for posture in postures {
-    (some(load), some(floor)) =
-      (posture.load(piece), posture.floor_to_tip(piece, course.ceiling)) else continue
-    tips = find_tips(course, upright, load, floor, edit effort)
-    tipped = Flood(course, load, tips.map(tip => tip.lying), edit effort)
-    (lying, chosen) = tipped.path_from(tipped.exit else continue)
-    stop = Stop { node: tips[chosen].node, x: lying[lying.size - 1].center.x - tips[chosen].dx }
-    return Route { posture, lying, upright: upright.path_from(stop).0 }
+  var on_back = try Leg(course, piece, :on_back), on_end = try Leg(course, piece, :on_end)
+  if postures.has(:on_back)
+      and on_back.tip_into(upright, course, piece, edit effort) is some(exit) {
+    (lying, stood) = on_back.path_from(exit)
+    return Route { posture: :on_back, lying, upright: upright.path_from(stood).0 }
   }
 
-  none
+  if postures.has(:on_end) and on_end.tip_into(upright, course, piece, edit effort) is some(exit) {
+    (lying, stood) = on_end.path_from(exit)
+    return Route { posture: :on_end, lying, upright: upright.path_from(stood).0 }
+  }
+
+  if not postures.has(:rolled) { return none }
+
+  // A piece that can't pass the door on its back may still lie that way inside.
+  if not postures.has(:on_back) { _ = on_back.tip_into(upright, course, piece, edit effort) }
+  (lying, laid) = on_end.path_from(try on_end.roll_into(on_back.flood, course, piece, edit effort))
+  (rolled, stood) = on_back.path_from(laid)
+  Route { posture: :rolled, lying, rolled, upright: upright.path_from(stood).0 }
 }
 
-// Where a piece can lie, to be tipped up into a node of the upright flood, `dx` to the left.
+// Where a piece can lie, to be tipped or rolled into a node of the next flood, `dx` to the left.
 data Tip { lying: Lane, node: Size, dx: Int }
+
+// The search for a piece that's on its back or on end. Each of the flood's seeds is one of `tips`.
+type Leg { posture: Posture, flood: Flood, tips: List<Tip> = [] }
+
+fn Leg.new(course: Course, piece: Piece, posture: Posture) -> Leg? {
+  Leg { posture, flood: Flood(course, try posture.load(piece)) }
+}
+
+fn Leg.tip_into(
+  edit self,
+  upright: Flood,
+  course: Course,
+  piece: Piece,
+  edit effort: Effort,
+) -> Stop? {
+  floor = try @posture.floor_to_tip(piece, course.ceiling)
+  @spread(course, find_tips(course, upright, @flood.base, floor, edit effort), edit effort)
+}
+
+fn Leg.roll_into(
+  edit self,
+  on_back: Flood,
+  course: Course,
+  piece: Piece,
+  edit effort: Effort,
+) -> Stop? {
+  floor = try floor_to_roll(piece, course.ceiling)
+
+  // The two footprints are headed across each other.
+  footprint = Base { width: @flood.base.depth, depth: @flood.base.width }
+  var rolls = find_tips(course, on_back, footprint, floor, edit effort)
+  for edit roll in rolls { roll.lying.heading = roll.lying.heading.crossed() }
+  @spread(course, rolls, edit effort)
+}
+
+fn Leg.spread(edit self, course: Course, tips: [Tip], edit effort: Effort) -> Stop? {
+  @tips.extend(tips)
+  @flood.spread(course, tips.map(tip => tip.lying), edit effort)
+}
+
+// The poses from a stop to where the piece is tipped or rolled, and its stop in the next flood.
+fn Leg.path_from(self, stop: Stop) -> (List<Pose>, Stop) {
+  (path, chosen) = @flood.path_from(stop)
+  (path, Stop { node: @tips[chosen].node, x: path[path.size - 1].center.x - @tips[chosen].dx })
+}
 
 fn moved(span: Span, dx: Int) -> Span { Span { start: span.start + dx, end: span.end + dx } }
 
 fn find_tips(
   course: Course,
-  upright: Flood,
-  load: Load,
+  next: Flood,
+  lying: Base,
   floor: Base,
   edit effort: Effort,
 ) -> List<Tip> {
-  lanes = upright.lanes()
+  lanes = next.lanes()
   var tips = List<Tip>()
   for heading in [across, down] {
-    clearance = Clearance(floor, heading, course.with_door_shut(), upright.area)
+    clearance = Clearance(floor, heading, course.with_door_shut(), next.area)
 
     // The two footprints are at opposite ends of the floor.
-    (floor_dx, floor_dy) = floor.margin_around(upright.base, heading)
-    (lying_dx, lying_dy) = floor.margin_around(load.base, heading)
+    (floor_dx, floor_dy) = floor.margin_around(next.base, heading)
+    (lying_dx, lying_dy) = floor.margin_around(lying, heading)
     for (node, lane) in lanes.filter(each => each.1.heading == heading) {
       for way in [-1, 1] {
         (dx, y) = (way * (floor_dx + lying_dx), lane.y + way * (floor_dy + lying_dy))

@@ -53,7 +53,11 @@ pub fn sofa_room(
 }
 
 // The bookcase is taller than the door, and tipping it up from its end takes a ceiling of 242.
-pub fn bookcase_room(ceiling: Length = 240, walls: Str = "400 x 300", offset: Length = 160) -> Plan {
+pub fn bookcase_room(
+  ceiling: Length = 240,
+  walls: Str = "400 x 300",
+  offset: Length = 160,
+) -> Plan {
   room = empty_room(walls, [Door { ..entrance, wall: 2, offset, height: 200 }]).room
   bookcase = Piece { ..box("Bookcase", 120, 30), height: 210 }
   furnished(Plan(:centimeters, room, ceiling), [(bookcase, at(0, 0))])
