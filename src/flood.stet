@@ -129,7 +129,13 @@ pub fn Flood.new(course: Course, load: Load) -> Flood {
 // Returns where the piece is in the hall, if it can get there. If it can't, this may be called
 // again with more seeds, and searches only what's new. Square slides are tried first, so that a
 // piece isn't turned unless it has to be.
-pub fn Flood.spread(edit self, course: Course, seeds: [Lane], edit effort: Effort) -> Stop? {
+pub fn Flood.spread(
+  edit self,
+  course: Course,
+  seeds: [Lane],
+  edit effort: Effort,
+  may_turn: Bool = true,
+) -> Stop? {
   var squares_done = @square.size
   for seed in seeds {
     angle = if seed.heading == across { 0 } else { @base.steps_per_quarter() }
@@ -138,6 +144,7 @@ pub fn Flood.spread(edit self, course: Course, seeds: [Lane], edit effort: Effor
   }
 
   loop {
+    if not may_turn and squares_done == @square.size { return none }
     index = @square.get(squares_done) else (try @slanted.pop((a, b) => a < b)).1
     if squares_done < @square.size { squares_done += 1 }
     if @way_out(course, index) is some(stop) { return stop }
@@ -151,6 +158,8 @@ pub fn Flood.spread(edit self, course: Course, seeds: [Lane], edit effort: Effor
     }
   }
 }
+
+pub fn Flood.has_turns_to_try(self) -> Bool { not @slanted.is_empty() }
 
 fn is_square(angle: Int) -> Bool { angle % 2 == 0 }
 

@@ -54,6 +54,9 @@ pub data Pose { center: Spot, heading: Heading }
 // sides.
 pub data Base { width: Size, depth: Size }
 
+// The same floor, measured from a heading that's a quarter turn away.
+pub fn Base.crossed(self) -> Base { Base { width: @depth, depth: @width } }
+
 // Whether a point that's this far from the piece's center is inside it, and not on its edge.
 spec fn Base.covers(self, heading: Heading, offset: ExactPoint) -> Bool {
   offset.scale > 0

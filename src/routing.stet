@@ -1,7 +1,8 @@
 // Finds a route for one piece, by working backward from its place to the hall.
-import ./course { Course, fits_under }
+import ./course { Course, fits_under, in_half_ticks }
 import ./flood { Clearance, Effort, Flood, Lane, Stop }
 import ./furniture { Piece, Placement }
+import ./geometry { Spot }
 import ./pose { Base, Pose, across, down }
 import ./route { Posture, Route, final_pose, floor_to_roll, standing }
 import ./shape { Span }
@@ -40,9 +41,21 @@ pub fn find_route(course: Course, piece: Piece, place: Placement, edit effort: E
 
   if not postures.has(:rolled) { return none }
 
-  // A piece that can't pass the door on its back may still lie that way inside.
-  if not postures.has(:on_back) { _ = on_back.tip_into(upright, course, piece, edit effort) }
-  (lying, laid) = on_end.path_from(try on_end.roll_into(on_back.flood, course, piece, edit effort))
+  // A piece that can't pass the door on its back may still lie that way inside. Trying every turn
+  // there is slow and seldom needed, so that's left until last, and skipped if it can't help.
+  if not postures.has(:on_back) {
+    _ = on_back.tip_into(upright, course, piece, edit effort, may_turn: false)
+  }
+
+  var exit = on_end.roll_into(on_back.flood, course, piece, edit effort)
+  if exit is none
+      and on_back.flood.has_turns_to_try()
+      and reaches_floor_to_roll(on_end.flood, course, piece, edit effort) {
+    _ = on_back.flood.spread(course, [], edit effort)
+    exit = on_end.roll_into(on_back.flood, course, piece, edit effort)
+  }
+
+  (lying, laid) = on_end.path_from(try exit)
   (rolled, stood) = on_back.path_from(laid)
   Route { posture: :rolled, lying, rolled, upright: upright.path_from(stood).0 }
 }
@@ -63,9 +76,12 @@ fn Leg.tip_into(
   course: Course,
   piece: Piece,
   edit effort: Effort,
+  may_turn: Bool = true,
 ) -> Stop? {
   floor = try @posture.floor_to_tip(piece, course.ceiling)
-  @spread(course, find_tips(course, upright, @flood.base, floor, edit effort), edit effort)
+  tips = find_tips(course, upright, @flood.base, floor, edit effort)
+  @tips.extend(tips)
+  @flood.spread(course, tips.map(tip => tip.lying), edit effort, may_turn)
 }
 
 fn Leg.roll_into(
@@ -78,15 +94,40 @@ fn Leg.roll_into(
   floor = try floor_to_roll(piece, course.ceiling)
 
   // The two footprints are headed across each other.
-  footprint = Base { width: @flood.base.depth, depth: @flood.base.width }
-  var rolls = find_tips(course, on_back, footprint, floor, edit effort)
+  var rolls = find_tips(course, on_back, @flood.base.crossed(), floor, edit effort)
   for edit roll in rolls { roll.lying.heading = roll.lying.heading.crossed() }
-  @spread(course, rolls, edit effort)
+  @tips.extend(rolls)
+  @flood.spread(course, rolls.map(roll => roll.lying), edit effort)
 }
 
-fn Leg.spread(edit self, course: Course, tips: [Tip], edit effort: Effort) -> Stop? {
-  @tips.extend(tips)
-  @flood.spread(course, tips.map(tip => tip.lying), edit effort)
+// Whether the piece can get from the hall, on end, to anywhere that it could be rolled.
+fn reaches_floor_to_roll(
+  take on_end: Flood,
+  course: Course,
+  piece: Piece,
+  edit effort: Effort,
+) -> Bool {
+  floor = floor_to_roll(piece, course.ceiling) else return false
+  room = in_half_ticks(course.outline.bounds())
+  var seeds = List<Lane>()
+  for heading in [across, down] {
+    clearance = Clearance(floor, heading, course.with_door_shut(), room)
+    (dx, dy) = floor.margin_around(on_end.base.crossed(), heading)
+    for y in room.top..room.bottom {
+      for clear in clearance.free_spans(y, edit effort) {
+        if not course.outline.contains(Spot { x: clear.start, y }) { continue }
+        for way in [-1, 1] {
+          seeds.push(Lane {
+            heading: heading.crossed(),
+            y: y + way * dy,
+            span: moved(clear, way * dx),
+          })
+        }
+      }
+    }
+  }
+
+  on_end.spread(course, seeds, edit effort) is not none
 }
 
 // The poses from a stop to where the piece is tipped or rolled, and its stop in the next flood.

@@ -30,3 +30,17 @@ test "an upright piece may turn in the doorway only if it's no taller than the d
   plan = furnished(empty_room("95 x 44", [door]), [(chest, at(0, 0, facing))])
   expect posture_in(plan) == expected
 }
+
+test "a piece may turn on its back between being rolled and being tipped" {
+  // It can only be rolled with its height running down the room, and tipped with that running
+  // across. Its diagonal on its back is just over 128, though a corner may swing into the doorway.
+  (walls, offset, expected) = each(
+    ("300 x 133", 0, some(Posture.rolled)),
+    ("300 x 128", 0, none),
+    ("300 x 128", 100, some(:rolled)),
+  )
+  room = empty_room(walls, [Door { ..entrance, offset, width: 70, height: 90 }]).room
+  cupboard = Piece { ..box("Cupboard", 80, 70), height: 100 }
+  plan = furnished(Plan(:centimeters, room, 125), [(cupboard, at(220, 0))])
+  expect posture_in(plan) == expected
+}

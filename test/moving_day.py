@@ -5,7 +5,7 @@ import os
 import subprocess
 
 
-def moving_list(corners, door, items, marked=()):
+def moving_list(corners, door, items, marked=(), ceiling=None):
     plan = {
         "unit": "centimeters",
         "walker": 60,
@@ -13,6 +13,7 @@ def moving_list(corners, door, items, marked=()):
         "pieces": [{"name": n, "width": w, "depth": d, "height": h} for n, w, d, h, _, _ in items],
         "layout": [{"corner": {"x": x, "y": y}} for *_, x, y in items],
         "saved": [],
+        "ceiling": ceiling,
     }
     for piece in plan["pieces"]:
         piece["goes_first"] = any(item[0] == piece["name"] for item in marked)
@@ -39,6 +40,12 @@ assert found == expected + ["Nothing is stuck."], found
 found = moving_list(corners, door, boards + panels, marked=boards)
 assert found[:15] == expected and found[-1] == "Nothing is stuck.", found
 assert "Panel 6 and Panel 7 are brought in early" in " ".join(found), found
+
+# Bookcases that have to be rolled take the place of the panels.
+cases = [(f"Bookcase {i}", 120, 30, 210, 300 * (i % 2), 30 * (i // 2)) for i in range(8)]
+found = moving_list(corners, {**door, "height": 200}, boards + cases, ceiling=240)
+rolled = [f"{n}. {item[0]}, on end, then on its back" for n, item in enumerate(cases, 1)]
+assert found == rolled + expected[8:] + ["Nothing is stuck."], found
 
 corners = [(0, 0), (10000, 0), (10000, 10000), (0, 10000)]
 sofas = [(f"Sofa {i}", 200, 90, 70, 900 * (i % 10), 900 * (i // 10)) for i in range(100)]
