@@ -1,8 +1,10 @@
 // One step of moving day, drawn on the floor plan.
 part of drawing
 
-pub const route_legend =
-  "▒ start  ←↑↓→ route of its middle  ↻↺ turn  T tip upright, on the floor marked ░"
+pub table route_legend(is_rolled: Bool) -> Str {
+  false => "▒ start  ←↑↓→ route of its middle  ↻↺ turn  T tip upright, on the floor marked ░"
+  true  => "▒ start  ←↑↓→ route of its middle  ↻↺ turn  R roll, T tip upright, on floor ░"
+}
 
 // Draws the pieces that are in by the end of this step, and its route. Past the last step, it's the
 // room as the day leaves it.
@@ -32,15 +34,25 @@ pub fn draw_step(edit frame: Frame, plan: Plan, steps: [Step], position: Size) {
 
   style = piece_style(piece)
   tipping = route.tipping_floor(plan.pieces[piece]).map(floor => in_ticks(floor))
+  rolling = route.rolling_floor(plan.pieces[piece]).map(floor => in_ticks(floor))
+  paths = [route.lying[..], route.rolled[..], route.upright[..]]
   draw_start(edit frame, grid, route, plan.pieces[piece], style)
-  if tipping is some(floor) { fill_all(edit frame, grid.cells(floor), "░", style) }
-  for path in [route.lying[..], route.upright[..]] { draw_slides(edit frame, grid, path) }
-  draw_placed(edit frame, grid, plan, piece, is_selected: true)
-  for path in [route.lying[..], route.upright[..]] { draw_turns(edit frame, grid, path) }
-  if tipping is some(floor) {
-    (column, row) = grid.cell_at(floor.middle())
-    frame.put(column, row, "T", Style { bold: true, reverse: true })
+  for floor in [rolling, tipping] {
+    fill_all(edit frame, grid.cells(floor else continue), "░", style)
   }
+
+  for path in paths { draw_slides(edit frame, grid, path) }
+  draw_placed(edit frame, grid, plan, piece, is_selected: true)
+  for path in paths { draw_turns(edit frame, grid, path) }
+  tip = grid.cell_at((tipping else return).middle())
+  frame.put(tip.0, tip.1, "T", Style { bold: true, reverse: true })
+
+  // If both are done in one cell, the R goes just before the T.
+  roll = grid.cell_at((rolling else return).middle())
+  frame.put(if roll == tip { roll.0 - 1 } else { roll.0 }, roll.1, "R", Style {
+    bold: true,
+    reverse: true,
+  })
 }
 
 fn in_ticks(rect: Rect) -> Rect {

@@ -28,7 +28,8 @@ pub fn show(edit app: App, take state: Moving) {
     })
   })
 
-  ui.label(route_legend)
+  is_rolled = steps.get(chosen)?.method is some(:whole(route)) and route.posture is :rolled
+  ui.label(route_legend(is_rolled))
   ui.label("↑↓ choose a piece  Esc back", style: Style { dim: true })
   app.screen = :moving(state)
   if ui.is_pressed(:escape) or ui.is_pressed(:char('q')) { app.screen = :arranging }

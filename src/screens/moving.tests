@@ -1,6 +1,7 @@
 import /src/driver { Driver, down, escape, right, up }
+import /src/furniture { Piece }
 import /src/samples {
-  at, box, corridor, empty_room, furnished, jammed_room, marked, sofa_room, study,
+  at, bookcase_room, box, corridor, empty_room, furnished, jammed_room, marked, sofa_room, study,
 }
 
 test "m is in the hints and the help, and Esc goes back with nothing changed" {
@@ -41,10 +42,48 @@ test "a route is drawn from the hall, with the floor where the piece is tipped" 
     """
 }
 
+test "a route shows where the piece is rolled, as well as where it's tipped" {
+  var user = Driver(bookcase_room())
+  expect user.press("m").trim_end() == """
+           ███████████████████████████████████        Moving day
+           ██═Bookca…═←←←←←←←←←←←←←         ██        1. Bookcase, on end, then on
+           ██                     ↑         ██        its back
+           ██                 ░░░░↑░░░░     ██        Nothing is stuck.
+           ██              ░░░░░░░░░░░░     ██
+           ██              ░░░░░░░░░░░░     ██
+           ██              ░░░░░░░░░░░░     ██
+           ██              ░░░░░░░T░░░░     ██
+           ██              ░░░░░░R░░░░░     ██
+           ██              ░↑░░░░░░░░░░     ██
+           ██              ░↑░░░░░░░░░░     ██
+           ██              ░↑░░░░░░░░░░     ██
+           ██              ░↑░░░░░░░░░░     ██
+           ██████████████ D▒↑▒ ███████████████
+                           ▒↑▒
+                           ▒↑▒
+                           ▒↑▒
+                           ▒▒▒
+                           ▒▒▒
+                           ▒▒▒
+                           ▒▒▒
+
+    ▒ start  ←↑↓→ route of its middle  ↻↺ turn  R roll, T tip upright, on floor ░
+    ↑↓ choose a piece  Esc back
+    """
+}
+
 fn picture(screen: Str) -> Text {
   screen.lines()[..22]
     .map(line => line.char_list().first_items(49).map(c => "{c}").join(""))
     .join("\n")
+}
+
+test "neither mark hides the other, however close together the piece is rolled and tipped" {
+  var plan = bookcase_room(240, "400 x {each(300, 500, 900)}", each(40, 160))
+  plan.replace_piece(0, Piece { ..plan.pieces[0], depth: each(1, 5, 30) })
+  var user = Driver(plan)
+  shown = picture(user.press("m"))
+  expect shown.count("R") == 1 and shown.count("T") == 1
 }
 
 test "a piece is drawn among just those that are already in" {
