@@ -1,7 +1,7 @@
 // Measuring the room again.
 import ./driver { Driver }
 import ./room { Door }
-import ./samples { at, entrance, my_room, sofa_room }
+import ./samples { at, box, empty_room, entrance, furnished, my_room, sofa_room }
 
 fn Driver.type_walls(edit self, walls: Str) -> ignorable Text { @press("w\x15{walls}\r") }
 
@@ -41,6 +41,25 @@ test "a piece whose spot is gone is left out, and the user is told" {
   expect user.type_walls(walls).contains(`Left out for lack of room: Bed, Bed in "A". u undoes it.`)
   expect user.plan().layout == [none, desk] and user.plan().saved[0].layout == [none, desk]
   expect user.plan().room.doors == my_room().room.doors
+}
+
+test "a long list of what's left out names every piece, and how to undo it" {
+  names = ["Bookcase", "Sideboard", "Wardrobe", "Chest of drawers", "Dressing table", "Armchair"]
+  row = List.filled_by(6, i => (box(names[i], 70, 40), at(70 * i, 360)))
+  var plan = furnished(empty_room("500 x 400"), row + [(box("Piano", 150, 60), at(250, 170))])
+  for number in 1..=7 { plan.save_arrangement("Sofa by the window {number}") }
+  plan.place(6, at(350, 170))
+  plan.save_arrangement("Sofa by the window 8")
+  plan.place(6, at(250, 170))
+
+  var user = Driver(plan)
+  screen = user.type_walls("499 x 399")
+  expect screen.contains(`Piano: in "Sofa by the window 8"`) and screen.contains("u undoes it")
+  for name in names {
+    expect screen.contains("{name}: now, and in all 8 saved arrangements")
+  }
+
+  expect user.press("u").contains("Person") and user.plan() == plan
 }
 
 test "a step in the middle of the doorway is refused" {
