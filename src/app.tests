@@ -1,5 +1,7 @@
 // Measuring the room again.
-import ./driver { Driver }
+import random
+import ./driver { Driver, down }
+import ./plan { Plan }
 import ./room { Door }
 import ./samples { at, box, empty_room, entrance, furnished, my_room, sofa_room }
 
@@ -60,6 +62,76 @@ test "a long list of what's left out names every piece, and how to undo it" {
   }
 
   expect user.press("u").contains("Person") and user.plan() == plan
+}
+
+// Crates in a row, each of which is often against the bottom wall, and otherwise out of the way.
+fn drawn_crates(edit rng: random.Rng) -> Plan {
+  var plan = empty_room("400 x 100", [])
+  for _ in 0..rng.between(1, 12) { plan.add_piece(box(drawn_name(edit rng), 10, 10)) }
+  (saved_count, odds) = (rng.below(12), rng.between(2, 20))
+  for number in 0..=saved_count {
+    for index in 0..plan.pieces.size {
+      plan.place(index, at(20 * index, if rng.below(odds) == 0 { 0 } else { 90 }))
+    }
+
+    if number < saved_count { plan.save_arrangement(drawn_name(edit rng)) }
+  }
+
+  plan
+}
+
+// A name may be longer than a row, or than the whole screen, and may have nowhere to break it.
+fn drawn_name(edit rng: random.Rng) -> Text {
+  words = if rng.below(30) == 0 { 200 } else { rng.between(1, 4) }
+  List.filled_by(words, _ => "n{rng.below(1_000_000_000)}").join(["", " "][rng.below(2)])
+}
+
+fn letters(text: Str) -> Text {
+  text.chars.filter(char => '!' <= char <= '~').map(char => "{char}").join("")
+}
+
+// All that can be read, with Down if the plan isn't on show, and without spaces or line breaks.
+fn Driver.read(edit self) -> Text {
+  var screen = @press(""), text = letters(screen.lines()[..23].join(""))
+  while not screen.contains("Person") and @press(down) != screen {
+    screen = @press("")
+    text.add(letters(screen.lines()[22]))
+  }
+
+  text + letters(screen.lines()[23])
+}
+
+test "however much is left out, all of it can be read at 80 by 24, and then undone" (seed: u64) {
+  var rng = random.new(seed)
+  before = drawn_crates(edit rng)
+  var user = Driver(before)
+  user.press(each("w\x15400 x 99\r", "e\t\t\x1511\r"))
+  after = user.plan()
+
+  // It may be told in one sentence, or in a line for each piece.
+  var mentions = List<Text>(), lines = List<Text>()
+  for index, piece in after.pieces {
+    saved = after.saved.filter(each => each.layout[index] is none).map(each => "\"{each.name}\"")
+    var places = List<Text>()
+    if after.layout[index] is none {
+      mentions.push(piece.name)
+      places.push("now")
+    }
+
+    mentions.append(saved.map(name => "{piece.name} in {name}"))
+    if saved.size == after.saved.size > 1 {
+      places.push("in all {saved.size} saved arrangements")
+    } else if saved.size > 0 {
+      places.push("in {saved.join(", ")}")
+    }
+
+    if places.size > 0 { lines.push("{piece.name}: {places.join(", and ")}") }
+  }
+
+  text = user.read()
+  expect text.contains(letters("u undoes it")) == (mentions.size > 0)
+  expect text.contains(letters(mentions.join(", "))) or text.contains(letters(lines.join("")))
+  expect user.press("u").contains("Person") and user.plan() == before
 }
 
 test "a step in the middle of the doorway is refused" {
