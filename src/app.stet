@@ -1,7 +1,9 @@
 // All the state of the interface, and what happens when a form is accepted.
+import extra/tui
 import ./comparison { Answer, Entry }
 import ./drafts { DoorDraft, PieceDraft, RoomDraft, read_title, read_walker }
 import ./editor { Editor }
+import ./losses
 import ./moving_day { MovingDay }
 import ./outline { Outline }
 import ./plan { Plan }
@@ -20,7 +22,13 @@ pub data Comparison { entries: Frozen<List<Entry>>, pinned: Size, selected: Size
 // `selected` is a line of the list.
 pub data Moving { day: Frozen<MovingDay>, selected: Size = 0 }
 
-pub type Screen = arranging | help | form(Form) | comparing(Comparison) | moving(Moving)
+pub type Screen =
+  | arranging
+  | help
+  | form(Form)
+  | comparing(Comparison)
+  | moving(Moving)
+  | left_out(Frozen<List<Text>>)
 
 // What a key leaves for main to do. Each begins with saving the plan, since the last three can keep
 // the user waiting.
@@ -78,7 +86,7 @@ pub fn App.accept(edit self, form: Form) {
     :room(draft) => {
       (room, ceiling) = (draft.read(@editor.plan.room), draft.read_ceiling())
       if not @has_room { return @start(Plan(draft.unit, room, ceiling)) }
-      @editor.remeasure(plan => {
+      return @remeasure(plan => {
         plan.replace_room(room)
         plan.ceiling = ceiling
       })
@@ -91,7 +99,7 @@ pub fn App.accept(edit self, form: Form) {
     :piece(draft) => {
       piece = draft.read(@editor.plan.unit)
       match draft.index {
-        some(index) => @editor.remeasure(plan => plan.replace_piece(index, piece))
+        some(index) => return @remeasure(plan => plan.replace_piece(index, piece))
         none => @editor.add(piece)
       }
     }
@@ -103,6 +111,25 @@ pub fn App.accept(edit self, form: Form) {
   }
 
   @screen = :arranging
+}
+
+// This is three rows of an 80-column terminal.
+const max_notice_columns = 240
+
+// Changes a measurement, and tells the user of each piece that had to be left out for it.
+fn App.remeasure(edit self, apply: fn(edit Plan)) {
+  before = @editor.plan
+  @editor.change(apply)
+  @screen = :arranging
+  lost = losses.between(before, @editor.plan)
+  if lost.is_empty() { return }
+
+  notice = losses.sentence(@editor.plan, lost)
+  if tui.display_width(notice) <= max_notice_columns {
+    @editor.notice = notice
+  } else {
+    @screen = :left_out(Frozen.of(lost.map(loss => loss.line(@editor.plan))))
+  }
 }
 
 fn App.start(edit self, plan: Plan) {

@@ -1,6 +1,6 @@
 // Measuring the room again.
 import random
-import ./driver { Driver, down }
+import ./driver { Driver, down, escape }
 import ./plan { Plan }
 import ./room { Door }
 import ./samples { at, box, empty_room, entrance, furnished, my_room, sofa_room }
@@ -61,7 +61,9 @@ test "a long list of what's left out names every piece, and how to undo it" {
     expect screen.contains("{name}: now, and in all 8 saved arrangements")
   }
 
-  expect user.press("u").contains("Person") and user.plan() == plan
+  // No stray key loses the list, or comes between the change and its undoing.
+  expect user.press("\rjx{down}") == screen
+  expect user.press(each("u", "qu", "{escape}u")).contains("Person") and user.plan() == plan
 }
 
 // Crates in a row, each of which is often against the bottom wall, and otherwise out of the way.

@@ -178,25 +178,6 @@ pub fn Editor.widen_walker(edit self, ticks: Int) {
   @set_walker(Length.of(@plan.walker + ticks) else return)
 }
 
-// Changes a measurement, and tells the user of each piece that had to be left out for it.
-pub fn Editor.remeasure(edit self, apply: fn(edit Plan)) {
-  before = @plan
-  @change(apply)
-  var losses = List<Text>()
-  for index, piece in @plan.pieces {
-    if @plan.layout[index] is none and before.layout[index] is not none { losses.push(piece.name) }
-    for position, each in @plan.saved {
-      if each.layout[index] is none and before.saved[position].layout[index] is not none {
-        losses.push("{piece.name} in \"{each.name}\"")
-      }
-    }
-  }
-
-  if not losses.is_empty() {
-    @notice = "Left out for lack of room: {losses.join(", ")}. u undoes it."
-  }
-}
-
 pub fn Editor.add(edit self, piece: Piece) {
   index = @plan.pieces.size
   @change(plan => {

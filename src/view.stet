@@ -5,6 +5,7 @@ import ./screens/arranging
 import ./screens/comparing
 import ./screens/forms
 import ./screens/help
+import ./screens/left_out
 import ./screens/moving
 
 // This runs again after every key or timer, so the state may change only inside a handler.
@@ -20,6 +21,7 @@ pub fn show(edit app: App) {
     :form(form) => forms.show(edit app, form)
     :comparing(state) => comparing.show(edit app, state)
     :moving(state) => moving.show(edit app, state)
+    :left_out(lines) => left_out.show(edit app, lines)
     :help => help.show(edit app)
   }
 }
