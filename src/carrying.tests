@@ -12,7 +12,7 @@ import ./pose { Pose }
 import ./room { Door, Room }
 import ./route { Posture, Route }
 import ./routing { find_route }
-import ./samples { at, box, drawn_plan, empty_room, entrance, furnished, jammed_room }
+import ./samples { at, box, drawn_plan, empty_room, entrance, furnished, jammed_room, marked }
 
 data Held { x: F64, y: F64, angle: F64, width: Int, depth: Int, height: Int }
 
@@ -386,6 +386,27 @@ test "marks leave no more stuck, do no harm, and give way only where they have t
       expect not has_plain_way(plan, early, order[..i + 1])
     }
   }
+}
+
+test "however little work is allowed, a plan that's answered without marks is answered with them" (
+  seed: u64,
+) {
+  var rng = random.new(seed +% 2)
+  unmarked = crowded_move(seed)
+  plan =
+    marked(unmarked, unmarked.pieces.filter(_ => rng.below(2) == 0).map(piece => piece.name[..]))
+
+  // This is about the least that the usual order can be found with.
+  var allowed = 1000
+  while moving_day.check(unmarked, allowed) is :too_large {
+    expect moving_day.check(plan, allowed) is :too_large
+    allowed += allowed / 2
+  }
+
+  :checked(found) = moving_day.check(plan, allowed) else panic("the marks took the answer away")
+  usual = schedule_of(unmarked)
+  expect found.stuck == usual.stuck and found.deadlocked == usual.deadlocked
+  expect found.steps == usual.steps or found == schedule_of(plan)
 }
 
 // How far the nearest corner of a 1 cm post is from the piece, or the piece's from the post.

@@ -59,6 +59,11 @@ pub fn check(plan: Plan, allowed_effort: Int = max_effort) -> MovingDay {
     every i, step in steps { does_no_harm(plan, step, pieces_of(steps[..i])) }
   }
 
+  // Once the usual order is found, marks can neither take the answer away nor change what's stuck.
+  claim every schedule(_, _) returned usual {
+    result is :checked(found) and found.stuck == usual.stuck and found.deadlocked == usual.deadlocked
+  }
+
   if plan.room.doors.is_empty() { return :no_door }
 
   // Marks have an allowance of their own, so that they don't use up what the usual order needs.
