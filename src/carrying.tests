@@ -289,7 +289,7 @@ test "no plain way is missed in choosing the order, how each is carried, or why 
 ) {
   // Drawn pieces hardly ever block each other.
   plan = if seed == 0 { jammed_room() } else { each(drawn_move(seed), tall_move(seed)) }
-  Schedule { steps, stuck, deadlocked } = schedule_of(plan)
+  Schedule { steps, stuck, deadlocked, .. } = schedule_of(plan)
   expect (pieces_of(steps) + stuck.map(each => each.0) + deadlocked).sorted()
     == List.filled_by(plan.pieces.size, i => i).filter(i => plan.layout[i] is not none)
 
@@ -406,7 +406,12 @@ test "however little work is allowed, a plan that's answered without marks is an
   :checked(found) = moving_day.check(plan, allowed) else panic("the marks took the answer away")
   usual = schedule_of(unmarked)
   expect found.stuck == usual.stuck and found.deadlocked == usual.deadlocked
-  expect found.steps == usual.steps or found == schedule_of(plan)
+  expect found
+    == if found.ignores_marks {
+      Schedule { ..usual, ignores_marks: true }
+    } else {
+      schedule_of(plan)
+    }
 }
 
 // How far the nearest corner of a 1 cm post is from the piece, or the piece's from the post.

@@ -20,13 +20,19 @@ pub data Step { piece: Size, method: Method }
 
 pub type Reason = doorway | ceiling | hall | walls
 
-// `deadlocked` has the pieces that block each other.
-pub data Schedule { steps: List<Step>, stuck: List<(Size, Reason)>, deadlocked: List<Size> }
+// `deadlocked` has the pieces that block each other. Marks are ignored if they're too much work.
+pub data Schedule {
+  steps: List<Step>,
+  stuck: List<(Size, Reason)>,
+  deadlocked: List<Size>,
+  ignores_marks: Bool = false,
+}
 
 pub fn Schedule.stuck_count(self) -> Int { @stuck.size + @deadlocked.size }
 
 // The unmarked solid pieces that have to go in ahead of a marked one.
 pub fn Schedule.ahead_of_marks(self, plan: Plan) -> List<Size> {
+  if @ignores_marks { return [] }
   solids = pieces_of(@steps).filter(index => not plan.pieces[index].is_rug)
   last_marked = solids.find_last_where(index => plan.pieces[index].goes_first) else return []
   solids[..last_marked].filter(index => not plan.pieces[index].goes_first)
@@ -61,7 +67,9 @@ pub fn check(plan: Plan, allowed_effort: Int = max_effort) -> MovingDay {
 
   // Once the usual order is found, marks can neither take the answer away nor change what's stuck.
   claim every schedule(_, _) returned usual {
-    result is :checked(found) and found.stuck == usual.stuck and found.deadlocked == usual.deadlocked
+    result is :checked(found)
+      and found.stuck == usual.stuck
+      and found.deadlocked == usual.deadlocked
   }
 
   if plan.room.doors.is_empty() { return :no_door }
@@ -69,7 +77,10 @@ pub fn check(plan: Plan, allowed_effort: Int = max_effort) -> MovingDay {
   // Marks have an allowance of their own, so that they don't use up what the usual order needs.
   var effort = Effort { left: allowed_effort }, effort_for_marks = Effort { left: allowed_effort }
   usual = schedule(plan, edit effort) catch _ { return :too_large }
-  found = with_marks(plan, usual, edit effort_for_marks) catch _ { return :too_large }
+  found = with_marks(plan, usual, edit effort_for_marks) catch _ {
+    Schedule { ..usual, ignores_marks: true }
+  }
+
   for position in 0..found.steps.size {
     if not can_follow(plan, found.steps, position) { panic("a route that was found isn't safe") }
   }

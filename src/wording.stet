@@ -106,7 +106,7 @@ pub fn describe_place(plan: Plan, place: Placement) -> Text {
   "{x} from left, {y} from top, facing {place.facing.name}"
 }
 
-// A line for each step, in order, then any pieces that a mark waits for, and what's stuck and why.
+// A line for each step, in order, then whether the marks had to give way, and what's stuck and why.
 pub fn moving_list(plan: Plan, day: MovingDay) -> List<Text> {
   schedule = match day {
     :no_door => return ["The room has no door, so nothing was checked."]
@@ -122,6 +122,10 @@ pub fn moving_list(plan: Plan, day: MovingDay) -> List<Text> {
   early = schedule.ahead_of_marks(plan).map(piece => item_name(plan, :piece(piece)))
   if not early.is_empty() {
     lines.push("{subject(early)} brought in early, or a marked piece would block the way.")
+  }
+
+  if schedule.ignores_marks {
+    lines.push("The marks were too much to work out, so this order ignores them.")
   }
 
   for (piece, reason) in schedule.stuck {
