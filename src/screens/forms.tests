@@ -16,6 +16,18 @@ test "a new plan asks for the room, and then for its door" {
     == [Door { name: "Door", wall: 2, offset: 12, width: 64, swing: :right }]
 }
 
+test "the door's form shows each wall's number by itself" {
+  var user = Driver(none)
+  user.press("right 130, down 30, right 120, up 30, right 150, down 400, left 300, ")
+  picture = user.press("down 20, left 80, up 20, left 20\r").lines()[..12]
+  numbers = picture.map(line => line.replace("█", " ").words().list().join(" "))
+  for wall in ["1", "3", "5", "6", "7", "9", "12"] {
+    expect numbers.any(row => row.words().has(wall))
+  }
+
+  expect numbers[11] == "10 9 8 7"
+}
+
 test "a mistake keeps the form open, with the focus on its field" {
   var user = Driver(empty_room())
   expect user.press("dCloset\r").contains("Give a wall's number, from 1 to 4.")
