@@ -1,12 +1,13 @@
 // The floor plan in characters. Color only adds emphasis, so the same drawing can be printed.
-part drawing_route
+part drawing_numbers, drawing_route
 
 import extra/tui { Color, Frame, Style }
 import ./course { Course }
 import ./furniture { Piece, Placement }
-import ./geometry { Direction, Face, Rect, Spot }
+import ./geometry { Direction, Face, Rect, Segment, Spot }
 import ./grid { Grid, wall_columns, wall_rows }
 import ./moving_day { Step }
+import ./outline { Outline }
 import ./pinch { Pinch }
 import ./plan { Plan }
 import ./pose { Base, Heading, Pose, between }
@@ -32,7 +33,6 @@ pub fn draw_plan(
   grid = Grid(plan.room.outline.bounds(), frame.columns, frame.rows)
   draw_floor(edit frame, grid, plan, survey)
   draw_walls(edit frame, grid, plan)
-  draw_wall_numbers(edit frame, grid, plan)
   draw_pieces(edit frame, grid, plan, selected, are_rugs: true)
   for index in 0..plan.room.doors.size {
     draw_door(edit frame, grid, plan, survey, index, is_selected: selected == :door(index))
@@ -40,13 +40,21 @@ pub fn draw_plan(
 
   draw_working_space(edit frame, grid, plan, survey)
   draw_pieces(edit frame, grid, plan, selected, are_rugs: false)
+  var covered = List.filled_by(plan.room.doors.size, i => behind(grid, plan.room.doorway(i)))
+  for index, piece in plan.pieces {
+    covered.push(grid.cells(piece.footprint(plan.layout[index] else continue)))
+  }
+
   for (_, outcome) in survey.walks {
-    if outcome is :cut_off(pinch) { draw_pinch(edit frame, grid, plan, pinch) }
+    if outcome is :cut_off(pinch) { covered.push(draw_pinch(edit frame, grid, plan, pinch)) }
   }
 
   if ghost is some(Ghost { piece, place }) {
     draw_piece(edit frame, grid, plan.pieces[piece], place, Style { ..alarm_style, reverse: true })
+    covered.push(grid.cells(plan.pieces[piece].footprint(place)))
   }
+
+  draw_wall_numbers(edit frame, grid, plan.room.outline, covered)
 }
 
 fn one_cell(column: Int, row: Int) -> Rect {
@@ -154,24 +162,6 @@ fn draw_walls(edit frame: Frame, grid: Grid, plan: Plan) {
   }
 }
 
-// Each number goes as near the middle of its wall as the doors allow.
-fn draw_wall_numbers(edit frame: Frame, grid: Grid, plan: Plan) {
-  outline = plan.room.outline
-  openings = List.filled_by(plan.room.doors.size, index => behind(grid, plan.room.doorway(index)))
-  for index, wall in outline.walls() {
-    (column, row) = if outline.face(wall) is some(face) {
-      strip = behind(grid, face)
-      solid = cells_in(strip).filter(cell => not openings.any(opening => opening.overlaps(cell)))
-      best = solid.min_by(cell => cell.middle().squared_distance(strip.middle())) else continue
-      (best.left, best.top)
-    } else {
-      grid.cell_at(wall.bounds().middle())
-    }
-
-    frame.put(column, row, "{index + 1}", Style { ..wall_style, reverse: true })
-  }
-}
-
 fn draw_door(
   edit frame: Frame,
   grid: Grid,
@@ -274,7 +264,8 @@ fn draw_piece(edit frame: Frame, grid: Grid, piece: Piece, place: Placement, sty
   label(edit frame, inside, piece.name, Style { ..style, bold: not piece.is_rug })
 }
 
-fn draw_pinch(edit frame: Frame, grid: Grid, plan: Plan, pinch: Pinch) {
+// Returns the cells that it takes.
+fn draw_pinch(edit frame: Frame, grid: Grid, plan: Plan, pinch: Pinch) -> Rect {
   (spot, text) = match pinch {
     :between(_, _, gap) => {
       width = plan.unit.number(gap.width)
@@ -285,5 +276,7 @@ fn draw_pinch(edit frame: Frame, grid: Grid, plan: Plan, pinch: Pinch) {
   }
 
   (column, row) = grid.cell_at(spot)
-  frame.put(column - text.char_count() / 2, row, text, Style { ..alarm_style, reverse: true })
+  left = column - text.char_count() / 2
+  frame.put(left, row, text, Style { ..alarm_style, reverse: true })
+  Rect { ..one_cell(left, row), right: left + text.char_count() }
 }

@@ -1,6 +1,5 @@
 import random
 import ./furniture { WorkingSpace }
-import ./geometry { Segment }
 import ./room { Door }
 import ./samples { at, bedroom, box, drawn_plan, empty_room, entrance }
 
@@ -37,7 +36,7 @@ test "a bedroom with a blocked closet, and a side of the bed that's cut off" {
 
 test "a partition that's thinner than a cell is still drawn" {
   plan = empty_room("r 202, d 100, r 2, u 100, r 196, d 200, l 400", [])
-  expect picture(plan, 24, 7).lines()[1] == "██        ████        ██"
+  expect picture(plan, 24, 7).lines()[1] == "██        ██2█        ██"
 }
 
 test "a door isn't walled off when its wall runs through the middle of a row" {
@@ -48,6 +47,20 @@ test "a door isn't walled off when its wall runs through the middle of a row" {
 
 test "a frame of any size can be drawn on" {
   expect picture(bedroom(), each(0, 1, 5, 300), each(0, 1, 3, 100)).lines().size <= 100
+}
+
+test "a number moves aside to make room, and of two equal walls, the higher is left off" {
+  expect picture(empty_room("r 40, r 10, r 10, d 40, l 60", []), 7, 3) == """
+    ██1█2██
+    6█   █4
+    ███5███
+    """
+}
+
+test "a wall that's all door has its number in front of it" {
+  door = Door { ..entrance, wall: 2, offset: 0, width: 100, swing: :away }
+  lines = picture(empty_room("100 x 100", [door]), 12, 6).lines()
+  expect lines[4].contains("3") and lines[5] == "██  Door  ██"
 }
 
 // Up to about 120 walls. The top and the right side have steps of any size, some of which slant.
