@@ -89,6 +89,12 @@ spec fn Base.exact_reach(self, heading: Heading, a: Int, b: Int) -> Int {
 // The most that a * x + b * y can grow from the piece's center to any point of it, rounded up.
 pub fn Base.reach(self, heading: Heading, a: Int, b: Int) -> Int {
   claim result * heading.length >= @exact_reach(heading, a, b)
+  claim if heading.is_square() and (a, b) is (1, 0) | (0, 1) {
+    result == if (heading.dy == 0) == (a == 1) { @width } else { @depth }
+  } by {
+    a_square_heading_divides_exactly(heading, @width)
+    a_square_heading_divides_exactly(heading, @depth)
+  }
 
   along = i128(a) * heading.dx + i128(b) * heading.dy
   aside = i128(b) * heading.dx - i128(a) * heading.dy

@@ -90,7 +90,55 @@ spec fn stays_clear(path: [Pose], base: Base, barrier: Barrier) -> Bool {
   every i, to in path { base.passes(path[max(0, i - 1)], to, barrier) }
 }
 
-// Whether the piece never overlaps the barrier, as it's carried or after it has been stood up.
+// Whether the two footprints of a rolling are square to the plan and edge to edge, and the barrier
+// is nowhere on the floor that they make up.
+spec fn is_rolled_clear(
+  on_end: Pose,
+  on_back: Pose,
+  piece: Piece,
+  height: Length,
+  barrier: Barrier,
+) -> Bool {
+  Piece { width, depth, .. } = piece
+  Pose { center, heading } = on_back
+  (dx, dy) = ((on_end.center.x - center.x).sign(), (on_end.center.y - center.y).sign())
+  heading.is_square()
+    and on_end.heading == heading.crossed()
+    and (dx.abs(), dy.abs()) == (if heading.dy == 0 { (1, 0) } else { (0, 1) })
+    and on_end.center.x == center.x + dx * (width + depth)
+    and on_end.center.y == center.y + dy * (width + depth)
+    and stays_clear(
+      [Pose { center: Spot { x: center.x + dx * depth, y: center.y + dy * depth }, heading }],
+      Base { width: width + depth, depth: height },
+      barrier,
+    )
+}
+
+// The same, for being tipped upright from its back.
+spec fn is_tipped_clear(
+  on_back: Pose,
+  upright: Pose,
+  piece: Piece,
+  height: Length,
+  barrier: Barrier,
+) -> Bool {
+  Piece { width, depth, .. } = piece
+  Pose { center, heading } = upright
+  (dx, dy) = ((on_back.center.x - center.x).sign(), (on_back.center.y - center.y).sign())
+  heading.is_square()
+    and on_back.heading == heading
+    and (dx.abs(), dy.abs()) == (if heading.dy == 0 { (0, 1) } else { (1, 0) })
+    and on_back.center.x == center.x + dx * (height + depth)
+    and on_back.center.y == center.y + dy * (height + depth)
+    and stays_clear(
+      [Pose { center: Spot { x: center.x + dx * height, y: center.y + dy * height }, heading }],
+      Base { width, depth: height + depth },
+      barrier,
+    )
+}
+
+// Whether the piece never overlaps the barrier, as it's carried or after it has been stood up. For
+// one that's rolled, that includes the rolling and the tipping.
 pub spec fn Route.stays_clear_of(self, piece: Piece, barrier: Barrier) -> Bool {
   Piece { width, depth, height, .. } = piece
   stays_clear(@upright, Base { width, depth }, barrier) and match @posture {
@@ -100,6 +148,10 @@ pub spec fn Route.stays_clear_of(self, piece: Piece, barrier: Barrier) -> Bool {
     :rolled => height is some(tall)
       and stays_clear(@lying, Base { width: tall, depth }, barrier)
       and stays_clear(@rolled, Base { width, depth: tall }, barrier)
+      and (@lying.last(), @rolled.first(), @rolled.last(), @upright.first())
+        is (some(a), some(b), some(c), some(d))
+      and is_rolled_clear(a, b, piece, tall, barrier)
+      and is_tipped_clear(c, d, piece, tall, barrier)
   }
 }
 
@@ -134,6 +186,11 @@ fn is_open(path: [Pose], base: Base, barriers: [Barrier]) -> Bool {
 }
 
 fn Route.can_tip(self, course: Course, piece: Piece) -> Bool {
+  claim if result and @posture is :rolled {
+    (@rolled.last(), @upright.first(), piece.height) is (some(before), some(after), some(height))
+      and every barrier in course.fixed { is_tipped_clear(before, after, piece, height, barrier) }
+  }
+
   (some((_, before)), some(after)) = (@before_tipping(), @upright.first()) else return false
   needed = @posture.floor_to_tip(piece, course.ceiling) else return false
   floor = @tipping_floor(piece) else return false
@@ -142,6 +199,11 @@ fn Route.can_tip(self, course: Course, piece: Piece) -> Bool {
 
 // On end, a piece's heading runs along its height. On its back, it runs along its width.
 fn Route.can_roll(self, course: Course, piece: Piece) -> Bool {
+  claim if result {
+    (@lying.last(), @rolled.first(), piece.height) is (some(before), some(after), some(height))
+      and every barrier in course.fixed { is_rolled_clear(before, after, piece, height, barrier) }
+  }
+
   (some(before), some(after)) = (@lying.last(), @rolled.first()) else return false
   needed = floor_to_roll(piece, course.ceiling) else return false
   floor = @rolling_floor(piece) else return false

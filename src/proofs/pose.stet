@@ -179,3 +179,8 @@ proof fn a_small_turn_passes(base: Base, from: Pose, to: Pose, barrier: Barrier)
     padding_covers_a_turn(barrier, base, to.heading, from.heading, now, centers)
   }
 }
+
+proof fn a_square_heading_divides_exactly(heading: Heading, size: Size) {
+  claim if heading.is_square() { heading.dx.abs() + heading.dy.abs() == heading.length }
+  claim (heading.length * size + heading.length - 1) / heading.length == size
+}
