@@ -92,6 +92,7 @@ pub fn Base.reach(self, heading: Heading, a: Int, b: Int) -> Int {
   claim if heading.is_square() and (a, b) is (1, 0) | (0, 1) {
     result == if (heading.dy == 0) == (a == 1) { @width } else { @depth }
   } by {
+    // Whichever side is measured, nothing is rounded.
     a_square_heading_divides_exactly(heading, @width)
     a_square_heading_divides_exactly(heading, @depth)
   }

@@ -52,6 +52,8 @@ proof fn all_points_see_it_alike(wall: Segment, rect: Rect, p: ExactPoint) {
   if wall.bounds().overlaps(rect) {
     scaling_keeps_between(dx, top, y, bottom, p.scale)
     scaling_keeps_between(dy, left, x, right, p.scale)
+
+    // So the point is on the same hand of the wall as the whole rectangle is.
     prove (dx * y > dy * x) == has_on_right_hand(wall, rect)
   } else {
     // The wall is wholly to one side of the rectangle.
