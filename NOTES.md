@@ -1,10 +1,7 @@
 # Notes
 
 ## Open questions
-- What if a piece that's marked "Goes in first" would shut another out? The ticket's order would then
-  break rule 10 or 11, so for now the order gives way, and the list says so. The unmarked pieces
-  change places among themselves if that's enough. If it isn't, just those that have to go in ahead
-  of a marked piece do. Would you rather keep the mark, and be told that the other piece is stuck?
+There are none.
 
 ## Rules that must always hold
 1. Two solid pieces never overlap, in any arrangement.
@@ -21,6 +18,10 @@
     passing through a wall, the ceiling or an earlier piece.
 11. No piece is called stuck if the rules for carrying get everything in, with 2 cm (1 in) to spare.
 12. Marking a piece to go in first never moves anything on the plan, in any arrangement.
+13. What I've been told is saved is never lost by leaving during a wait.
+14. If I follow the list, a piece that's rolled never passes through a wall, the ceiling or an
+    earlier piece.
+15. I can always read of every piece that measuring again left out.
 
 ## Other rules
 - Lengths are whole centimeters or half inches. Anything finer is refused rather than rounded. The
@@ -35,13 +36,15 @@
 - The person is a circle, 60 cm or 24 in wide to begin with. A straight gap of exactly that width is
   enough, but a diagonal one may need up to 1 cm (half an inch) to spare.
 - A side is reached when the person can touch it with their center opposite some part of it, or
-  with all of it within their width. A closet or another door is reached in the same way.
+  with all of it within their width. A closet or another door is reached in the same way, so
+  either may be nearly all covered and still be reachable.
 - A person in the doorway is half outside the room. A wall of the room that's just outside the door
   can be in their way, and they can't reach anything out there.
 - Walks start from one door, the way in. It's the first that was added, unless another is chosen.
 - An open door or drawer doesn't narrow a walkway, and a door's swing may share working space.
 - A piece may be put where it blocks a door or a working space. That's reported, and not refused.
 - A door that swings into a wall isn't reported, since no arrangement changes that.
+- A door's swing doesn't stop at a wall, so a piece behind a thin partition can be said to block it.
 - A door that slides or opens outward is blocked only by a piece right against its opening.
 - If there are several ways to something that's cut off, the pinch is the narrowest gap on the best.
   Of equals, it's the one nearest the door. A straight gap that the person fits is never blamed.
@@ -58,12 +61,18 @@
   opening, the new walls are refused. Keeping the wall's number would move the door, against rule 9.
 - Saving under a name that's taken replaces that arrangement. Undo covers this and every other
   change, back to the start of the session.
+- The file is written once a second, as soon as an arrangement is saved, and before each wait for
+  `c`, `p` or `m`. Deleting or undoing in the comparison is such a wait. A signal ends a wait at
+  once, but Ctrl-C takes its turn with the other keys.
 - If the file can't be saved, or something else has changed it, a warning stays on the screen. The
   plan is then written to standard output at exit. A file that's deleted while it's open is written
   again.
 - A file whose corners don't start at 0, 0 is moved there as it's opened, and is only rewritten once
   the plan changes.
 - A device is refused as a plan, and so is a pipe that gives over 64 MB. A file may be any size.
+- A wall's number is as near the middle of its wall as the doors, pieces, pinches and other numbers
+  allow. Numbers don't touch, even at a corner. If there's no room for two, the shorter wall's is
+  left off, or the higher if they're equal. A wall that's all door has its number in front of it.
 - `p` writes FILE.txt in the working folder. It replaces an earlier printout, but no other file.
 - The printout is 80 columns wide. If a table is wider, each name goes on a line above its figures.
 
@@ -78,12 +87,17 @@
   how those are carried or by what route, since they never arrive.
 - Marks change the order, but never what's stuck or why, even for pieces that block each other. How
   each piece is carried, and its route, are worked out for the new order.
+- Once some pieces block each other, every piece that can't get in past them all is named with them,
+  even if it's in nobody's way and could go in first.
 - A marked piece that has to wait for another holds up the marked pieces that come after it.
+- The list doesn't say when only unmarked pieces change places. If marked pieces have to change
+  places with each other, it names only the unmarked pieces that go in ahead of one.
+- A piece that comes apart needs no way in at all, even if earlier pieces seal the room.
 - The wall over the doorway is in the way. So once a piece is tipped upright, it may swing back into
   the doorway only if it's no taller than the door.
-- The floor for tipping is all inside the room, and can't reach through the doorway.
+- The floor for rolling or tipping is all inside the room, and can't reach through the doorway.
 - An exact fit is looked for at every 5 mm (quarter inch). That only matters beside a slanted wall.
 - The limit for "not checked" is on work and not on time, so a plan gets the same answer on every
   machine. It covers the whole arrangement, and no piece is then listed or called stuck. Bringing
-  marked pieces forward is allowed as much work again.
+  marked pieces forward is allowed as much work again, and if that runs out, all marks are ignored.
 - A printed page ends with its list, so with many pieces it may run onto a second sheet.

@@ -46,12 +46,15 @@ the walls: `right 400, down 250, left 50 down 50, left 350`. It then asks for th
 | `m` | Moving day: how each piece gets in, and in what order |
 | `u`, `?`, `q` | Undo, help, quit |
 
+`c`, `p` and `m` can take a while, and say "Working…" meanwhile. They save the plan first, so
+closing the terminal then loses nothing.
+
 ## Moving day
 
 "Nothing is blocked" is about living in the room. `m` says whether each piece can be carried to its
-place: the order, how each is carried, and what's stuck and why. Up and Down choose a piece, and draw
-its route among those already in, with a `T` where it's tipped. Each arrangement's printed page has
-the same list, and the comparison counts what's stuck.
+place: the order, how each is carried, and what's stuck and why. Up and Down choose a piece, and
+draw its route among those already in, with an `R` where it's rolled and a `T` where it's tipped.
+Each arrangement's printed page has the same list, and the comparison counts what's stuck.
 
 Give a piece's height or mark it "comes apart" with `e`, the ceiling with `w`, and the door's height
 and the width of its hall with `e` on the door. A blank limits nothing, but a piece with no height
@@ -61,14 +64,18 @@ is only carried upright. None of these ever refuses a piece a place.
 - It goes upright, or failing that on its back, or failing that on end. It's then tipped upright
   once, square to the plan. That takes clear floor for both footprints, edge to edge, and a ceiling
   as high as the diagonal that it turns through.
-- Rugs go first, and pieces that come apart go last, in parts. Of the rest, the last in is the latest
-  in the furniture list that can get in with all the others in place, and so on backward. If none
-  can, those that remain block each other.
-- A piece that can't get in even when the room is empty is stuck because of the doorway, the ceiling,
-  the hall or the walls, whichever applies first. It's in nobody's way.
+- Failing those, it goes "on end, then on its back". It comes in on end, and is rolled onto its back
+  once, inside the room and square to the plan. That takes clear floor of height × (depth + width),
+  and a ceiling as high as the diagonal of its depth and width. It may slide and turn again, and is
+  then tipped upright from its back.
+- Rugs go first, and pieces that come apart go last, in parts. Of the rest, the last in is the
+  latest in the furniture list that can get in with all the others in place, and so on backward. If
+  none can, those that remain block each other.
+- A piece that can't get in even when the room is empty is stuck because of the doorway, the
+  ceiling, the hall or the walls, whichever applies first. It's in nobody's way.
 
-**To say what goes in first,** set a solid piece's "Goes in first" to yes with `e`. The mark counts in
-every arrangement, and moves nothing on the plan.
+**To say what goes in first,** set a solid piece's "Goes in first" to yes with `e`. The mark counts
+in every arrangement, and moves nothing on the plan.
 - Marked pieces come straight after the rugs, ordered by the rules above as if they were the only
   furniture. The others follow in their usual order.
 - A marked piece that comes apart is built at its place before the next piece comes in, so those
@@ -76,16 +83,20 @@ every arrangement, and moves nothing on the plan.
 - A mark never changes what's stuck. If its order would shut a piece out, the unmarked pieces change
   places. If that isn't enough, those that have to go in ahead of a marked piece do, and the list
   names them.
+- If honoring the marks is too much work, the list is the one without them, and says so. The limit
+  is as much work again as an arrangement is allowed without marks.
 
 **Its limits.** Walls have no thickness, the carriers take no room, and nothing is carried tilted.
 The hall is straight and endless, so stairs and other doors on the way aren't checked. An exact fit
-is enough for tipping, or for sliding squarely across or down. Any other way may be missed if it has
-under 2 cm (1 in) to spare all around. The route that's drawn works, but may not be the roomiest.
+is enough for rolling, tipping, or sliding squarely across or down. Any other way may be missed if
+it has under 2 cm (1 in) to spare all around. The route that's drawn works, but may not be the
+roomiest.
 
-A 6 × 5 m room with 15 pieces usually takes a second or two, and a hard one about four. The keys
+A 6 × 5 m room with 15 pieces usually takes one to three seconds, and a hard one about six. The keys
 wait meanwhile. `c` and `p` take that long for each arrangement, though `c` remembers its last
 answers, and `--print` uses every core. A much larger plan says "not checked", after up to about 15
-seconds for each arrangement. With pieces marked, any of these may take about twice as long.
+seconds for each arrangement. Marks can add up to about 15 seconds more for each, even to a plan
+that's answered at once without them, as when marked pieces fill the passage to the door.
 
 ## Measuring the room again
 
@@ -96,7 +107,8 @@ are lined up with the old, and one `u` undoes it all.
   it's the one that gives the smaller figures from the left, and then from the top.
 - Each piece stays on its spot of floor, facing the same way, in every arrangement. Its figures are
   from the room's leftmost and topmost points, so they may change. If it no longer fits there, it's
-  left out and you're told.
+  left out and you're told. A list that's over three rows gets a screen of its own, which scrolls,
+  and stays until Esc or `u`. The same goes after measuring a piece again.
 - A door stays where it is if one new wall, with the room on the same side, holds its whole opening.
   It takes that wall's number, and its distance from that wall's corner.
 - A door whose stretch of wall is gone keeps its wall's number and its distance from the corner, if
@@ -149,25 +161,32 @@ make one change at a time, and look at the plan afterward.
   only that is tested.
 - What's saved is enough to bring back the very same plan. Writing it to the file and reading it
   back are only tested.
+- No key starts to compare, print or work out moving day until it has tried to save. That the file
+  then holds the latest plan is only tested.
 
 **New walls**
 - Walls that have changed are lined up with the old by the rule above: no other way is better.
 - In every arrangement, each piece then keeps its spot of floor and faces the same way. It's left
-  out exactly if part of that spot is outside the new walls. That you're told is only tested, and a
-  notice that's longer than the screen is cut off (see REVIEWS.md).
+  out exactly if part of that spot is outside the new walls. That you're told is only tested.
 - If the walls are accepted, a door doesn't move if one of them holds its whole opening, with the
   room on the same side. Every door keeps its name, width, hinges and place in the list, and faces
   the same way. Where any other door goes, and when walls are refused, is only tested.
 
 **Moving day**
 - Each time the list is worked out, the route of every piece that's carried whole is checked before
-  it's shown. The next two rules are proved of any route that passes that check.
+  it's shown. The next three rules are proved of any route that passes that check.
 - The piece never overlaps one of the room's walls or an earlier solid piece, at any moment of a
   slide or a turn. A marked piece that was built from parts counts as an earlier piece.
 - If the piece has a height, it's no taller than the door or the ceiling as it's carried in, and the
-  ceiling is high enough for any tipping.
-- The rest of the check is only tested: that the route starts in the hall and fits in it, has clear
-  floor for tipping, and ends at the piece's place.
+  ceiling is high enough for any rolling and tipping.
+- A piece that's rolled has its footprints edge to edge as it's rolled, and again as it's tipped,
+  with no wall or earlier solid piece on either floor.
+- The rest of the check is only tested: that the route starts in the hall and fits in it, is rolled
+  and tipped inside the room, and ends at the piece's place, and that a piece which isn't rolled has
+  clear floor for tipping.
+- Once the order without marks has been found, the plan is answered, and bringing the marked pieces
+  forward doesn't change what's stuck. That finding that order takes no notice of marks is only
+  tested.
 - "Nothing is stuck" isn't proved. That each piece in the room is listed, which are stuck and why,
   and the order, with marks or without, are only tested.
 
@@ -192,18 +211,27 @@ What new walls do to the doors and the pieces, what you're told and undoing it a
 slow model of the rule, on drawn changes to drawn rooms.
 
 Moving day is compared with a slow model that has its own geometry, on drawn plans.
-- Every route is followed in small steps, from the hall, through its tipping, to its place.
-- No way of square slides, tipping and roomy turns is missed, in choosing the order, how a piece is
-  carried, or why it's stuck.
+- Every route is followed in small steps, from the hall, through its rolling and tipping, to its
+  place.
+- No way of square slides, rolling, tipping and roomy turns is missed, in choosing the order, how a
+  piece is carried, or why it's stuck.
 - With pieces marked, the same ones are stuck, and the order departs from the marks' only where no
   such way would let a piece in later.
 - Ways at a slant with 2 cm to spare are found around drawn corners and between drawn posts.
+
+These are read back from the screen or the drawing, on drawn plans.
+- However many pieces are left out by measuring again, all can be read at 80 × 24, with how to undo
+  it.
+- Each wall's number is whole, by its wall, and apart from the others. In a bare room, one is
+  missing only near the number of a wall that outranks it.
 
 These have examples, and some have drawn plans or key presses too.
 - That each key and form makes the right change to the plan, and tells of pieces that it left out.
 - The words of each finding, the drawing, the comparison's figures, the printout and undo.
 - Writing and reading the file's JSON, and leaving other files alone, including a failing disk, a
   power cut, two copies of the program on one file, and a plan that's behind a link.
+- That the screen says when it's working, and that closing the terminal or a signal during a wait
+  loses nothing.
 - That a file whose corners don't start at 0, 0 opens as the same plan at 0, 0, and that a device or
   an endless pipe is refused.
 
@@ -212,5 +240,5 @@ These have examples, and some have drawn plans or key presses too.
 - When a file is read, its walls mustn't cross, its doors have to fit them, and each piece is placed
   again. A file that fails is refused.
 - The check of each route also has it start wholly in the hall, clear the hall's far wall and the
-  wall over the door, have clear floor in the room to be tipped on, and end at its place. Those parts
-  of the check are tested, and not proved.
+  wall over the door, have clear floor in the room to be rolled or tipped on, and end at its place.
+  Except as above, those parts of the check are tested, and not proved.
