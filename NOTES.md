@@ -1,8 +1,5 @@
 # Notes
 
-## Open questions
-There are none.
-
 ## Rules that must always hold
 1. Two solid pieces never overlap, in any arrangement.
 2. No piece sticks through a wall.
@@ -10,18 +7,15 @@ There are none.
 4. A piece is called reachable only if I can walk from the door to its usable side at my full width.
 5. If a piece blocks a door or a drawer, or something is cut off, I'm told what's in the way.
 6. A saved arrangement stays as I saved it while I move the furniture around.
-7. My plan comes back as I left it, and a file that isn't my plan is never overwritten.
+7. My plan comes back as I left it. What I've been told is saved is never lost, even by leaving
+   during a wait, and a file that isn't my plan is never overwritten.
 8. Measuring the room again never moves a piece off its spot of floor, in any arrangement. It stays,
-   or I'm told that it's left out.
+   or it's left out. I can always read of every piece that measuring the room or a piece left out.
 9. A door whose stretch of wall is still there never moves.
-10. If I follow the moving day list, each piece that's carried whole reaches its place without ever
-    passing through a wall, the ceiling or an earlier piece.
+10. If I follow the moving day list, each piece that's carried whole, rolled or not, reaches its
+    place without ever passing through a wall, the ceiling or an earlier piece.
 11. No piece is called stuck if the rules for carrying get everything in, with 2 cm (1 in) to spare.
 12. Marking a piece to go in first never moves anything on the plan, in any arrangement.
-13. What I've been told is saved is never lost by leaving during a wait.
-14. If I follow the list, a piece that's rolled never passes through a wall, the ceiling or an
-    earlier piece.
-15. I can always read of every piece that measuring again left out.
 
 ## Other rules
 - Lengths are whole centimeters or half inches. Anything finer is refused rather than rounded. The
@@ -32,6 +26,8 @@ There are none.
   is 4 m wide, and `400 x 3m` is refused as too large. Every other length is read by itself.
 - A room's last wall may be left off if it's straight. Walls may slant, but a door has to be in one
   that runs straight across or down the plan.
+- A name can't hold a tab or another control character. One that's pasted with a tab in it is
+  refused as a blank one is, with "Give it a name."
 - A position is that of a piece's top left corner, from the room's leftmost and topmost points.
 - The person is a circle, 60 cm or 24 in wide to begin with. A straight gap of exactly that width is
   enough, but a diagonal one may need up to 1 cm (half an inch) to spare.
@@ -42,7 +38,6 @@ There are none.
   can be in their way, and they can't reach anything out there.
 - Walks start from one door, the way in. It's the first that was added, unless another is chosen.
 - An open door or drawer doesn't narrow a walkway, and a door's swing may share working space.
-- A piece may be put where it blocks a door or a working space. That's reported, and not refused.
 - A door that swings into a wall isn't reported, since no arrangement changes that.
 - A door's swing doesn't stop at a wall, so a piece behind a thin partition can be said to block it.
 - A door that slides or opens outward is blocked only by a piece right against its opening.
@@ -54,16 +49,15 @@ There are none.
   else lifts it. A lifted piece stays partly over the plan, and goes back to where it was unless
   it's put down.
 - All arrangements share one room, one list of furniture and one person. A new piece is left out of
-  those already saved, and a deleted one goes from them all. After a piece or the room is measured
-  again, a piece is left out wherever it no longer fits, and the user is told. These are the only
-  exceptions to rule 6.
+  those already saved, and a deleted one goes from them all. These, and what's left out by measuring
+  again, are the only exceptions to rule 6.
 - If a doorway's stretch of wall is still there, but is typed as two walls that meet inside the
   opening, the new walls are refused. Keeping the wall's number would move the door, against rule 9.
 - Saving under a name that's taken replaces that arrangement. Undo covers this and every other
   change, back to the start of the session.
-- The file is written once a second, as soon as an arrangement is saved, and before each wait for
-  `c`, `p` or `m`. Deleting or undoing in the comparison is such a wait. A signal ends a wait at
-  once, but Ctrl-C takes its turn with the other keys.
+- The file is written once a second, and as soon as an arrangement is saved.
+- Deleting or undoing in the comparison is a wait, as `c` is, and saves the plan first. A signal ends
+  a wait at once, but Ctrl-C takes its turn with the other keys.
 - If the file can't be saved, or something else has changed it, a warning stays on the screen. The
   plan is then written to standard output at exit. A file that's deleted while it's open is written
   again.
@@ -85,8 +79,8 @@ There are none.
   between them, wherever it fits.
 - Pieces that block each other count as "already in" in finding the order of the rest, but not in
   how those are carried or by what route, since they never arrive.
-- Marks change the order, but never what's stuck or why, even for pieces that block each other. How
-  each piece is carried, and its route, are worked out for the new order.
+- When marks change the order, how each piece is carried, and its route, are worked out for the new
+  order.
 - Once some pieces block each other, every piece that can't get in past them all is named with them,
   even if it's in nobody's way and could go in first.
 - A marked piece that has to wait for another holds up the marked pieces that come after it.
@@ -98,6 +92,5 @@ There are none.
 - The floor for rolling or tipping is all inside the room, and can't reach through the doorway.
 - An exact fit is looked for at every 5 mm (quarter inch). That only matters beside a slanted wall.
 - The limit for "not checked" is on work and not on time, so a plan gets the same answer on every
-  machine. It covers the whole arrangement, and no piece is then listed or called stuck. Bringing
-  marked pieces forward is allowed as much work again, and if that runs out, all marks are ignored.
+  machine. It covers the whole arrangement, and no piece is then listed or called stuck.
 - A printed page ends with its list, so with many pieces it may run onto a second sheet.

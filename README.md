@@ -80,9 +80,9 @@ in every arrangement, and moves nothing on the plan.
   furniture. The others follow in their usual order.
 - A marked piece that comes apart is built at its place before the next piece comes in, so those
   after it have to get around it.
-- A mark never changes what's stuck. If its order would shut a piece out, the unmarked pieces change
-  places. If that isn't enough, those that have to go in ahead of a marked piece do, and the list
-  names them.
+- A mark never changes what's stuck or why, even for pieces that block each other. If its order would
+  shut a piece out, the unmarked pieces change places. If that isn't enough, those that have to go
+  in ahead of a marked piece do, and the list names them.
 - If honoring the marks is too much work, the list is the one without them, and says so. The limit
   is as much work again as an arrangement is allowed without marks.
 
