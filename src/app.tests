@@ -1,11 +1,11 @@
 // Measuring the room again.
 import random
-import ./driver { Driver, down, escape }
+import ./driver { Driver, clear, down, escape }
 import ./plan { Plan }
 import ./room { Door }
 import ./samples { at, box, empty_room, entrance, furnished, my_room, sofa_room }
 
-fn Driver.type_walls(edit self, walls: Str) -> ignorable Text { @press("w\x15{walls}\r") }
+fn Driver.type_walls(edit self, walls: Str) -> ignorable Text { @press("w{clear}{walls}\r") }
 
 test "new walls are lined up with the old" {
   (walls, bed, desk, wall_number, offset) = each(
@@ -107,7 +107,7 @@ test "however much is left out, all of it can be read at 80 by 24, and then undo
   var rng = random.new(seed)
   before = drawn_crates(edit rng)
   var user = Driver(before)
-  user.press(each("w\x15400 x 99\r", "e\t\t\x1511\r"))
+  user.press(each("w{clear}400 x 99\r", "e\t\t{clear}11\r"))
   after = user.plan()
 
   // It may be told in one sentence, or in a line for each piece.
@@ -155,7 +155,7 @@ test "new walls keep the heights and the hall" {
 
 test "a ceiling that's lower than a piece leaves it where it stands, and can be undone" {
   var user = Driver(sofa_room(hall: 100))
-  user.press("w\t\x1560\r")
+  user.press("w\t{clear}60\r")
   expect user.plan() == sofa_room(ceiling: 60, hall: 100)
   user.press("u")
   expect user.plan() == sofa_room(hall: 100)

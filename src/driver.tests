@@ -10,6 +10,9 @@ pub const down = "\x1b[B"
 pub const right = "\x1b[C"
 pub const left = "\x1b[D"
 
+// This is Ctrl-U, which empties a field.
+pub const clear = "\x15"
+
 pub data Driver { app: App, session: ui.Session }
 
 pub fn Driver.new(saved: Plan?, columns: Int = 80, rows: Int = 24) -> Driver {
@@ -34,3 +37,21 @@ pub fn Driver.press(edit self, keys: Str) -> ignorable Text {
 }
 
 pub fn Driver.plan(self) -> Plan { @app.editor.plan }
+
+// On moving day's screen, at 80 by 24, the picture is this wide, and a blank column follows it.
+const picture_columns = 49
+
+// Each row above the legend, as its part of the picture and its part of the list.
+fn moving_rows(screen: Str) -> List<(Text, Text)> {
+  screen.lines()[..22].map(line => {
+    cells = line.pad_end(80).char_list().map(char => "{char}")
+    (cells[..picture_columns].join(""), Text(cells[picture_columns + 1..].join("").trim_end()))
+  })
+}
+
+pub fn moving_picture(screen: Str) -> Text { moving_rows(screen).map(row => row.0).join("\n") }
+
+// The list under its title, as one line.
+pub fn moving_list(screen: Str) -> Text {
+  moving_rows(screen)[1..].map(row => row.1).filter(text => not text.is_empty()).join(" ")
+}

@@ -1,5 +1,5 @@
 import json
-import ./driver { Driver, down, escape, left }
+import ./driver { Driver, clear, down, escape, left }
 import ./plan { Plan }
 import ./samples { at, bedroom }
 import ./storage
@@ -66,8 +66,8 @@ table Action  | keys: Str {
   widen       | "+"
   add_piece   | "aSofa\t180\t85\t\t\t40\r"
   add_door    | "dHatch\t1\t0\t70\r\x1b"
-  resize      | "e\t\x15130\r\x1b"
-  shrink_room | "w\x15r 400, d 260, l 40 d 40, l 120, d 60, l 240\r"
+  resize      | "e\t{clear}130\r\x1b"
+  shrink_room | "w{clear}r 400, d 260, l 40 d 40, l 120, d 60, l 240\r"
   save        | "sKept\r"
   reopen      | "c\r"
   forget      | "cx\x1b"

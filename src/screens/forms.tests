@@ -1,10 +1,8 @@
-import /src/driver { Driver, down, escape, left, right, up }
+import /src/driver { Driver, clear, down, escape, left, right, up }
 import /src/furniture { Piece, WorkingSpace }
 import /src/outline { Outline }
 import /src/room { Door }
 import /src/samples { at, bedroom, box, drawn_plan, empty_room, furnished, marked, study }
-
-const clear = "\x15"
 
 test "a new plan asks for the room, and then for its door" {
   var user = Driver(none)

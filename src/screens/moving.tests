@@ -1,4 +1,4 @@
-import /src/driver { Driver, down, escape, right, up }
+import /src/driver { Driver, down, escape, moving_list, moving_picture, right, up }
 import /src/furniture { Piece }
 import /src/samples {
   at, bookcase_room, box, corridor, empty_room, furnished, jammed_room, marked, sofa_room, study,
@@ -72,17 +72,11 @@ test "a route shows where the piece is rolled, as well as where it's tipped" {
     """
 }
 
-fn picture(screen: Str) -> Text {
-  screen.lines()[..22]
-    .map(line => line.char_list().first_items(49).map(c => "{c}").join(""))
-    .join("\n")
-}
-
 test "neither mark hides the other, however close together the piece is rolled and tipped" {
   var plan = bookcase_room(240, "400 x {each(300, 500, 900)}", each(40, 160))
   plan.replace_piece(0, Piece { ..plan.pieces[0], depth: each(1, 5, 30) })
   var user = Driver(plan)
-  shown = picture(user.press("m"))
+  shown = moving_picture(user.press("m"))
   expect shown.count("R") == 1 and shown.count("T") == 1
 }
 
@@ -92,15 +86,15 @@ test "a piece is drawn among just those that are already in" {
     (box("Chest", 80, 60), at(0, 240)),
     (box("Safe", 90, 90), at(300, 0)),
   ]))
-  first = picture(user.press("m"))
+  first = moving_picture(user.press("m"))
   expect first.contains("Desk") and not first.contains("Chest")
   expect first.contains("↻") or first.contains("↺")
-  second = picture(user.press(down))
+  second = moving_picture(user.press(down))
   expect second.contains("Desk") and second.contains("Chest") and second.contains("↓")
   expect not second.contains("↻") and not second.contains("↺") and not second.contains("T")
   last = user.press(down)
-  expect last.contains("Safe is stuck because of the") and picture(last).contains("Chest")
-  expect not picture(last).contains("Safe") and not picture(last).contains("↓")
+  expect last.contains("Safe is stuck because of the") and moving_picture(last).contains("Chest")
+  expect not moving_picture(last).contains("Safe") and not moving_picture(last).contains("↓")
 }
 
 test "the list is for the plan as it is now, with a lifted piece put back" {
@@ -112,37 +106,30 @@ test "the list is for the plan as it is now, with a lifted piece put back" {
 
 test "pieces that block each other are named together" {
   var user = Driver(jammed_room())
-  screen = user.press("m")
-  expect screen.lines()[2..5].map(line => line.char_list()[50..].map(c => "{c}").join("")).join(" ")
-    == "Sofa and Bed are stuck because they block each other."
-}
-
-// The list beside the picture, as one line.
-fn listed(screen: Str) -> Text {
-  rows = screen.lines()[1..22].filter(line => line.char_count() > 50)
-  rows.map(line => line.char_list()[50..].map(c => "{c}").join("")).join(" ")
+  expect moving_list(user.press("m"))
+    == "1. Stool, upright Sofa and Bed are stuck because they block each other."
 }
 
 test "marking a piece changes the list, and one u brings back the first" {
   usual = "1. Rug, rolled up 2. Desk, upright 3. Chest, upright 4. Bed, in parts Nothing is stuck."
   var user = Driver(study())
-  expect listed(user.press("m")) == usual
-  expect listed(user.press("q\te{up}{right}\rm"))
+  expect moving_list(user.press("m")) == usual
+  expect moving_list(user.press("q\te{up}{right}\rm"))
     == "1. Rug, rolled up 2. Chest, upright 3. Desk, upright 4. Bed, in parts Nothing is stuck."
-  expect listed(user.press("qum")) == usual
+  expect moving_list(user.press("qum")) == usual
 }
 
 test "a marked bed is built before the next piece comes in" {
   var user = Driver(marked(study(), ["Bed"]))
-  expect listed(user.press("m"))
+  expect moving_list(user.press("m"))
     == "1. Rug, rolled up 2. Bed, in parts 3. Desk, upright 4. Chest, upright Nothing is stuck."
-  shown = picture(user.press(down.repeat(2)))
+  shown = moving_picture(user.press(down.repeat(2)))
   expect shown.contains("Bed") and shown.contains("Desk") and not shown.contains("Chest")
 }
 
 test "the list says why a marked piece isn't first" {
   var user = Driver(marked(corridor(chest: 200, desk: 0), ["Chest"]))
-  expect listed(user.press("m"))
+  expect moving_list(user.press("m"))
     == "1. Rug, rolled up 2. Desk, upright 3. Chest, upright "
       + "Desk is brought in early, or a marked piece would block the way. Nothing is stuck."
 }
