@@ -3,7 +3,7 @@ import random
 import ./driver { Driver, clear, down, escape }
 import ./plan { Plan }
 import ./room { Door }
-import ./samples { at, box, empty_room, entrance, furnished, my_room, sofa_room }
+import ./samples { at, box, empty_room, entrance, furnished, bed_and_desk_room, sofa_room }
 
 fn Driver.type_walls(edit self, walls: Str) -> ignorable Text { @press("w{clear}{walls}\r") }
 
@@ -20,18 +20,18 @@ test "new walls are lined up with the old" {
     // The door's wall is longer to the left.
     ("r 400, d 300, l 450, u 150, r 50, u 150", at(310, 0), at(50, 0), 3, 70),
   )
-  var user = Driver(my_room())
+  var user = Driver(bed_and_desk_room())
   expect not user.type_walls(walls).contains("Left out")
   expect user.plan().layout == [bed, desk] and user.plan().saved[0].layout == [bed, desk]
   expect user.plan().room.doors == [Door { ..entrance, wall: wall_number - 1, offset }]
   user.press("u")
-  expect user.plan() == my_room()
+  expect user.plan() == bed_and_desk_room()
 }
 
 test "a door swings over the same floor when the walls are typed from another corner" {
-  var user = Driver(my_room())
+  var user = Driver(bed_and_desk_room())
   user.type_walls("up 300, left 400, down 300, right 400")
-  expect user.plan().room.sweeps(0) == my_room().room.sweeps(0)
+  expect user.plan().room.sweeps(0) == bed_and_desk_room().room.sweeps(0)
 }
 
 test "a piece whose spot is gone is left out, and the user is told" {
@@ -39,10 +39,10 @@ test "a piece whose spot is gone is left out, and the user is told" {
     ("390 x 300", at(0, 0)),
     ("r 390, r 10 d 300, l 400, u 100, l 50, u 100, r 50, u 100", at(50, 0)),
   )
-  var user = Driver(my_room())
+  var user = Driver(bed_and_desk_room())
   expect user.type_walls(walls).contains(`Left out for lack of room: Bed, Bed in "A". u undoes it.`)
   expect user.plan().layout == [none, desk] and user.plan().saved[0].layout == [none, desk]
-  expect user.plan().room.doors == my_room().room.doors
+  expect user.plan().room.doors == bed_and_desk_room().room.doors
 }
 
 test "a long list of what's left out names every piece, and how to undo it" {
@@ -137,10 +137,10 @@ test "however much is left out, all of it can be read at 80 by 24, and then undo
 }
 
 test "a step in the middle of the doorway is refused" {
-  var user = Driver(my_room())
+  var user = Driver(bed_and_desk_room())
   expect user.type_walls("right 400, down 300, left 340, down 40, left 60, up 340")
     .contains("Door would have no wall.")
-  expect user.plan() == my_room()
+  expect user.plan() == bed_and_desk_room()
 }
 
 test "new walls keep the heights and the hall" {

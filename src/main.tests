@@ -5,7 +5,7 @@ import server/scenarios {
   HostProcess, becomes_true, read_file, run_command, start_command, write_file,
 }
 import ./driver { Driver }
-import ./samples { bedroom, file_moved_by, my_room }
+import ./samples { bedroom, file_moved_by, bed_and_desk_room }
 
 fn with_bedroom(scene: fn()) {
   scenarios.run(main, autostart: false, () => {
@@ -175,12 +175,12 @@ test "a printout doesn't replace some other file" with scenarios {
 
 test "a plan whose corners start at 100, 100 behaves as it does at 0, 0" with scenarios {
   scenarios.run(main, autostart: false, () => {
-    write_file("room.json", file_moved_by(my_room(), 100, 100))
-    expect run_command("room.json --print").stdout == printout.pages(my_room())
+    write_file("room.json", file_moved_by(bed_and_desk_room(), 100, 100))
+    expect run_command("room.json --print").stdout == printout.pages(bed_and_desk_room())
     process = start_command("room.json", has_terminal: true)
     expect shows(process, "260 from left, 0 from top")
     process.type_text("w\rq")
     expect process.wait_for_exit(5s) == 0
-    expect run_command("room.json --print").stdout == printout.pages(my_room())
+    expect run_command("room.json --print").stdout == printout.pages(bed_and_desk_room())
   })
 }

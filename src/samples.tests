@@ -30,7 +30,8 @@ pub fn furnished(take start: Plan, items: [(Piece, Placement)]) -> Plan {
   start
 }
 
-pub fn my_room() -> Plan {
+// The two pieces are in the top corners, and are saved there as "A".
+pub fn bed_and_desk_room() -> Plan {
   var plan = furnished(empty_room("400 x 300", [Door { ..entrance, wall: 2 }]), [
     (box("Bed", 140, 200), at(260, 0)),
     (box("Desk", 120, 60), at(0, 0)),
@@ -39,7 +40,7 @@ pub fn my_room() -> Plan {
   plan
 }
 
-// "My room" in the ticket on moving day.
+// The sofa is deeper than the door is wide, so it has to come in on its back or on end.
 pub fn sofa_room(
   height: Length? = 70,
   comes_apart: Bool = false,
@@ -63,7 +64,8 @@ pub fn bookcase_room(
   furnished(Plan(:centimeters, room, ceiling), [(bookcase, at(0, 0))])
 }
 
-// "My room" in the ticket on what goes in first.
+// Nothing here is in another piece's way, so only the rules for rugs, parts and marks set the
+// order.
 pub fn study() -> Plan {
   furnished(empty_room("500 x 400", [Door { ..entrance, wall: 2, offset: 210 }]), [
     (box("Desk", 120, 60), at(0, 0)),

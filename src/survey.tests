@@ -289,6 +289,9 @@ fn notched_plan(seed: u64) -> Plan {
   plan
 }
 
+// About one in 2,000 of these plans is known to fail, so a long run such as `--for 5m` will find
+// one. The search for a pinch is a heuristic, and can name the wrong thing where both a piece and a
+// wall outside crowd the doorway. A failure with no piece near the doorway is a new fault.
 test "pinches are right when there's a wall just outside the door" (seed: u64) {
   expect wrong_pinches(notched_plan(seed)) == []
 }
