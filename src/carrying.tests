@@ -38,7 +38,7 @@ test "no plain way is missed in choosing the order, how each is carried, or why 
   for piece in deadlocked { expect not has_plain_way(plan, piece, deadlocked) }
   for i, step in steps {
     :whole(route) = step.method else continue
-    expect not has_plain_way(plan, step.piece, pieces_of(steps[..i]), ways: Int(route.posture))
+    expect not has_plain_way(plan, step.piece, pieces_of(steps[..i]), better_than: route.way())
     rest = pieces_of(steps[..i + 1].filter(each => each.method is :whole(_))) + deadlocked
     expect not rest.any(later => later > step.piece and has_plain_way(plan, later, rest))
   }
@@ -99,7 +99,7 @@ test "marks leave no more stuck, do no harm, and give way only where they have t
     expect (step.method is :in_parts) == (piece.comes_apart and not piece.is_rug)
     if step.method is :whole(route) {
       replay(plan, step.piece, order[..i], route)
-      expect not has_plain_way(plan, step.piece, order[..i], ways: Int(route.posture))
+      expect not has_plain_way(plan, step.piece, order[..i], better_than: route.way())
     }
 
     // A piece that was wanted later than this one is earlier only if it can't get in after it.

@@ -4,7 +4,7 @@ import ./furniture { Piece }
 import ./geometry { Direction, Length, Rect }
 import ./plan { Plan }
 import ./pose { Pose }
-import ./route { Posture, Route }
+import ./route { Posture, Route, Way }
 
 pub data Held { x: F64, y: F64, angle: F64, width: Int, depth: Int, height: Int }
 
@@ -150,9 +150,11 @@ pub fn at_home(plan: Plan, index: Size) -> Held {
 }
 
 // Whether there's a way of just square slides, rolling, tipping, and turns on the spot with room to
-// spare. It tries the first few of these ways: upright, on its back, on end, and rolled.
-pub fn has_plain_way(plan: Plan, index: Size, others: [Size], ways: Size = 4) -> Bool {
-  if ways == 0 { return false }
+// spare. If `better_than` is given, only the ways that are preferred to that one count.
+pub fn has_plain_way(plan: Plan, index: Size, others: [Size], better_than: Way? = none) -> Bool {
+  ways = [Way.upright, :on_back, :on_end, :rolled]
+  counted = ways[..ways.find_where(way => better_than == way) else ways.size]
+  if not counted.has(:upright) { return false }
   world = World(plan, others.filter(other => other != index))
   var seen = Set<Text>(), waiting: List<(Held, Posture)> = [(at_home(plan, index), :upright)]
   while waiting.pop() is some((now, posture)) {
@@ -173,11 +175,12 @@ pub fn has_plain_way(plan: Plan, index: Size, others: [Size], ways: Size = 4) ->
       waiting.push((Held { ..now, angle: pi / 2.0 - now.angle }, posture))
     }
 
-    if posture is :on_back and ways == 4 {
+    if posture is :on_back and counted.has(:rolled) {
       for on_end in world.places_on_end(plan.pieces[index], now) { waiting.push((on_end, :on_end)) }
     }
 
-    for other in Posture.all[..min(ways, 3)].filter(_ => posture is :upright) {
+    for (way, other) in [(Way.on_back, Posture.on_back), (:on_end, :on_end)] {
+      if posture is not :upright or not counted.has(way) { continue }
       for lying in world.lying_places(plan.pieces[index], other, now) {
         waiting.push((lying, other))
       }
@@ -210,18 +213,23 @@ fn World.follow(self, piece: Piece, posture: Posture, path: [Pose]) -> (Held, He
 
 pub fn replay(plan: Plan, index: Size, already_in: [Size], route: Route) {
   (world, piece) = (World(plan, already_in), plan.pieces[index])
-  (stood, end) = world.follow(piece, :upright, route.upright)
-  expect end == at_home(plan, index)
-  if route.posture is :upright {
-    expect world.is_in_hall(stood)
-  } else if route.posture is :rolled {
-    (start, on_end) = world.follow(piece, :on_end, route.lying)
-    (rolled, lay) = world.follow(piece, :on_back, route.rolled)
-    expect world.is_in_hall(start) and world.places_on_end(piece, rolled).has(on_end)
-    expect world.lying_places(piece, :on_back, stood).has(lay)
-  } else {
-    (start, lay) = world.follow(piece, route.posture, route.lying)
-    expect world.is_in_hall(start) and world.lying_places(piece, route.posture, stood).has(lay)
+  ends = route.legs.map(leg => world.follow(piece, leg.posture, leg.path))
+  expect world.is_in_hall(ends[0].0) and ends[ends.size - 1].1 == at_home(plan, index)
+  postures = route.legs.map(leg => leg.posture)
+  expect postures == match route.way() {
+    :upright => [:upright]
+    :on_back => [:on_back, :upright]
+    :on_end => [:on_end, :upright]
+    :rolled => [:on_end, :on_back, :upright]
+  }
+
+  for i in 1..ends.size {
+    (before, after) = (ends[i - 1].1, ends[i].0)
+    if postures[i] is :upright {
+      expect world.lying_places(piece, postures[i - 1], after).has(before)
+    } else {
+      expect world.places_on_end(piece, after).has(before)
+    }
   }
 }
 

@@ -11,7 +11,7 @@ import ./outline { Outline }
 import ./pinch { Pinch }
 import ./plan { Plan }
 import ./pose { Base, Heading, Pose, between }
-import ./route { Route }
+import ./route { Pivot, Route }
 import ./survey { Item, Survey }
 
 pub const legend = "░ walkable  ═ usable side  • working space  ◦ door swing  × blocked  ◄► pinch"

@@ -33,26 +33,26 @@ pub fn draw_step(edit frame: Frame, plan: Plan, steps: [Step], position: Size) {
   :whole(route) = method else return draw_placed(edit frame, grid, plan, piece, is_selected: true)
 
   style = piece_style(piece)
-  tipping = route.tipping_floor(plan.pieces[piece]).map(floor => in_ticks(floor))
-  rolling = route.rolling_floor(plan.pieces[piece]).map(floor => in_ticks(floor))
-  paths = [route.lying[..], route.rolled[..], route.upright[..]]
+  floors = route.pivot_floors(plan.pieces[piece]).map(((pivot, floor)) => (pivot, in_ticks(floor)))
   draw_start(edit frame, grid, route, plan.pieces[piece], style)
-  for floor in [rolling, tipping] {
-    fill_all(edit frame, grid.cells(floor else continue), "░", style)
-  }
-
-  for path in paths { draw_slides(edit frame, grid, path) }
+  for (_, floor) in floors { fill_all(edit frame, grid.cells(floor), "░", style) }
+  for leg in route.legs { draw_slides(edit frame, grid, leg.path) }
   draw_placed(edit frame, grid, plan, piece, is_selected: true)
-  for path in paths { draw_turns(edit frame, grid, path) }
-  tip = grid.cell_at((tipping else return).middle())
-  frame.put(tip.0, tip.1, "T", Style { bold: true, reverse: true })
+  for leg in route.legs { draw_turns(edit frame, grid, leg.path) }
 
-  // If both are done in one cell, the R goes just before the T.
-  roll = grid.cell_at((rolling else return).middle())
-  frame.put(if roll == tip { roll.0 - 1 } else { roll.0 }, roll.1, "R", Style {
-    bold: true,
-    reverse: true,
-  })
+  // If two pivots are in one cell, the earlier one's letter goes just before the other's.
+  var taken: (Int, Int)? = none
+  for (pivot, floor) in reverse floors {
+    var (column, row) = grid.cell_at(floor.middle())
+    if taken == (column, row) { column -= 1 }
+    frame.put(column, row, pivot_letter(pivot), Style { bold: true, reverse: true })
+    taken = (column, row)
+  }
+}
+
+table pivot_letter(pivot: Pivot) -> Str {
+  :roll                           => "R"
+  :tip_from_back or :tip_from_end => "T"
 }
 
 fn in_ticks(rect: Rect) -> Rect {
@@ -60,8 +60,9 @@ fn in_ticks(rect: Rect) -> Rect {
 }
 
 fn start_of(route: Route, piece: Piece) -> (Base, Pose) {
-  load = route.posture.load(piece) else panic("a route's posture suits its piece")
-  (load.base, route.lying.first() else route.upright[0])
+  first = route.legs[0]
+  load = first.posture.load(piece) else panic("a route's posture suits its piece")
+  (load.base, first.path[0])
 }
 
 fn draw_start(edit frame: Frame, grid: Grid, route: Route, piece: Piece, style: Style) {

@@ -97,7 +97,7 @@ pub data Stop { node: Size, x: Int }
 
 pub type Flood {
   pub readonly area: Rect,
-  pub readonly base: Base,
+  base: Base,
   facing: Direction,
   // A spot that's straight out from the doorway.
   goal: Spot,

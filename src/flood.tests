@@ -1,7 +1,7 @@
 import random
 import ./plan { Plan }
 import ./room { Door }
-import ./route { Route, final_pose, standing }
+import ./route { Leg, Route, final_pose, standing }
 import ./samples { at, box, empty_room, entrance, furnished }
 
 // Whether the first piece can be carried in upright, past all the others.
@@ -13,8 +13,8 @@ fn gets_in(plan: Plan) -> Bool {
   var effort = Effort { left: Int.max_value() }
   var flood = Flood(course, standing(piece))
   exit = flood.spread(course, [seed], edit effort) else return false
-  upright = flood.path_from(exit).0
-  expect Route { posture: :upright, lying: [], upright }.is_safe(course, piece, place)
+  leg = Leg { posture: :upright, path: flood.path_from(exit).0 }
+  expect Route { legs: [leg] }.is_safe(course, piece, place)
   true
 }
 

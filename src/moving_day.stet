@@ -11,7 +11,7 @@ pub type Method = rolled_up | whole(Route) | in_parts
 pub fn Method.title(self) -> Str {
   match self {
     :rolled_up => "rolled up"
-    :whole(route) => route.posture.title
+    :whole(route) => route.way().title
     :in_parts => "in parts"
   }
 }
@@ -50,7 +50,7 @@ spec fn does_no_harm(plan: Plan, step: Step, earlier: [Size]) -> Bool {
   (some(piece), some(some(place))) =
     (plan.pieces.get(step.piece), plan.layout.get(step.piece)) else return false
   door = plan.room.doors.first() else return false
-  route.upright.last() == final_pose(piece, place)
+  route.ends_upright_at(final_pose(piece, place))
     and route.has_headroom(piece, door.height, plan.ceiling)
     and every barrier: Barrier {
       if is_in_the_way(plan, earlier, plan.room.doorway(0).edge, barrier) {

@@ -54,9 +54,6 @@ pub data Pose { center: Spot, heading: Heading }
 // sides.
 pub data Base { width: Size, depth: Size }
 
-// The same floor, measured from a heading that's a quarter turn away.
-pub fn Base.crossed(self) -> Base { Base { width: @depth, depth: @width } }
-
 // Whether a point that's this far from the piece's center is inside it, and not on its edge.
 spec fn Base.covers(self, heading: Heading, offset: ExactPoint) -> Bool {
   offset.scale > 0
@@ -105,14 +102,6 @@ pub fn Base.reach(self, heading: Heading, a: Int, b: Int) -> Int {
 // If the pose is square, this is just the floor that the piece covers.
 pub fn Base.bounds(self, pose: Pose) -> Rect {
   between(pose.center, pose.center).grown(@reach(pose.heading, 1, 0), @reach(pose.heading, 0, 1))
-}
-
-// How far a smaller base can slide across and down from the middle of this one, and stay inside it.
-pub fn Base.margin_around(self, inner: Base, heading: Heading) -> (Int, Int) {
-  (
-    @reach(heading, 1, 0) - inner.reach(heading, 1, 0),
-    @reach(heading, 0, 1) - inner.reach(heading, 0, 1),
-  )
 }
 
 pub fn between(a: Spot, b: Spot) -> Rect {

@@ -5,24 +5,34 @@ import ./geometry { Length, Rect, Spot }
 import ./pose { Barrier, Base, Heading, Pose, across, down }
 import ./room { Door }
 
-// Each is used only if those above it fail.
-pub table Posture | title: Str {
-  upright         | "upright"
-  on_back         | "on its back"
-  on_end          | "on end"
-  rolled          | "on end, then on its back"
+// How a piece is held.
+pub type Posture = upright | on_back | on_end
+
+// A change of posture, about an edge that stays on the floor.
+pub table Pivot | from: Posture | to: Posture {
+  roll          | :on_end       | :on_back
+  tip_from_back | :on_back      | :upright
+  tip_from_end  | :on_end       | :upright
+}
+
+// A whole way in, which ends upright. Each is used only if those above it fail.
+pub table Way | title: Str                 | pivots: List<Pivot> {
+  upright     | "upright"                  | []
+  on_back     | "on its back"              | [:tip_from_back]
+  on_end      | "on end"                   | [:tip_from_end]
+  rolled      | "on end, then on its back" | [:roll, :tip_from_back]
 }
 
 // A piece as it's held.
 pub data Load { base: Base, height: Length? }
 
-// This is how it comes in. A piece with no height is only carried upright.
+// A piece with no height is only carried upright.
 pub fn Posture.load(self, piece: Piece) -> Load? {
   Piece { width, depth, height, .. } = piece
   match self {
     :upright => standing(piece)
     :on_back => Load { base: Base { width, depth: try height }, height: depth }
-    :on_end | :rolled => Load { base: Base { width: try height, depth }, height: width }
+    :on_end => Load { base: Base { width: try height, depth }, height: width }
   }
 }
 
@@ -34,23 +44,34 @@ pub fn Load.fits_through(self, door: Door) -> Bool {
   min(@base.width, @base.depth) <= door.width and fits_under(@height, door.height)
 }
 
-// The floor that it takes to tip the piece upright. It's none if the ceiling is too low for that.
-pub fn Posture.floor_to_tip(self, piece: Piece, ceiling: Length?) -> Base? {
-  (width, depth, height) = (piece.width, piece.depth, try piece.height)
-  (floor, side) = match self {
-    :upright => return none
-    :on_back | :rolled => (Base { width, depth: height + depth }, depth)
-    :on_end => (Base { width: height + width, depth }, width)
-  }
-
-  if is_high_enough(ceiling, height, side) { floor } else { none }
+// Whether the door and the ceiling let the piece be carried like this, and then stood up.
+pub fn Way.is_allowed(self, course: Course, piece: Piece) -> Bool {
+  load = (@pivots.first()?.from else :upright).load(piece) else return false
+  load.fits_through(course.door)
+    and fits_under(load.height, course.ceiling)
+    and @pivots.all(pivot => pivot.floor(piece, course.ceiling) is not none)
 }
 
-// The floor that it takes to roll the piece from its end, headed as the piece is once it's on its
-// back. It's none if the ceiling is too low for that.
-pub fn floor_to_roll(piece: Piece, ceiling: Length?) -> Base? {
-  floor = Base { width: piece.width + piece.depth, depth: try piece.height }
-  if is_high_enough(ceiling, piece.width, piece.depth) { floor } else { none }
+// The floor for both footprints, headed as the piece is afterward. It's none if the ceiling is too
+// low for the pivot.
+pub fn Pivot.floor(self, piece: Piece, ceiling: Length?) -> Base? {
+  (width, depth, height) = (piece.width, piece.depth, try piece.height)
+  (floor, side, other_side) = match self {
+    :roll => (Base { width: width + depth, depth: height }, width, depth)
+    :tip_from_back => (Base { width, depth: height + depth }, height, depth)
+    :tip_from_end => (Base { width: height + width, depth }, height, width)
+  }
+
+  if is_high_enough(ceiling, side, other_side) { floor } else { none }
+}
+
+// On end, a piece's heading runs along its height, and otherwise along its width. Tipping from an
+// end brings those into one line, but rolling leaves them across each other.
+pub fn Pivot.heading_before(self, after: Heading) -> Heading {
+  match self {
+    :roll => after.crossed()
+    :tip_from_back | :tip_from_end => after
+  }
 }
 
 // Whether there's room for the diagonal of two sides.
@@ -64,112 +85,155 @@ pub fn final_pose(piece: Piece, place: Placement) -> Pose {
   Pose { center: piece.footprint(place).middle(), heading }
 }
 
-// A piece goes through the poses of `lying`, if it has any, is tipped, and goes through `upright`.
-// One that's rolled goes through `rolled`, on its back, just before it's tipped.
-pub data Route { posture: Posture, lying: List<Pose>, rolled: List<Pose> = [], upright: List<Pose> }
+// The poses that a piece goes through in one posture.
+pub data Leg { posture: Posture, path: List<Pose> }
 
-// How the piece is held just before it's tipped, and where.
-fn Route.before_tipping(self) -> (Posture, Pose)? {
-  if @posture is :rolled { (:on_back, try @rolled.last()) } else { (@posture, try @lying.last()) }
+// The legs run from the hall to the piece's place, with a pivot between each and the next.
+pub data Route { legs: List<Leg> }
+
+fn pivot_between(before: Leg, after: Leg) -> Pivot? {
+  Pivot.all.first_where(pivot => pivot.from == before.posture and pivot.to == after.posture)
 }
 
-// This is in half ticks.
-pub fn Route.tipping_floor(self, piece: Piece) -> Rect? {
-  (posture, pose) = try @before_tipping()
-  before = (try posture.load(piece)).base.bounds(pose)
-  before.joined(standing(piece).base.bounds(try @upright.first()))
+// The rectangle around the two footprints of a pivot, in half ticks.
+fn floor_between(before: Leg, after: Leg, piece: Piece) -> Rect? {
+  footprint = (try before.posture.load(piece)).base.bounds(try before.path.last())
+  footprint.joined((try after.posture.load(piece)).base.bounds(try after.path.first()))
 }
 
-// This is in half ticks.
-pub fn Route.rolling_floor(self, piece: Piece) -> Rect? {
-  before = (try Posture.on_end.load(piece)).base.bounds(try @lying.last())
-  before.joined((try Posture.on_back.load(piece)).base.bounds(try @rolled.first()))
+fn Route.pivots(self) -> List<Pivot> {
+  List.filled_by(
+    @legs.size - 1,
+    i => pivot_between(@legs[i], @legs[i + 1]) else panic("a safe route's legs are joined"),
+  )
+}
+
+pub fn Route.way(self) -> Way {
+  Way.all.first_where(way => way.pivots == @pivots()) else panic("a safe route ends upright")
+}
+
+// Each pivot in turn, and the floor that it takes, in half ticks.
+pub fn Route.pivot_floors(self, piece: Piece) -> List<(Pivot, Rect)> {
+  pivots = @pivots()
+  List.filled_by(pivots.size, i => {
+    floor = floor_between(@legs[i], @legs[i + 1], piece) else panic("a safe route suits its piece")
+    (pivots[i], floor)
+  })
 }
 
 spec fn stays_clear(path: [Pose], base: Base, barrier: Barrier) -> Bool {
   every i, to in path { base.passes(path[max(0, i - 1)], to, barrier) }
 }
 
-// Whether the two footprints of a rolling are square to the plan and edge to edge, and the barrier
-// is nowhere on the floor that they make up.
-spec fn is_rolled_clear(
-  on_end: Pose,
-  on_back: Pose,
-  piece: Piece,
-  height: Length,
-  barrier: Barrier,
-) -> Bool {
-  Piece { width, depth, .. } = piece
-  Pose { center, heading } = on_back
-  (dx, dy) = ((on_end.center.x - center.x).sign(), (on_end.center.y - center.y).sign())
-  heading.is_square()
-    and on_end.heading == heading.crossed()
-    and (dx.abs(), dy.abs()) == (if heading.dy == 0 { (1, 0) } else { (0, 1) })
-    and on_end.center.x == center.x + dx * (width + depth)
-    and on_end.center.y == center.y + dy * (width + depth)
-    and stays_clear(
-      [Pose { center: Spot { x: center.x + dx * depth, y: center.y + dy * depth }, heading }],
-      Base { width: width + depth, depth: height },
-      barrier,
-    )
-}
-
-// The same, for being tipped upright from its back.
-spec fn is_tipped_clear(
-  on_back: Pose,
-  upright: Pose,
-  piece: Piece,
-  height: Length,
-  barrier: Barrier,
-) -> Bool {
-  Piece { width, depth, .. } = piece
-  Pose { center, heading } = upright
-  (dx, dy) = ((on_back.center.x - center.x).sign(), (on_back.center.y - center.y).sign())
-  heading.is_square()
-    and on_back.heading == heading
-    and (dx.abs(), dy.abs()) == (if heading.dy == 0 { (0, 1) } else { (1, 0) })
-    and on_back.center.x == center.x + dx * (height + depth)
-    and on_back.center.y == center.y + dy * (height + depth)
-    and stays_clear(
-      [Pose { center: Spot { x: center.x + dx * height, y: center.y + dy * height }, heading }],
-      Base { width, depth: height + depth },
-      barrier,
-    )
-}
-
-// Whether the piece never overlaps the barrier, as it's carried or after it has been stood up. For
-// one that's rolled, that includes the rolling and the tipping.
-pub spec fn Route.stays_clear_of(self, piece: Piece, barrier: Barrier) -> Bool {
+spec fn Leg.stays_clear_of(self, piece: Piece, barrier: Barrier) -> Bool {
   Piece { width, depth, height, .. } = piece
-  stays_clear(@upright, Base { width, depth }, barrier) and match @posture {
-    :upright => @lying.is_empty()
-    :on_back => height is some(tall) and stays_clear(@lying, Base { width, depth: tall }, barrier)
-    :on_end => height is some(tall) and stays_clear(@lying, Base { width: tall, depth }, barrier)
-    :rolled => height is some(tall)
-      and stays_clear(@lying, Base { width: tall, depth }, barrier)
-      and stays_clear(@rolled, Base { width, depth: tall }, barrier)
-      and (@lying.last(), @rolled.first(), @rolled.last(), @upright.first())
-        is (some(a), some(b), some(c), some(d))
-      and is_rolled_clear(a, b, piece, tall, barrier)
-      and is_tipped_clear(c, d, piece, tall, barrier)
+  match @posture {
+    :upright => stays_clear(@path, Base { width, depth }, barrier)
+    :on_back => height is some(tall) and stays_clear(@path, Base { width, depth: tall }, barrier)
+    :on_end => height is some(tall) and stays_clear(@path, Base { width: tall, depth }, barrier)
   }
+}
+
+// Whether the footprints at `from` and `to` are square to the plan and edge to edge, and the
+// barrier is nowhere on the floor that they make up. They're in line along the width of `to`, or
+// else its depth, and the first takes up `first_size` of the floor that way.
+spec fn is_floor_clear(
+  from: Spot,
+  to: Pose,
+  floor: Base,
+  is_along_width: Bool,
+  first_size: Length,
+  barrier: Barrier,
+) -> Bool {
+  Pose { center, heading } = to
+  (dx, dy) = ((from.x - center.x).sign(), (from.y - center.y).sign())
+  length = if is_along_width { floor.width } else { floor.depth }
+  middle = Spot { x: center.x + dx * first_size, y: center.y + dy * first_size }
+  heading.is_square()
+    and (dx.abs(), dy.abs()) == (if (heading.dy == 0) == is_along_width { (1, 0) } else { (0, 1) })
+    and from.x == center.x + dx * length
+    and from.y == center.y + dy * length
+    and stays_clear([Pose { center: middle, heading }], floor, barrier)
+}
+
+// Whether the piece is rolled or tipped from one leg to the next, on floor that's clear of the
+// barrier.
+spec fn is_pivoted_clear(before: Leg, after: Leg, piece: Piece, barrier: Barrier) -> Bool {
+  (width, depth) = (piece.width, piece.depth)
+  (some(from), some(to), some(height)) =
+    (before.path.last(), after.path.first(), piece.height) else return false
+  match (before.posture, after.posture) {
+    (:on_end, :on_back) => from.heading == to.heading.crossed()
+      and is_floor_clear(
+        from.center,
+        to,
+        Base { width: width + depth, depth: height },
+        true,
+        depth,
+        barrier,
+      )
+    (:on_back, :upright) => from.heading == to.heading
+      and is_floor_clear(
+        from.center,
+        to,
+        Base { width, depth: height + depth },
+        false,
+        height,
+        barrier,
+      )
+    (:on_end, :upright) => from.heading == to.heading
+      and is_floor_clear(
+        from.center,
+        to,
+        Base { width: height + width, depth },
+        true,
+        height,
+        barrier,
+      )
+    else => false
+  }
+}
+
+// Whether the piece never overlaps the barrier, as it's carried, rolled or tipped.
+pub spec fn Route.stays_clear_of(self, piece: Piece, barrier: Barrier) -> Bool {
+  (every leg in @legs { leg.stays_clear_of(piece, barrier) })
+    and every i in 1..@legs.size { is_pivoted_clear(@legs[i - 1], @legs[i], piece, barrier) }
+}
+
+spec fn Leg.tallness(self, piece: Piece, height: Length) -> Int {
+  match @posture {
+    :upright => height
+    :on_back => piece.depth
+    :on_end => piece.width
+  }
+}
+
+// A pivot turns through the diagonal of the side that was vertical and the one that becomes so.
+spec fn is_pivoted_under(
+  before: Leg,
+  after: Leg,
+  piece: Piece,
+  height: Length,
+  ceiling: Length,
+) -> Bool {
+  (a, b) = (before.tallness(piece, height), after.tallness(piece, height))
+  a * a + b * b <= ceiling * ceiling
 }
 
 // Whether the piece is low enough as it's carried in, and for all of the rolling and tipping.
 pub spec fn Route.has_headroom(self, piece: Piece, door: Length?, ceiling: Length?) -> Bool {
-  height = piece.height else return @posture is :upright
-  (carried, other_side) = match @posture {
-    :upright => (height, 0)
-    :on_back => (piece.depth, Int(height))
-    :on_end => (piece.width, Int(height))
-    :rolled => (piece.width, Int(piece.depth))
-  }
-
-  (if door is some(limit) { carried <= limit })
-    and (if ceiling is some(limit) { carried * carried + other_side * other_side <= limit * limit })
-    and if @posture is :rolled and ceiling is some(limit) {
-      piece.depth * piece.depth + height * height <= limit * limit
+  height = piece.height else return @legs is [only] and only.posture is :upright
+  first = @legs.first() else return false
+  (if door is some(limit) { first.tallness(piece, height) <= limit })
+    and if ceiling is some(limit) {
+      first.tallness(piece, height) <= limit and every i in 1..@legs.size {
+        is_pivoted_under(@legs[i - 1], @legs[i], piece, height, limit)
+      }
     }
+}
+
+pub spec fn Route.ends_upright_at(self, pose: Pose) -> Bool {
+  @legs.last() is some(leg) and leg.posture is :upright and leg.path.last() == pose
 }
 
 fn is_open(path: [Pose], base: Base, barriers: [Barrier]) -> Bool {
@@ -185,32 +249,31 @@ fn is_open(path: [Pose], base: Base, barriers: [Barrier]) -> Bool {
   true
 }
 
-fn Route.can_tip(self, course: Course, piece: Piece) -> Bool {
-  claim if result and @posture is :rolled {
-    (@rolled.last(), @upright.first(), piece.height) is (some(before), some(after), some(height))
-      and every barrier in course.fixed { is_tipped_clear(before, after, piece, height, barrier) }
+fn Leg.can_be_followed(self, course: Course, piece: Piece) -> Bool {
+  claim if result {
+    every barrier in course.fixed { @stays_clear_of(piece, barrier) }
   }
 
-  (some((_, before)), some(after)) = (@before_tipping(), @upright.first()) else return false
-  needed = @posture.floor_to_tip(piece, course.ceiling) else return false
-  floor = @tipping_floor(piece) else return false
-  before.heading == after.heading and is_clear_floor(course, floor, needed, after.heading)
+  load = @posture.load(piece) else return false
+  is_open(@path, load.base, course.barriers(load.height))
 }
 
-// On end, a piece's heading runs along its height. On its back, it runs along its width.
-fn Route.can_roll(self, course: Course, piece: Piece) -> Bool {
+fn can_pivot(before: Leg, after: Leg, course: Course, piece: Piece) -> Bool {
   claim if result {
-    (@lying.last(), @rolled.first(), piece.height) is (some(before), some(after), some(height))
-      and every barrier in course.fixed { is_rolled_clear(before, after, piece, height, barrier) }
+    every barrier in course.fixed { is_pivoted_clear(before, after, piece, barrier) }
   }
 
-  (some(before), some(after)) = (@lying.last(), @rolled.first()) else return false
-  needed = floor_to_roll(piece, course.ceiling) else return false
-  floor = @rolling_floor(piece) else return false
-  on_back = Posture.on_back.load(piece) else return false
-  before.heading == after.heading.crossed()
-    and is_clear_floor(course, floor, needed, after.heading)
-    and is_open(@rolled, on_back.base, course.barriers(on_back.height))
+  claim if result {
+    piece.height is some(height)
+      and if course.ceiling is some(limit) { is_pivoted_under(before, after, piece, height, limit) }
+  }
+
+  pivot = pivot_between(before, after) else return false
+  (some(from), some(to)) = (before.path.last(), after.path.first()) else return false
+  needed = pivot.floor(piece, course.ceiling) else return false
+  floor = floor_between(before, after, piece) else return false
+  from.heading == pivot.heading_before(to.heading)
+    and is_clear_floor(course, floor, needed, to.heading)
 }
 
 // `floor` is around two footprints. It's the size that's needed only if they're edge to edge.
@@ -230,16 +293,19 @@ pub fn Route.is_safe(self, course: Course, piece: Piece, place: Placement) -> Bo
   }
 
   claim if result { @has_headroom(piece, course.door.height, course.ceiling) }
-  claim if result { @upright.last() == final_pose(piece, place) }
+  claim if result { @ends_upright_at(final_pose(piece, place)) }
 
-  load = @posture.load(piece) else return false
-  start = @lying.first() else @upright.first() else return false
+  first = @legs.first() else return false
+  last = @legs[@legs.size - 1]
+  (some(load), some(start)) = (first.posture.load(piece), first.path.first()) else return false
+  for i in 1..@legs.size {
+    if not can_pivot(@legs[i - 1], @legs[i], course, piece) { return false }
+  }
+
   load.fits_through(course.door)
     and fits_under(load.height, course.ceiling)
     and course.is_in_hall(load.base, start)
-    and is_open(@lying, load.base, course.barriers(load.height))
-    and (if @posture is :rolled { @can_roll(course, piece) } else { @rolled.is_empty() })
-    and (if @posture is :upright { @lying.is_empty() } else { @can_tip(course, piece) })
-    and is_open(@upright, standing(piece).base, course.barriers(piece.height))
-    and @upright.last() == final_pose(piece, place)
+    and @legs.all(leg => leg.can_be_followed(course, piece))
+    and last.posture is :upright
+    and last.path.last() == final_pose(piece, place)
 }

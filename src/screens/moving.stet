@@ -28,7 +28,7 @@ pub fn show(edit app: App, take state: Moving) {
     })
   })
 
-  is_rolled = steps.get(chosen)?.method is some(:whole(route)) and route.posture is :rolled
+  is_rolled = steps.get(chosen)?.method is some(:whole(route)) and route.way() is :rolled
   ui.label(route_legend(is_rolled))
   ui.label("↑↓ choose a piece  Esc back", style: Style { dim: true })
   app.screen = :moving(state)
