@@ -4,6 +4,7 @@ import ./outline { Outline }
 import ./plan { Plan }
 import ./pose { Barrier, Base, Pose }
 import ./room { Door }
+import ./site { Site }
 
 // `fixed` has the room's walls, less the way in, and the pieces that are already there.
 pub data Course {
@@ -12,20 +13,6 @@ pub data Course {
   doorway: Face,
   ceiling: Length?,
   fixed: List<Barrier>,
-}
-
-pub fn in_half_ticks(rect: Rect) -> Rect {
-  Rect { left: 2 * rect.left, top: 2 * rect.top, right: 2 * rect.right, bottom: 2 * rect.bottom }
-}
-
-fn block(rect: Rect) -> Barrier { :block(in_half_ticks(rect)) }
-
-fn whole_wall(wall: Segment) -> Barrier {
-  if wall.from.x == wall.to.x or wall.from.y == wall.to.y {
-    block(wall.bounds())
-  } else {
-    :slant(wall)
-  }
 }
 
 // Whether the barrier is all of a wall, the part on one side of the way in, or a solid piece that's
@@ -51,7 +38,9 @@ spec fn is_part_of(barrier: Barrier, wall: Segment, opening: Rect?) -> Bool {
   } else if wall.from.x == wall.to.x or wall.from.y == wall.to.y {
     is_block(barrier, wall.bounds())
   } else {
-    barrier == :slant(wall)
+    barrier is :slant(from, to)
+      and (from.x, from.y, to.x, to.y)
+        == (2 * wall.from.x, 2 * wall.from.y, 2 * wall.to.x, 2 * wall.to.y)
   }
 }
 
@@ -64,35 +53,19 @@ pub fn Course.new(plan: Plan, already_in: [Size]) -> Course {
     }
   }
 
-  (door, doorway) = (plan.room.doors[0], plan.room.doorway(0))
-  gap = doorway.edge
-  var fixed = plan.solids().filter(solid => already_in.has(solid.0)).map(solid => block(solid.1))
-  for index, wall in plan.room.outline.walls() {
-    invariant every piece in already_in {
-      if plan.solid_floor(piece) is some(floor) { fixed.has(block(floor)) }
-    }
+  Site { doorway, obstacles, .. } = Site(plan)
+  fixed = obstacles.filter_map(obstacle => match obstacle.owner {
+    :piece(index) if not already_in.has(index) => none
+    :piece(_) | :wall(_) => Barrier.of(obstacle.shape)
+  })
 
-    invariant every i in 0..index {
-      every barrier: Barrier {
-        if is_part_of(
-          barrier,
-          plan.room.outline.walls()[i],
-          if i == door.wall { gap } else { none },
-        ) {
-          fixed.has(barrier)
-        }
-      }
-    }
-
-    if index == door.wall {
-      fixed.push(block(Rect { ..wall.bounds(), right: gap.left, bottom: gap.top }))
-      fixed.push(block(Rect { ..wall.bounds(), left: gap.right, top: gap.bottom }))
-    } else {
-      fixed.push(whole_wall(wall))
-    }
+  Course {
+    outline: plan.room.outline,
+    door: plan.room.doors[0],
+    doorway,
+    ceiling: plan.ceiling,
+    fixed,
   }
-
-  Course { outline: plan.room.outline, door, doorway, ceiling: plan.ceiling, fixed }
 }
 
 // A blank limits nothing.
@@ -102,7 +75,7 @@ pub fn fits_under(height: Length?, limit: Length?) -> Bool {
 }
 
 // What's in the way of something that has to stay inside the room.
-pub fn Course.with_door_shut(self) -> List<Barrier> { @fixed + [block(@doorway.edge)] }
+pub fn Course.with_door_shut(self) -> List<Barrier> { @fixed + [Barrier.of(:block(@doorway.edge))] }
 
 // What's in the way of something this tall, which may include the wall over the doorway.
 pub fn Course.barriers(self, height: Length?) -> List<Barrier> {

@@ -14,7 +14,7 @@ pub fn draw_step(edit frame: Frame, plan: Plan, steps: [Step], position: Size) {
   for step in steps {
     if step.method is :whole(route) {
       (base, pose) = start_of(route, plan.pieces[step.piece])
-      bounds = bounds.joined(in_ticks(base.bounds(pose)))
+      bounds = bounds.joined(base.bounds(pose).in_ticks())
     }
   }
 
@@ -33,7 +33,7 @@ pub fn draw_step(edit frame: Frame, plan: Plan, steps: [Step], position: Size) {
   :whole(route) = method else return draw_placed(edit frame, grid, plan, piece, is_selected: true)
 
   style = piece_style(piece)
-  floors = route.pivot_floors(plan.pieces[piece]).map(((pivot, floor)) => (pivot, in_ticks(floor)))
+  floors = route.pivot_floors(plan.pieces[piece]).map(((pivot, floor)) => (pivot, floor.in_ticks()))
   draw_start(edit frame, grid, route, plan.pieces[piece], style)
   for (_, floor) in floors { fill_all(edit frame, grid.cells(floor), "░", style) }
   for leg in route.legs { draw_slides(edit frame, grid, leg.path) }
@@ -55,10 +55,6 @@ table pivot_letter(pivot: Pivot) -> Str {
   :tip_from_back or :tip_from_end => "T"
 }
 
-fn in_ticks(rect: Rect) -> Rect {
-  Rect { left: rect.left / 2, top: rect.top / 2, right: rect.right / 2, bottom: rect.bottom / 2 }
-}
-
 fn start_of(route: Route, piece: Piece) -> (Base, Pose) {
   first = route.legs[0]
   load = first.posture.load(piece) else panic("a route's posture suits its piece")
@@ -67,7 +63,7 @@ fn start_of(route: Route, piece: Piece) -> (Base, Pose) {
 
 fn draw_start(edit frame: Frame, grid: Grid, route: Route, piece: Piece, style: Style) {
   (base, pose) = start_of(route, piece)
-  fill(edit frame, grid.cells(in_ticks(base.bounds(pose))), "▒", style, (column, row) => {
+  fill(edit frame, grid.cells(base.bounds(pose).in_ticks()), "▒", style, (column, row) => {
     spot = grid.middle_of(column, row)
     not base.can_move(pose, pose, :block(between(spot, spot)))
   })
@@ -75,7 +71,7 @@ fn draw_start(edit frame: Frame, grid: Grid, route: Route, piece: Piece, style: 
 
 fn draw_hall(edit frame: Frame, grid: Grid, course: Course) {
   for part in course.far_wall() {
-    face = Face { edge: in_ticks(part), facing: course.doorway.facing }
+    face = Face { edge: part.in_ticks(), facing: course.doorway.facing }
     fill_all(edit frame, behind(grid, face), "█", wall_style)
   }
 }

@@ -7,7 +7,7 @@
 //
 // No way with 2 ticks to spare is missed. The nearest place in a layer is 0.56 ticks away at most,
 // turning to the nearest layer moves a corner by 0.71, and a padded corner sticks out by 0.71.
-import ./course { Course, in_half_ticks }
+import ./course { Course }
 import ./geometry { Direction, Rect, Spot }
 import ./pose { Band, Barrier, Base, Heading, Pose, across }
 import ./route { Load }
@@ -115,7 +115,7 @@ pub type Flood {
 pub fn Flood.new(course: Course, load: Load) -> Flood {
   base = load.base
   margin = (base.width + base.depth) / 2 + 3
-  area = in_half_ticks(course.outline.bounds().joined(course.doorway.edge.grown(margin, margin)))
+  area = course.outline.bounds().joined(course.doorway.edge.grown(margin, margin)).in_half_ticks()
   Flood {
     area,
     base,

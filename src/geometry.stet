@@ -50,6 +50,15 @@ pub fn Rect.width(self) -> Int { @right - @left }
 pub fn Rect.height(self) -> Int { @bottom - @top }
 pub fn Rect.middle(self) -> Spot { Spot { x: @left + @right, y: @top + @bottom } }
 
+pub fn Rect.in_half_ticks(self) -> Rect {
+  Rect { left: 2 * @left, top: 2 * @top, right: 2 * @right, bottom: 2 * @bottom }
+}
+
+// Converts back from half ticks, rounding toward 0.
+pub fn Rect.in_ticks(self) -> Rect {
+  Rect { left: @left / 2, top: @top / 2, right: @right / 2, bottom: @bottom / 2 }
+}
+
 // Whether the rectangle covers the square of floor whose top left corner is at x and y.
 pub spec fn Rect.covers(self, x: Int, y: Int) -> Bool {
   @left <= x < @right and @top <= y < @bottom

@@ -4,7 +4,8 @@
 // over a common length, so no answer depends on rounding.
 part proofs/pose
 
-import ./geometry { ExactPoint, Rect, Segment, Spot }
+import ./geometry { ExactPoint, Rect, Spot }
+import ./shape { Shape }
 
 // This is enough for the finest steps that the longest piece turns by.
 pub type Component = Int where -1_000_000_000 <= it <= 1_000_000_000
@@ -108,8 +109,15 @@ pub fn between(a: Spot, b: Spot) -> Rect {
   Rect { left: min(a.x, b.x), top: min(a.y, b.y), right: max(a.x, b.x), bottom: max(a.y, b.y) }
 }
 
-// A block is in half ticks, and a straight wall is one with no thickness.
-pub type Barrier = block(Rect) | slant(Segment)
+// A Shape in half ticks, since the hall's far wall may end between two ticks.
+pub type Barrier = block(Rect) | slant(from: Spot, to: Spot)
+
+pub fn Barrier.of(shape: Shape) -> Barrier {
+  match shape {
+    :block(rect) => :block(rect.in_half_ticks())
+    :slant(wall) => :slant(wall.from.spot(), wall.to.spot())
+  }
+}
 
 spec fn is_on(rect: Rect, point: ExactPoint) -> Bool {
   ExactPoint { x, y, scale } = point
@@ -122,9 +130,9 @@ spec fn is_on(rect: Rect, point: ExactPoint) -> Bool {
 spec fn Barrier.has(self, point: ExactPoint, share: Int) -> Bool {
   match self {
     :block(rect) => is_on(rect, point)
-    :slant(Segment { from, to }) => 0 <= share <= point.scale
-      and point.x == 2 * ((point.scale - share) * from.x + share * to.x)
-      and point.y == 2 * ((point.scale - share) * from.y + share * to.y)
+    :slant(from, to) => 0 <= share <= point.scale
+      and point.x == (point.scale - share) * from.x + share * to.x
+      and point.y == (point.scale - share) * from.y + share * to.y
   }
 }
 
@@ -162,7 +170,7 @@ spec fn least_on(rect: Rect, a: Int, b: Int) -> Int {
 spec fn Barrier.least(self, a: Int, b: Int) -> Int {
   match self {
     :block(rect) => least_on(rect, a, b)
-    :slant(Segment { from, to }) => 2 * min(a * from.x + b * from.y, a * to.x + b * to.y)
+    :slant(from, to) => min(a * from.x + b * from.y, a * to.x + b * to.y)
   }
 }
 
@@ -186,8 +194,8 @@ fn Barrier.range(self, a: Int, b: Int) -> (Int, Int) {
 
   match self {
     :block(rect) => range_on(rect, a, b)
-    :slant(Segment { from, to }) => {
-      (first, second) = (2 * (a * from.x + b * from.y), 2 * (a * to.x + b * to.y))
+    :slant(from, to) => {
+      (first, second) = (a * from.x + b * from.y, a * to.x + b * to.y)
       (min(first, second), max(first, second))
     }
   }
@@ -228,7 +236,7 @@ pub fn Barrier.bands(self, base: Base, heading: Heading) -> List<Band> {
     axes.extend([(heading.dx, heading.dy), (-heading.dy, heading.dx)])
   }
 
-  if self is :slant(Segment { from, to }) { axes.push((to.y - from.y, from.x - to.x)) }
+  if self is :slant(from, to) { axes.push((to.y - from.y, from.x - to.x)) }
   axes.map(((a, b)) => @band(base, heading, a, b))
 }
 

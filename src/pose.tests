@@ -1,4 +1,4 @@
-import ./geometry { Length, Point }
+import ./geometry { Length, Point, Segment }
 
 const bench = Base { width: 40, depth: 10 }
 const post = Barrier.block(Rect { left: 100, top: 100, right: 102, bottom: 102 })
@@ -13,7 +13,7 @@ test "a slide may touch a post, but not clip it or jump it" {
 }
 
 test "a piece may lie along a slanted wall" {
-  wall = Barrier.slant(Segment { from: Point { x: 0, y: 0 }, to: Point { x: 80, y: 60 } })
+  wall = Barrier.of(:slant(Segment { from: Point { x: 0, y: 0 }, to: Point { x: 80, y: 60 } }))
   along = Heading { dx: 4, dy: 3, length: 5 }
   expect bench.can_move(at(74, 100, along), at(74, 68, along), wall)
   expect not bench.can_move(at(74, 100, along), at(74, 67, along), wall)

@@ -1,5 +1,5 @@
 // The rules for carrying a piece, and the check that a route keeps to them.
-import ./course { Course, fits_under, in_half_ticks }
+import ./course { Course, fits_under }
 import ./furniture { Piece, Placement }
 import ./geometry { Length, Rect, Spot }
 import ./pose { Barrier, Base, Heading, Pose, across, down }

@@ -33,7 +33,7 @@ test "a route that only touches things is safe" {
     furnished(sofa_room(ceiling: 212, hall: 90), [(box("Lamp", 5, 5), at(0, 100))]),
   )
   expect on_end().pivot_floors(sofa_room().pieces[0])
-    == [(:tip_from_end, in_half_ticks(Rect { left: 0, top: 105, right: 270, bottom: 195 }))]
+    == [(:tip_from_end, Rect { left: 0, top: 105, right: 270, bottom: 195 }.in_half_ticks())]
 }
 
 test "the same route isn't safe if anything is a centimeter tighter" {
@@ -93,7 +93,7 @@ test "a piece is rolled on the floor of its two footprints, which may touch thin
   plan = furnished(bookcase_room(213), [(box("Lamp", 5, 5), at(215, 100))])
   expect brings_bookcase(rolled(), plan) and not brings_bookcase(rolled(), bookcase_room(212))
   expect rolled().pivot_floors(plan.pieces[0])[0]
-    == (:roll, in_half_ticks(Rect { left: 65, top: 45, right: 215, bottom: 255 }))
+    == (:roll, Rect { left: 65, top: 45, right: 215, bottom: 255 }.in_half_ticks())
 }
 
 test "the ceiling has to be as high as the diagonal that a piece is rolled through" {

@@ -1,5 +1,5 @@
 // Finds a route for one piece, by working backward from its place to the hall.
-import ./course { Course, in_half_ticks }
+import ./course { Course }
 import ./flood { Clearance, Effort, Flood, Lane, Stop }
 import ./furniture { Piece, Placement }
 import ./geometry { Rect, Spot }
@@ -95,7 +95,7 @@ fn Search.spread_before(
 
 // Whether the piece can get from the hall to any floor that's large enough for this pivot.
 fn Search.reaches_floor(self, pivot: Pivot, edit effort: Effort) -> Bool {
-  room = in_half_ticks(@course.outline.bounds())
+  room = @course.outline.bounds().in_half_ticks()
   var seeds = List<Lane>()
   for heading in [across, down] {
     floor = PivotFloor(@course, @piece, pivot, heading, room)

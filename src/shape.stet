@@ -1,4 +1,4 @@
-// What a person can bump into, and how far they have to keep from it.
+// What can be bumped into, and how far a person has to keep from it.
 //
 // A person is a circle, whose center is a Spot. Since spots are in half ticks, a person's width in
 // ticks is also their radius in half ticks.
@@ -6,7 +6,7 @@ part proofs/shape
 
 import ./geometry { Length, Rect, Segment }
 
-// A straight wall is a block with no thickness.
+// This is in ticks. A straight wall is a block with no thickness.
 pub type Shape = block(Rect) | slant(Segment)
 
 // The spots in one row from `start` up to, but not including, `end`.

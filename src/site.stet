@@ -1,5 +1,4 @@
-// A furnished room as someone who walks through it meets it: a doorway, and things to keep clear
-// of.
+// A furnished room as a doorway and things to keep clear of, and where a person can stand in it.
 import ./geometry { Face, Length, Rect, Segment, Spot }
 import ./plan { Plan }
 import ./shape { Shape, Span, clear_of_bounds, is_clear_of_wall, squared_distance }
