@@ -92,7 +92,7 @@ is enough for rolling, tipping, or sliding squarely across or down. Any other wa
 it has under 2 cm (1 in) to spare all around. The route that's drawn works, but may not be the
 roomiest.
 
-A 6 × 5 m room with 15 pieces usually takes one to three seconds, and a hard one about six. The keys
+A 6 × 5 m room with 15 pieces usually takes one to three seconds, and a hard one about seven. The keys
 wait meanwhile. `c` and `p` take that long for each arrangement, though `c` remembers its last
 answers, and `--print` uses every core. A much larger plan says "not checked", after up to about 15
 seconds for each arrangement. Marks can add up to about 15 seconds more for each, even to a plan

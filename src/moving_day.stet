@@ -3,6 +3,7 @@ import ./course { Course, fits_under, is_in_the_way }
 import ./flood { Effort }
 import ./plan { Plan }
 import ./pose { Barrier }
+import ./room { Door }
 import ./route { Posture, Route, final_pose }
 import ./routing { find_route }
 
@@ -30,17 +31,23 @@ pub data Schedule {
 
 pub fn Schedule.stuck_count(self) -> Int { @stuck.size + @deadlocked.size }
 
+// The solid pieces that get in, in order.
+fn Schedule.solids(self, plan: Plan) -> List<Size> {
+  pieces_of(@steps).filter(index => not plan.pieces[index].is_rug)
+}
+
 // The unmarked solid pieces that have to go in ahead of a marked one.
 pub fn Schedule.ahead_of_marks(self, plan: Plan) -> List<Size> {
   if @ignores_marks { return [] }
-  solids = pieces_of(@steps).filter(index => not plan.pieces[index].is_rug)
+  solids = @solids(plan)
   last_marked = solids.find_last_where(index => plan.pieces[index].goes_first) else return []
   solids[..last_marked].filter(index => not plan.pieces[index].goes_first)
 }
 
 pub type MovingDay = no_door | too_large | checked(Schedule)
 
-// This takes about ten seconds. It's three times what a hard 6 by 5 m room with 15 pieces needs.
+// Using all of this takes up to about 15 seconds. The hardest 6 by 5 m room with 15 pieces in
+// test/moving_day.py uses three fifths of it, in about seven.
 const max_effort = 3_000_000_000
 
 // Whether a piece that's carried whole ends at its place, and meets no wall, ceiling or earlier
@@ -125,18 +132,20 @@ fn schedule(plan: Plan, edit effort: Effort) -> Schedule {
 
 // Brings the marked pieces forward, as far as still lets everything in. What's stuck stays stuck.
 fn with_marks(plan: Plan, take usual: Schedule, edit effort: Effort) -> Schedule {
-  solids = pieces_of(usual.steps).filter(index => not plan.pieces[index].is_rug)
+  solids = usual.solids(plan)
   if not solids.any(index => plan.pieces[index].goes_first) { return usual }
 
-  // The marked pieces are ordered as if they were the only furniture.
+  // The marked pieces are ordered as if they were the only furniture, so those that come apart
+  // follow those that are carried whole. Any that block each other count in finding that order, as
+  // they do in the usual one, but are then dropped since they never arrive.
   marked = (solids + usual.deadlocked).filter(index => plan.pieces[index].goes_first).sorted()
-  (carried, _) =
-    order(plan, marked.filter(index => not plan.pieces[index].comes_apart), edit effort)
-  wanted = pieces_of(carried).filter(index => solids.has(index))
-    + marked.filter(index => plan.pieces[index].comes_apart)
-    + solids.filter(index => not plan.pieces[index].goes_first)
+  (alone, _) = order(plan, marked.filter(index => not plan.pieces[index].comes_apart), edit effort)
+  marked_whole = pieces_of(alone).filter(index => solids.has(index))
+  marked_in_parts = marked.filter(index => plan.pieces[index].comes_apart)
 
-  (steps, shut_out) = order(plan, wanted, edit effort)
+  // The rest follow in their usual order. This gives way only where it would shut a piece out.
+  unmarked = solids.filter(index => not plan.pieces[index].goes_first)
+  (steps, shut_out) = order(plan, marked_whole + marked_in_parts + unmarked, edit effort)
   if not shut_out.is_empty() { panic("these pieces all get in, in the usual order") }
   Schedule { ..usual, steps: usual.steps.filter(step => step.method is :rolled_up) + steps }
 }
@@ -153,7 +162,7 @@ fn why_stuck(plan: Plan, index: Size, edit effort: Effort) -> Reason? {
     return if fits_under(piece.height, plan.ceiling) { none } else { :ceiling }
   }
 
-  var course = Course(plan, [])
+  course = Course(plan, [])
   if not Posture.all.any(
     each => each.load(piece) is some(load) and load.fits_through(course.door)
   ) {
@@ -162,13 +171,14 @@ fn why_stuck(plan: Plan, index: Size, edit effort: Effort) -> Reason? {
 
   if route_for(plan, index, course, edit effort) is not none { return none }
 
-  // Each limit that's taken away stays blank.
-  if course.ceiling.take() is not none and route_for(plan, index, course, edit effort) is not none {
+  // The ceiling is blamed if the piece gets in without it, and the hall if it does without both.
+  no_ceiling = Course { ..course, ceiling: none }
+  if course.ceiling is not none and route_for(plan, index, no_ceiling, edit effort) is not none {
     return :ceiling
   }
 
-  if course.door.hall.take() is not none
-      and route_for(plan, index, course, edit effort) is not none {
+  no_limits = Course { ..no_ceiling, door: Door { ..course.door, hall: none } }
+  if course.door.hall is not none and route_for(plan, index, no_limits, edit effort) is not none {
     return :hall
   }
 
@@ -199,6 +209,8 @@ fn order(plan: Plan, take remaining: List<Size>, edit effort: Effort) -> (List<S
 // The latest of these pieces that can get in with all the rest in place.
 fn last_in(plan: Plan, pieces: [Size], edit effort: Effort) -> Step? {
   for piece in reverse pieces {
+    // Only `with_marks` asks about a piece that comes apart, since `schedule` puts those last. It
+    // needs no way in, but once it's built, the pieces after it have to get around it.
     if plan.pieces[piece].comes_apart { return Step { piece, method: :in_parts } }
     course = Course(plan, pieces.filter(other => other != piece))
     if route_for(plan, piece, course, edit effort) is some(route) {
