@@ -82,57 +82,63 @@ pub fn App.open_moving_day(edit self) {
 
 // If this fails, nothing has changed and the form is still open.
 pub fn App.accept(edit self, form: Form) {
-  match form {
+  next: Screen = match form {
     :room(draft) => {
       (room, ceiling) = (draft.read(@editor.plan.room), draft.read_ceiling())
-      if not @has_room { return @start(Plan(draft.unit, room, ceiling)) }
-      return @remeasure(plan => {
-        plan.replace_room(room)
-        plan.ceiling = ceiling
-      })
+      if @has_room {
+        @remeasure(plan => {
+          plan.replace_room(room)
+          plan.ceiling = ceiling
+        })
+      } else {
+        self = App(Plan(draft.unit, room, ceiling))
+        :form(:door(DoorDraft.next(@editor.plan)))
+      }
     }
     :door(draft) => {
       (room, position) = (draft.read(@editor.plan), draft.position(@editor.plan))
       @editor.change(plan => plan.replace_room(room))
       @editor.select(:door(position))
+      :arranging
     }
     :piece(draft) => {
       piece = draft.read(@editor.plan.unit)
-      match draft.index {
-        some(index) => return @remeasure(plan => plan.replace_piece(index, piece))
-        none => @editor.add(piece)
+      if draft.index is some(index) {
+        @remeasure(plan => plan.replace_piece(index, piece))
+      } else {
+        @editor.add(piece)
+        :arranging
       }
     }
     :arrangement(typed) => {
       @editor.save_arrangement(read_title(typed))
       @ask_for(:save)
+      :arranging
     }
-    :walker(typed) => @editor.set_walker(read_walker(typed, @editor.plan.unit))
+    :walker(typed) => {
+      @editor.set_walker(read_walker(typed, @editor.plan.unit))
+      :arranging
+    }
   }
 
-  @screen = :arranging
+  @screen = next
 }
 
 // This is three rows of an 80-column terminal.
 const max_notice_columns = 240
 
-// Changes a measurement, and tells the user of each piece that had to be left out for it.
-fn App.remeasure(edit self, apply: fn(edit Plan)) {
+// Changes a measurement, and returns the screen that tells of each piece that had to be left out.
+fn App.remeasure(edit self, apply: fn(edit Plan)) -> Screen {
   before = @editor.plan
   @editor.change(apply)
-  @screen = :arranging
   lost = losses.between(before, @editor.plan)
-  if lost.is_empty() { return }
+  if lost.is_empty() { return :arranging }
 
   notice = losses.sentence(@editor.plan, lost)
-  if tui.display_width(notice) <= max_notice_columns {
-    @editor.notice = notice
-  } else {
-    @screen = :left_out(Frozen.of(lost.map(loss => loss.line(@editor.plan))))
+  if tui.display_width(notice) > max_notice_columns {
+    return :left_out(Frozen.of(lost.map(loss => loss.line(@editor.plan))))
   }
-}
 
-fn App.start(edit self, plan: Plan) {
-  self = App(plan)
-  @open(:door(DoorDraft.next(plan)))
+  @editor.notice = notice
+  :arranging
 }

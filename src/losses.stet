@@ -21,6 +21,8 @@ fn has_left(piece: Size, before: Layout, after: Layout) -> Bool {
   before[piece] is not none and after[piece] is none
 }
 
+fn announcement(details: Str) -> Text { "Left out for lack of room{details}. u undoes it." }
+
 pub fn sentence(plan: Plan, losses: [Loss]) -> Text {
   var mentions = List<Text>()
   for loss in losses {
@@ -29,8 +31,11 @@ pub fn sentence(plan: Plan, losses: [Loss]) -> Text {
     for title in loss.titles(plan) { mentions.push("{name} in {title}") }
   }
 
-  "Left out for lack of room: {mentions.join(", ")}. u undoes it."
+  announcement(": {mentions.join(", ")}")
 }
+
+// This goes over a list that has a line for each loss.
+pub fn heading() -> Text { announcement("") }
 
 pub fn Loss.line(self, plan: Plan) -> Text {
   var places = List<Text>()

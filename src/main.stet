@@ -12,6 +12,7 @@ import ./app { App }
 import ./comparison
 import ./moving_day
 import ./printout
+import ./screens/styles { notice_style }
 import ./storage { PlanFile }
 import ./view
 
@@ -61,7 +62,7 @@ fn State.save_or_warn(edit self, path: Path) {
 // No frame is painted until a key has been handled, so this writes on the last row itself. Returns
 // none if a signal stops the work.
 fn State.wait_for<R: Copy + Owned>(self, work: pure fn() -> R) -> R? {
-  var runs: List<Run> = [Run { text: "Working… ", style: Style { color: :yellow, bold: true } }]
+  var runs: List<Run> = [Run { text: "Working… ", style: notice_style }]
   if @save_failure is some(text) { runs.push(Run { text, style: warning_style }) }
   (_, rows) = ScreenIo.size()
   _ = ScreenIo.draw("\x1b[{rows};1H\x1b[2K{tui.format_runs(runs, ScreenIo.palette())}")

@@ -8,6 +8,7 @@ import /src/editor { Editor, items }
 import /src/geometry { Direction }
 import /src/survey { Item }
 import /src/wording { Finding }
+import ./styles { notice_style }
 
 const sidebar_columns = 30
 
@@ -28,8 +29,9 @@ pub fn show(edit app: App) {
 
   status_line(app.editor)
   key_hints(app.editor)
-  moving_keys(edit app.editor)
-  other_keys(edit app)
+  slide_keys(edit app.editor)
+  editor_keys(edit app.editor)
+  screen_keys(edit app)
 }
 
 fn sidebar(editor: Editor) {
@@ -109,9 +111,7 @@ fn problem_list(editor: Editor) {
 }
 
 fn status_line(editor: Editor) {
-  if not editor.notice.is_empty() {
-    return ui.text(editor.notice, style: Style { color: :yellow, bold: true })
-  }
+  if not editor.notice.is_empty() { return ui.text(editor.notice, style: notice_style) }
 
   plan = editor.plan
   ui.label(match editor.selected {
@@ -154,7 +154,7 @@ table Steer | arrow: Key | letter: Char | capital: Char | way: Direction {
   left      | :left      | 'h'          | 'H'           | :left
 }
 
-fn moving_keys(edit editor: Editor) {
+fn slide_keys(edit editor: Editor) {
   stride = editor.plan.unit.stride()
 
   // These are intercepted so that the list of problems doesn't take the arrows to scroll by.
@@ -167,26 +167,31 @@ fn moving_keys(edit editor: Editor) {
     editor.slide(steer.way, if mods is :shift or key == :char(steer.capital) { 1 } else { stride })
     true
   })
+}
 
+// The other keys that act at once, on the plan or on what's selected.
+fn editor_keys(edit editor: Editor) {
   if ui.is_pressed(:char('r')) { editor.turn(1) }
   if ui.is_pressed(:char('R')) { editor.turn(-1) }
   if ui.is_pressed(:char(' ')) { editor.lift_or_put_down() }
   if ui.is_pressed(:escape) { editor.put_back() }
   if ui.is_pressed(:char('o')) { editor.leave_out() }
+  if ui.is_pressed(:char('x')) { editor.delete_selected() }
   if ui.is_pressed(:tab) { editor.select_next(1) }
   if ui.is_pressed(:tab, mods: :shift) { editor.select_next(-1) }
-  if ui.is_pressed(:char('+')) or ui.is_pressed(:char('=')) { editor.widen_walker(stride / 2) }
-  if ui.is_pressed(:char('-')) { editor.widen_walker(-stride / 2) }
+  widening = editor.plan.unit.stride() / 2
+  if ui.is_pressed(:char('+')) or ui.is_pressed(:char('=')) { editor.widen_walker(widening) }
+  if ui.is_pressed(:char('-')) { editor.widen_walker(-widening) }
   if ui.is_pressed(:char('u')) { editor.undo() }
 }
 
-fn other_keys(edit app: App) {
+// The keys that open another screen, print or quit.
+fn screen_keys(edit app: App) {
   if ui.is_pressed(:char('a')) { app.open(:piece(PieceDraft {})) }
   if ui.is_pressed(:char('d')) { app.open(:door(DoorDraft.next(app.editor.plan))) }
   if ui.is_pressed(:char('w')) { app.open(:room(RoomDraft.of(app.editor.plan))) }
   if ui.is_pressed(:char('W')) { app.open(:walker("")) }
   if ui.is_pressed(:char('e')) { app.edit_selected() }
-  if ui.is_pressed(:char('x')) { app.editor.delete_selected() }
   if ui.is_pressed(:char('s')) { app.open(:arrangement("")) }
   if ui.is_pressed(:char('c')) { app.ask_for(:compare) }
   if ui.is_pressed(:char('m')) { app.ask_for(:moving_day) }

@@ -4,6 +4,7 @@ import extra/tui { Style }
 import /src/app { App, Comparison }
 import /src/comparison { Entry, headings, not_checked }
 import /src/drawing { draw_plan }
+import ./styles { notice_style }
 
 const max_table_rows = 6
 
@@ -17,9 +18,7 @@ pub fn show(edit app: App, take state: Comparison) {
 
   state.selected = figures(state.entries, state.selected)
   if state.entries.size == 1 { ui.label("Nothing is saved yet. Go back, and press s.") }
-  if not app.editor.notice.is_empty() {
-    ui.text(app.editor.notice, style: Style { color: :yellow, bold: true })
-  }
+  if not app.editor.notice.is_empty() { ui.text(app.editor.notice, style: notice_style) }
 
   ui.label("↑↓ choose  Space show on left  Enter open  x delete  p print  Esc back", style: Style {
     dim: true,
