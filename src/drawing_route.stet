@@ -6,10 +6,20 @@ pub table route_legend(is_rolled: Bool) -> Str {
   true  => "▒ start  ←↑↓→ route of its middle  ↻↺ turn  R roll, T tip upright, on floor ░"
 }
 
-// Draws the pieces that are in by the end of this step, and its route. Past the last step, it's the
-// room as the day leaves it.
-pub fn draw_step(edit frame: Frame, plan: Plan, steps: [Step], position: Size) {
-  // The scale stays the same from step to step.
+// Draws the pieces that are in by the end of this step, and its route. With no step, it's the room
+// as the day leaves it.
+pub fn draw_step(edit frame: Frame, plan: Plan, steps: [Step], position: Size?) {
+  grid = Grid(bounds_of_day(plan, steps), frame.columns, frame.rows)
+  draw_room_after(edit frame, grid, plan, steps[..position else steps.size])
+  Step { piece, method } = steps[position else return]
+  match method {
+    :whole(route) => draw_carried(edit frame, grid, plan, piece, route)
+    :rolled_up | :in_parts => draw_placed(edit frame, grid, plan, piece, is_selected: true)
+  }
+}
+
+// This holds the room and the start of every route, so the scale stays the same from step to step.
+fn bounds_of_day(plan: Plan, steps: [Step]) -> Rect {
   var bounds = plan.room.outline.bounds()
   for step in steps {
     if step.method is :whole(route) {
@@ -18,20 +28,23 @@ pub fn draw_step(edit frame: Frame, plan: Plan, steps: [Step], position: Size) {
     }
   }
 
-  grid = Grid(bounds, frame.columns, frame.rows)
+  bounds
+}
+
+fn draw_room_after(edit frame: Frame, grid: Grid, plan: Plan, steps: [Step]) {
   if not plan.room.doors.is_empty() { draw_hall(edit frame, grid, Course(plan, [])) }
   draw_walls(edit frame, grid, plan)
   for index in 0..plan.room.doors.size {
     draw_doorway(edit frame, grid, plan, index, Style { bold: true })
   }
 
-  for step in steps.first_items(position) {
+  for step in steps {
     draw_placed(edit frame, grid, plan, step.piece, is_selected: false)
   }
+}
 
-  Step { piece, method } = steps.get(position) else return
-  :whole(route) = method else return draw_placed(edit frame, grid, plan, piece, is_selected: true)
-
+// The piece at its place covers its slides, but not the marks for its turns and pivots.
+fn draw_carried(edit frame: Frame, grid: Grid, plan: Plan, piece: Size, route: Route) {
   style = piece_style(piece)
   floors = route.pivot_floors(plan.pieces[piece]).map(((pivot, floor)) => (pivot, floor.in_ticks()))
   draw_start(edit frame, grid, route, plan.pieces[piece], style)
@@ -39,7 +52,10 @@ pub fn draw_step(edit frame: Frame, plan: Plan, steps: [Step], position: Size) {
   for leg in route.legs { draw_slides(edit frame, grid, leg.path) }
   draw_placed(edit frame, grid, plan, piece, is_selected: true)
   for leg in route.legs { draw_turns(edit frame, grid, leg.path) }
+  draw_pivot_letters(edit frame, grid, floors)
+}
 
+fn draw_pivot_letters(edit frame: Frame, grid: Grid, floors: [(Pivot, Rect)]) {
   // If two pivots are in one cell, the earlier one's letter goes just before the other's.
   var taken: (Int, Int)? = none
   for (pivot, floor) in reverse floors {

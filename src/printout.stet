@@ -34,7 +34,8 @@ fn page(entry: Entry) -> Text {
 }
 
 fn moving_list(entry: Entry) -> Text {
-  "Moving day\n" + wording.moving_list(entry.plan, entry.day).map(line => wrapped(line)).join("")
+  "Moving day\n"
+    + wording.moving_list(entry.plan, entry.day).map(line => wrapped(line.text)).join("")
 }
 
 fn furniture_list(entry: Entry) -> Text {

@@ -1,7 +1,7 @@
 // Findings in words, for the screen and for paper.
 import ./furniture { Piece, Placement, Side }
 import ./layout { Obstruction }
-import ./moving_day { MovingDay }
+import ./moving_day { MovingDay, Schedule }
 import ./pinch { Pinch }
 import ./plan { Plan }
 import ./site { Owner }
@@ -106,19 +106,30 @@ pub fn describe_place(plan: Plan, place: Placement) -> Text {
   "{x} from left, {y} from top, facing {place.facing.name}"
 }
 
-// A line for each step, in order, then whether the marks had to give way, and what's stuck and why.
-pub fn moving_list(plan: Plan, day: MovingDay) -> List<Text> {
+// `step` is the position of the step that the line tells of, if any.
+pub data MovingLine { text: Text, step: Size? = none }
+
+// A line for each step, in order, and then the remarks.
+pub fn moving_list(plan: Plan, day: MovingDay) -> List<MovingLine> {
   schedule = match day {
-    :no_door => return ["The room has no door, so nothing was checked."]
-    :too_large => return ["This arrangement is too large, so it was not checked."]
+    :no_door => return [MovingLine { text: "The room has no door, so nothing was checked." }]
+    :too_large =>
+      return [MovingLine { text: "This arrangement is too large, so it was not checked." }]
     :checked(found) => found
   }
 
-  var lines = List<Text>()
+  var lines = List<MovingLine>()
   for position, step in schedule.steps {
-    lines.push("{position + 1}. {plan.pieces[step.piece].name}, {step.method.title()}")
+    text = "{position + 1}. {plan.pieces[step.piece].name}, {step.method.title()}"
+    lines.push(MovingLine { text, step: position })
   }
 
+  lines + remarks(plan, schedule).map(text => MovingLine { text })
+}
+
+// Whether the marks had to give way, and what's stuck and why.
+fn remarks(plan: Plan, schedule: Schedule) -> List<Text> {
+  var lines = List<Text>()
   early = schedule.ahead_of_marks(plan).map(piece => item_name(plan, :piece(piece)))
   if not early.is_empty() {
     lines.push("{subject(early)} brought in early, or a marked piece would block the way.")

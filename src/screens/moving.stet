@@ -16,19 +16,20 @@ pub fn show(edit app: App, take state: Moving) {
     (steps, stuck_count) = (schedule.steps, schedule.stuck_count())
   }
 
-  chosen = state.selected
+  position = lines[state.selected].step
   ui.row(height: :fill, gap: 1, () => {
-    ui.canvas((edit frame) => draw_step(edit frame, plan, steps, chosen))
+    ui.canvas((edit frame) => draw_step(edit frame, plan, steps, position))
     ui.column(width: :fixed(list_columns), () => {
       ui.label("Moving day", style: Style { bold: true })
-      state.selected = ui.list("steps", lines.size, chosen, row => {
-        color: tui.Color = if row >= steps.size and stuck_count > 0 { :red } else { :usual }
-        ui.text(lines[row], style: Style { color })
+      state.selected = ui.list("steps", lines.size, state.selected, row => {
+        color: tui.Color = if lines[row].step is none and stuck_count > 0 { :red } else { :usual }
+        ui.text(lines[row].text, style: Style { color })
       })
     })
   })
 
-  is_rolled = steps.get(chosen)?.method is some(:whole(route)) and route.way() is :rolled
+  is_rolled =
+    position is some(shown) and steps[shown].method is :whole(route) and route.way() is :rolled
   ui.label(route_legend(is_rolled))
   ui.label("↑↓ choose a piece  Esc back", style: Style { dim: true })
   app.screen = :moving(state)
