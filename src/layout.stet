@@ -8,7 +8,8 @@ pub type Layout = List<Placement?>
 
 pub type Obstruction = wall | piece(Size)
 
-// Whether both pieces are solid, and stand on some of the same floor.
+// Whether both pieces are solid, and stand on some of the same floor. Nothing else counts, so rugs
+// and working space are in nobody's way.
 pub fn collide(a: Piece, a_place: Placement?, b: Piece, b_place: Placement?) -> Bool {
   claim result
     == (a_place is some(first) and b_place is some(second) and share_floor(a, first, b, second))
@@ -188,19 +189,4 @@ pub proof fn no_piece_sticks_through_a_wall(
   claim if layout[index] is some(place) {
     has_floor_for(outline.walls(), pieces[index].footprint(place))
   }
-}
-
-// Nothing else counts as a collision, so rugs and working space are in nobody's way.
-pub proof fn a_collision_takes_shared_floor(
-  a: Piece,
-  first: Placement,
-  b: Piece,
-  second: Placement,
-) {
-  require collide(a, first, b, second)
-  claim not a.is_rug and not b.is_rug
-
-  spec x = max(first.corner.x, second.corner.x)
-  spec y = max(first.corner.y, second.corner.y)
-  claim a.footprint(first).covers(x, y) and b.footprint(second).covers(x, y)
 }

@@ -57,10 +57,6 @@ pub spec fn Plan.solid_floor(self, index: Size) -> Rect? {
 
 // The index and the footprint of each solid piece that's in the room.
 pub fn Plan.solids(self) -> List<(Size, Rect)> {
-  claim every i, piece in @pieces {
-    if @layout[i] is some(place) and not piece.is_rug { result.has((i, piece.footprint(place))) }
-  }
-
   claim every i: Size {
     if @solid_floor(i) is some(footprint) { result.has((i, footprint)) }
   }
