@@ -148,12 +148,20 @@ spec fn is_floor_clear(
   Pose { center, heading } = to
   (dx, dy) = ((from.x - center.x).sign(), (from.y - center.y).sign())
   length = if is_along_width { floor.width } else { floor.depth }
-  middle = Spot { x: center.x + dx * first_size, y: center.y + dy * first_size }
   heading.is_square()
     and (dx.abs(), dy.abs()) == (if (heading.dy == 0) == is_along_width { (1, 0) } else { (0, 1) })
     and from.x == center.x + dx * length
     and from.y == center.y + dy * length
-    and stays_clear([Pose { center: middle, heading }], floor, barrier)
+    and stays_clear(
+      [
+        Pose {
+          center: Spot { x: center.x + dx * first_size, y: center.y + dy * first_size },
+          heading,
+        },
+      ],
+      floor,
+      barrier,
+    )
 }
 
 // Whether the piece is rolled or tipped from one leg to the next, on floor that's clear of the
