@@ -56,8 +56,8 @@
 - Saving under a name that's taken replaces that arrangement. Undo covers this and every other
   change, back to the start of the session.
 - The file is written once a second, and as soon as an arrangement is saved.
-- Deleting or undoing in the comparison is a wait, as `c` is, and saves the plan first. A signal ends
-  a wait at once, but Ctrl-C takes its turn with the other keys.
+- Deleting or undoing in the comparison is a wait, as `c` is, and saves the plan first. A signal
+  ends a wait at once, but Ctrl-C takes its turn with the other keys.
 - If the file can't be saved, or something else has changed it, a warning stays on the screen. The
   plan is then written to standard output at exit. A file that's deleted while it's open is written
   again.

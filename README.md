@@ -1,38 +1,88 @@
 # Will the Sofa Fit
 
-Arrange measured furniture in a room, in the terminal, and see which doors, drawers and walkways
-each position would block. The shading is the floor that a person of your chosen width can reach
-from the door. Here the chest blocks the closet, and a 45 cm pinch cuts off one side of the bed.
+This program lets you try out a room before you move in. You enter the room's walls and the sizes of
+your furniture, and arrange the pieces in the terminal. It shows which doors, drawers and walkways
+each position would block, and whether each piece can be carried to its place on moving day.
 
-    ███████████████████████1████████████████████████
-    ██    ┌─Chest─┐ ░░░░░░░░░░ ┌─────────────┐    ██
-    C × × └═══════┘░░░░░░░░░░░░║             ║    ██
-    l ×░×░×░░░░░░░░░░░░░░░░░░░░║             ║    ██
-    o ×░×░░░░░░░░░░░░░░░░░░░░░░║             ║    ██
-    s ×░×░░░░░░░░░░░░░░░░░░░░░░║     Bed     ║    ██
-    e ×░×░×░░░░░░┌╌╌╌╌╌╌╌╌╌╌╌╌╌║             ║    ██
-    t ×░×░×░░░░░░╎░░░░░░░░░░░░░║             ║    2█
-    ██░░░░░░░░░░░╎░░░░░Rug░░░░░║             ║    ██
-    7█░░░░░░░░░░░╎░░░░░░░░░░░░░║             ║    ██
-    ██░░░░░░░░░░░╎░░░░░░░░░░░░░└─────────────┘    ██
-    ██░░░░░░░░░░░└╌╌╌╌╌╌╌╌╌╌╌╌╌╌┘░░░░░░░░░░░░◄45►░██
-    ██░░░░░░░░░░░░░░░░░░░░░░░░░░░░░░░░░░░░░░░░░░░░██
-    ██░░░░░░░░░░░░░░░░░░░░░░░░░░░░░░░░░░░░░░░░░░░░██
-    ██░░░░░░░░░░░░░░░░░░░░░░░░░░░░░░░░░░░░░░░░░░░███
-    ██░░░◦░◦░░░░░░░░░•░•░•░•░•░•░░░░░░░░░░░░░░░█3██
-    ██░░░◦░◦░◦░░░░░░░•░•░•░•░•░•░ █████4█████████
-    ██░░░◦░◦░◦░◦░░░░░┌══════════┐ 5█
-    ██ ░░◦░◦░◦░◦░░░░ └─Dresser──┘ ██
-    █████  Door  ██6████████████████
+## Will this sofa get in?
 
-## Running it
+Build the program, and start a new plan in a terminal of 80 × 24. The plan is saved as you go, and
+the same command opens it again.
 
     stet build
-    tmp/main room.json            # starts a plan or opens one, and saves it as you go
-    tmp/main room.json --print    # writes every arrangement as plain text, for a printer
+    tmp/main room.json
 
-A new plan asks for the room, in centimeters or inches. Type `400 x 300` or `4 x 3m`, or go around
-the walls: `right 400, down 250, left 50 down 50, left 350`. It then asks for the door. After that:
+1. It asks for the room, in centimeters. Type `400 x 300`, and press Enter.
+2. It asks for the door. Press Tab, type `3` for the wall, Tab, `160` for the distance from the
+   corner, Tab, `80` for the width, and Enter.
+3. Press `a` to add a piece. Type `Sofa`, Tab, `200`, Tab, `90`, and Enter. The sofa lands in the
+   middle. The shading is the floor that a person can reach from the door, the double line is the
+   sofa's front, and the dots are the door's swing.
+
+                                                         Person: 60 cm wide
+       ███████████████████████1████████████████████████  Sofa                 reachable
+       ██ ░░░░░░░░░░░░░░░░░░░░░░░░░░░░░░░░░░░░░░░░░░ ██  Door                 reachable
+       ██░░░░░░░░░░░░░░░░░░░░░░░░░░░░░░░░░░░░░░░░░░░░██  ──────────────────────────────
+       ██░░░░░░░░░░░░░░░░░░░░░░░░░░░░░░░░░░░░░░░░░░░░██  Nothing is blocked.
+       ██░░░░░░░░░░░░░░░░░░░░░░░░░░░░░░░░░░░░░░░░░░░░██
+       ██░░░░░░░░░░░░░░░░░░░░░░░░░░░░░░░░░░░░░░░░░░░░██
+       ██░░░░░░░░░░░░░░░░░░░░░░░░░░░░░░░░░░░░░░░░░░░░██
+       ██░░░░░░░░░░░┌────────────────────┐░░░░░░░░░░░██
+       ██░░░░░░░░░░░│                    │░░░░░░░░░░░██
+       4█░░░░░░░░░░░│        Sofa        │░░░░░░░░░░░2█
+       ██░░░░░░░░░░░│                    │░░░░░░░░░░░██
+       ██░░░░░░░░░░░└════════════════════┘░░░░░░░░░░░██
+       ██░░░░░░░░░░░░░░░░░░░░░░░░░░░░░░░░░░░░░░░░░░░░██
+       ██░░░░░░░░░░░░░░░░░░░░░░░░◦░◦░░░░░░░░░░░░░░░░░██
+       ██░░░░░░░░░░░░░░░░░░░░◦░◦░◦░◦░░░░░░░░░░░░░░░░░██
+       ██░░░░░░░░░░░░░░░░░░░░◦░◦░◦░◦░░░░░░░░░░░░░░░░░██
+       ██░░░░░░░░░░░░░░░░░░◦░◦░◦░◦░◦░░░░░░░░░░░░░░░░░██
+       ██  ░░░░░░░░░░░░░░░░◦░◦░◦░◦░◦░░░░░░░░░░░░░░░░ ██
+       ███████████████████3  Door   ███████████████████
+
+
+       Sofa: 200 × 90 cm, 100 from left, 105 from top, facing down
+       ←↑↓→ slide r turn Tab next a add e edit s save c compare m moving ? help q quit
+
+4. Press `m` for moving day. It says "Sofa is stuck because of the doorway." The sofa is 90 deep,
+   the door is 80 wide, and a piece with no height is only carried upright.
+5. Press Esc to go back, and `e` to edit the sofa. Press Up three times to get to "Height", type
+   `70`, and press Enter.
+6. Press `m` again. Now the sofa gets in, and its route is drawn.
+
+              ███████████████████████████████████        Moving day
+              ██                               ██        1. Sofa, on its back
+              ██                               ██        Nothing is stuck.
+              ██                               ██
+              ██                               ██
+              ██        ┌─────────────┐░░      ██
+              ██        │    Sofa     │░░      ██
+              ██        │             │░░      ██
+              ██        └══════↻══T═══┘░░      ██
+              ██             ░░↻░░░░░░░░░      ██
+              ██             ░░↻░░░░░░░░░      ██
+              ██             ░░↑░░░░░░░░░      ██
+              ██             ░░↑░░░░░░░░░      ██
+              ██████████████ ▒▒↑▒▒███████████████
+                             ▒▒↑▒▒
+                             ▒▒↑▒▒
+                             ▒▒↑▒▒
+                             ▒▒▒▒▒
+                             ▒▒▒▒▒
+                             ▒▒▒▒▒
+
+
+       ▒ start  ←↑↓→ route of its middle  ↻↺ turn  T tip upright, on the floor marked ░
+       ↑↓ choose a piece  Esc back
+
+7. Press Esc, and then `q` to quit.
+
+## Arranging a room
+
+A new plan can be in centimeters or inches. For its walls, type `400 x 300` or `4 x 3m`, or go
+around the room, as in `right 400, down 250, left 50 down 50, left 350`. If a gap is too narrow to
+reach a piece or a closet, it's marked with its width, as in `◄45►`, and the list says what's in the
+way.
 
 | Key | What it does |
 |-|-|
@@ -47,7 +97,8 @@ the walls: `right 400, down 250, left 50 down 50, left 350`. It then asks for th
 | `u`, `?`, `q` | Undo, help, quit |
 
 `c`, `p` and `m` can take a while, and say "Working…" meanwhile. They save the plan first, so
-closing the terminal then loses nothing.
+closing the terminal then loses nothing. `tmp/main room.json --print` writes every arrangement as
+plain text, without opening the screen.
 
 ## Moving day
 
@@ -80,9 +131,9 @@ in every arrangement, and moves nothing on the plan.
   furniture. The others follow in their usual order.
 - A marked piece that comes apart is built at its place before the next piece comes in, so those
   after it have to get around it.
-- A mark never changes what's stuck or why, even for pieces that block each other. If its order would
-  shut a piece out, the unmarked pieces change places. If that isn't enough, those that have to go
-  in ahead of a marked piece do, and the list names them.
+- A mark never changes what's stuck or why, even for pieces that block each other. If its order
+  would shut a piece out, the unmarked pieces change places. If that isn't enough, those that have
+  to go in ahead of a marked piece do, and the list names them.
 - If honoring the marks is too much work, the list is the one without them, and says so. The limit
   is as much work again as an arrangement is allowed without marks.
 
@@ -92,8 +143,8 @@ is enough for rolling, tipping, or sliding squarely across or down. Any other wa
 it has under 2 cm (1 in) to spare all around. The route that's drawn works, but may not be the
 roomiest.
 
-A 6 × 5 m room with 15 pieces usually takes one to three seconds, and a hard one about seven. The keys
-wait meanwhile. `c` and `p` take that long for each arrangement, though `c` remembers its last
+A 6 × 5 m room with 15 pieces usually takes one to three seconds, and a hard one about seven. The
+keys wait meanwhile. `c` and `p` take that long for each arrangement, though `c` remembers its last
 answers, and `--print` uses every core. A much larger plan says "not checked", after up to about 15
 seconds for each arrangement. Marks can add up to about 15 seconds more for each, even to a plan
 that's answered at once without them, as when marked pieces fill the passage to the door.
@@ -123,6 +174,9 @@ make one change at a time, and look at the plan afterward.
 
 ## What's proved
 
+These hold for every plan. The proofs don't rule out a panic, but if a key causes one, that key is
+undone and the work is kept.
+
 **Where pieces stand**
 - No two solid pieces overlap in any arrangement, even one that's read from a file.
 - Every point inside a piece's footprint is in the room, and none is on a wall. A footprint has the
@@ -139,16 +193,14 @@ make one change at a time, and look at the plan afterward.
   every solid piece, and it ends within a step of touching some part of the side. The rest of that
   side may be covered.
 - Each side lies along the correct edge of its piece, and each doorway is where it was measured.
-- That the path stays in the room, and that nothing is wrongly called cut off, is only tested.
 
 **What's blocked**
 - A piece is reported as blocking a door exactly if it's solid, and is under the door's swing or
   right against its opening.
 - A working space is reported as blocked by just those solid pieces that stand in it, and by a wall
   exactly if part of it is outside the room.
-- Each of these, and each thing that's cut off, is in the list of problems. While no piece is
-  lifted, that list is for the plan as it is now. Its wording, and which pinch it blames, are only
-  tested.
+- Each of these, and each thing that's found to be cut off, is in the list of problems. While no
+  piece is lifted, that list is for the plan as it is now.
 
 **What's kept**
 - Sliding, turning, lifting or leaving out a piece, changing the person's width, and opening an
@@ -157,88 +209,77 @@ make one change at a time, and look at the plan afterward.
   them all.
 - Adding or deleting a piece moves no other piece in any arrangement. After a piece is measured
   again, it's left out just where it no longer fits, and the others keep their positions.
-- Changing only a piece's "Goes in first" moves nothing in any arrangement. That the form changes
-  only that is tested.
-- What's saved is enough to bring back the very same plan. Writing it to the file and reading it
-  back are only tested.
-- No key starts to compare, print or work out moving day until it has tried to save. That the file
-  then holds the latest plan is only tested.
+- Changing only a piece's "Goes in first" moves nothing in any arrangement.
+- The data that's handed over to be saved is enough to bring back the very same plan.
+- No key starts to compare, print or work out moving day until it has tried to save.
 
 **New walls**
-- Walls that have changed are lined up with the old by the rule above: no other way is better.
+- Walls that have changed are lined up with the old by the rule above, and no other way is better.
 - In every arrangement, each piece then keeps its spot of floor and faces the same way. It's left
-  out exactly if part of that spot is outside the new walls. That you're told is only tested.
+  out exactly if part of that spot is outside the new walls.
 - If the walls are accepted, a door doesn't move if one of them holds its whole opening, with the
   room on the same side. Every door keeps its name, width, hinges and place in the list, and faces
-  the same way. Where any other door goes, and when walls are refused, is only tested.
+  the same way.
 
 **Moving day**
-- Each time the list is worked out, the route of every piece that's carried whole is checked before
-  it's shown. The next three rules are proved of any route that passes that check.
-- The piece never overlaps one of the room's walls or an earlier solid piece, at any moment of a
-  slide or a turn. A marked piece that was built from parts counts as an earlier piece.
-- If the piece has a height, it's no taller than the door or the ceiling as it's carried in, and the
-  ceiling is high enough for any rolling and tipping.
-- A piece that's rolled has its footprints edge to edge as it's rolled, and again as it's tipped,
-  with no wall or earlier solid piece on either floor.
-- The rest of the check is only tested: that the route starts in the hall and fits in it, is rolled
-  and tipped inside the room, and ends at the piece's place, and that a piece which isn't rolled has
-  clear floor for tipping.
 - Once the order without marks has been found, the plan is answered, and bringing the marked pieces
-  forward doesn't change what's stuck. That finding that order takes no notice of marks is only
-  tested.
-- "Nothing is stuck" isn't proved. That each piece in the room is listed, which are stuck and why,
-  and the order, with marks or without, are only tested.
-
-The proofs don't rule out a panic. If a key causes one, that key is undone and the work is kept.
+  forward doesn't change what's stuck.
+- The route of each piece that's carried whole is checked every time that the list is worked out. A
+  route that failed would cause a panic, and wouldn't be shown. These are proved of any that passes:
+  - The piece never overlaps one of the room's walls or an earlier solid piece, at any moment of a
+    slide or a turn. A marked piece that was built from parts counts as an earlier piece.
+  - Wherever it's rolled or tipped, its two footprints are edge to edge, with none of the room's
+    walls and no earlier solid piece on that floor.
+  - If it has a height, it's no taller than the door or the ceiling as it's carried in, and the
+    ceiling is high enough for any rolling and tipping.
 
 ## What's only tested
 
-These are compared with a slow model, on drawn plans in small rooms. The rooms include an L, a U and
-some with slanted walls, and for pinches, some with a wall just outside the door.
-- That a way through is found when there is one, and so that nothing is wrongly called cut off.
-- Which side of a door's wall is the inside, that a path stays in the room, and that nobody reaches
-  through a wall from the doorway. The proofs about paths and door swings take the first as given.
-- That a pinch is truly named and measured, and is the narrowest gap on the best way, to within
-  1 cm (half an inch) if it's diagonal. The search is a heuristic, and can name the wrong thing
-  where two walls leave a neck of 1 cm or less, or where both a piece and a wall outside crowd the
+**Walking** is compared with a slow model, on random plans in small rooms. They include an L, a U
+and some with slanted walls, and for pinches, some with a wall just outside the door.
+- A way through is found when there is one, so nothing is wrongly called cut off.
+- The correct side of a door's wall is taken as the inside, which the proofs about paths and door
+  swings take as given. A path stays in the room, and nobody reaches through a wall from the
   doorway.
+- The pinch that's blamed is truly named and measured, and is the narrowest gap on the best way, to
+  within 1 cm (half an inch) if it's diagonal. The search is a heuristic, and can name the wrong
+  thing where two walls leave a neck of 1 cm or less, or where both a piece and a wall outside crowd
+  the doorway.
 
-That a new or a turned piece is found the nearest place where it fits, if there's any, is compared
-with trying every place, in drawn rooms with walls at any angle.
-
-What new walls do to the doors and the pieces, what you're told and undoing it are compared with a
-slow model of the rule, on drawn changes to drawn rooms.
-
-Moving day is compared with a slow model that has its own geometry, on drawn plans.
-- Every route is followed in small steps, from the hall, through its rolling and tipping, to its
-  place.
+**Moving day** is compared with a slow model that has its own geometry, on random plans. So "Nothing
+is stuck" is tested, and isn't proved.
+- Each piece in the room is either listed or called stuck.
+- Every route starts wholly in the hall, clears the hall's far wall and the wall over the door, is
+  rolled and tipped inside the room, and ends at the piece's place. The check of each route looks at
+  these too, but that part of it is only tested.
 - No way of square slides, rolling, tipping and roomy turns is missed, in choosing the order, how a
   piece is carried, or why it's stuck.
-- With pieces marked, the same ones are stuck, and the order departs from the marks' only where no
-  such way would let a piece in later.
-- Ways at a slant with 2 cm to spare are found around drawn corners and between drawn posts.
+- Marks play no part in finding the usual order or what's stuck. The list departs from the marks'
+  order only where no such way would let a piece in later.
+- Ways at a slant with 2 cm to spare are found around random corners and between random posts.
 
-These are read back from the screen or the drawing, on drawn plans.
+**Placing and measuring again** are tried on random rooms.
+- A new or a turned piece goes to the nearest place where it fits, if there's any. That's compared
+  with trying every place.
+- New walls are refused just when the rule says so, and a door whose stretch of wall is gone goes
+  where it says. You're told what's left out, and `u` undoes it all. That's compared with a slow
+  model.
+
+**The screen** has examples, and some random plans and key presses too.
+- Each key and form makes the right change to the plan, and no other. Undo brings back what was
+  there.
+- The words of each finding, the drawing, the comparison's figures and the printout are right.
 - However many pieces are left out by measuring again, all can be read at 80 × 24, with how to undo
   it.
 - Each wall's number is whole, by its wall, and apart from the others. In a bare room, one is
   missing only near the number of a wall that outranks it.
+- The screen says when it's working.
 
-These have examples, and some have drawn plans or key presses too.
-- That each key and form makes the right change to the plan, and tells of pieces that it left out.
-- The words of each finding, the drawing, the comparison's figures, the printout and undo.
-- Writing and reading the file's JSON, and leaving other files alone, including a failing disk, a
-  power cut, two copies of the program on one file, and a plan that's behind a link.
-- That the screen says when it's working, and that closing the terminal or a signal during a wait
-  loses nothing.
-- That a file whose corners don't start at 0, 0 opens as the same plan at 0, 0, and that a device or
-  an endless pipe is refused.
-
-## What's checked as it runs
-
-- When a file is read, its walls mustn't cross, its doors have to fit them, and each piece is placed
-  again. A file that fails is refused.
-- The check of each route also has it start wholly in the hall, clear the hall's far wall and the
-  wall over the door, have clear floor in the room to be rolled or tipped on, and end at its place.
-  Except as above, those parts of the check are tested, and not proved.
+**The file** has examples, and runs on a simulated machine.
+- A plan is written as JSON and read back the same, and other files are left alone. The tests
+  include a failing disk, a power cut, two copies of the program on one file, and a plan behind a
+  link.
+- The file holds the latest plan at each wait, so closing the terminal or a signal loses nothing.
+- Each file is checked as it's read, and is refused if its walls cross or its doors don't fit them.
+  A device or an endless pipe is refused too.
+- A file whose corners don't start at 0, 0 opens as the same plan at 0, 0.
